@@ -1,0 +1,47 @@
+// The empire as the novelist describes it. Nothing here changes while the story runs.
+import ./calendar { Calendar, Day, Days }
+
+pub data Empire {
+  name: Text,
+  seed: Int,
+  calendar: Calendar,
+  towns: List<Town> = [],
+  roads: List<Road> = [],
+  couriers: List<Courier> = [],
+}
+
+pub type TownId = index of Empire.towns
+pub type RoadId = index of Empire.roads
+pub type CourierId = index of Empire.couriers
+pub type Percent = Int where 0 <= it <= 100
+
+pub data Town {
+  name: Text,
+  province: Text? = none,
+  position: (Int, Int)? = none,  // How far east and how far south it lies.
+  garble_chance: Percent = 0,    // How often its copyist garbles a clause.
+}
+
+pub data Road {
+  ends: (TownId, TownId),
+  days: Days,  // How long it takes at the usual speed.
+  is_by_sea: Bool = false,
+  closures: List<Closure> = [],
+}
+
+// The road is closed from `first` to `last`, including both. A seasonal closure repeats each year.
+pub data Closure { reason: Text, first: Day, last: Day, repeats_after: Days? = none }
+
+// A percentage of the usual speed.
+pub type Speed = Int where it >= 1
+
+// A courier service, which sends a new rider from its first stop on each day of its schedule.
+pub data Courier {
+  name: Text,
+  legs: List<Leg>,  // The whole ride, including the way back if there is one.
+  schedule: Schedule,
+  speed: Speed = 100,
+}
+
+pub data Leg { road: RoadId, from: TownId, to: TownId }
+pub data Schedule { first: Day, interval: Days, last: Day? = none }

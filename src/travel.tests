@@ -1,0 +1,70 @@
+import ./calendar { Calendar }
+import ./empire { Courier, RoadId, Schedule, Town, TownId }
+
+// Three towns in a row, with roads of 2 and 4 days. Snow closes the second on days 11 to 15 of each
+// 15-day year.
+fn mountain_post(schedule: Schedule, speed: Speed = 100) -> Empire {
+  (a, b, c) = (TownId(0), TownId(1), TownId(2))
+  snow = Closure { reason: "Snow", first: 11, last: 15, repeats_after: 15 }
+  legs: List<Leg> = [
+    Leg { road: RoadId(0), from: a, to: b },
+    Leg { road: RoadId(1), from: b, to: c },
+  ]
+  Empire {
+    name: "Hills",
+    seed: 1,
+    calendar: Calendar.usual(),
+    towns: [Town { name: "A" }, Town { name: "B" }, Town { name: "C" }],
+    roads: [Road { ends: (a, b), days: 2 }, Road { ends: (b, c), days: 4, closures: [snow] }],
+    couriers: [Courier { name: "Post", legs, schedule, speed }],
+  }
+}
+
+fn next_over_the_pass(empire: Empire, day: Day) -> (Int, Int)? {
+  journey = try next_journey(empire, CourierId(0), 1, day)
+  (journey.leaves, journey.arrives)
+}
+
+const daily = Schedule { first: 1, interval: 1 }
+
+test "a rider goes on from a stop on the day that he reaches it" {
+  expect next_over_the_pass(mountain_post(daily), 1) == (3, 7)
+}
+
+test "a rider who needs one more day when the snow comes shelters until the thaw" {
+  expect next_over_the_pass(mountain_post(daily), 7) == (7, 11)
+  expect next_over_the_pass(mountain_post(daily), 8) == (8, 17)
+}
+
+test "nobody sets out on a closed road, in any year" {
+  expect next_over_the_pass(mountain_post(daily), 11) == (16, 20)
+  expect next_over_the_pass(mountain_post(daily), 15_011) == (15_016, 15_020)
+}
+
+test "a closure between two days includes both" {
+  var empire = mountain_post(daily)
+  empire.roads[1].closures = [Closure { reason: "Bandits", first: 4, last: 6 }]
+  expect next_over_the_pass(empire, 3) == (3, 10)
+  expect next_over_the_pass(empire, 4) == (7, 11)
+}
+
+test "speed shortens a ride, to whole days and at least one" {
+  expect next_over_the_pass(mountain_post(daily, 150), 1) == (3, 6)
+  expect next_over_the_pass(mountain_post(daily, 9000), 1) == (2, 3)
+}
+
+test "the next journey is that of the first rider who hasn't left yet" {
+  schedule = Schedule { first: each(1, 9), interval: each(1, 3, 20), last: each(9, 40) }
+  empire = mountain_post(schedule)
+  var journeys = List<Journey>()
+  var start = schedule.first
+  while schedule.last is some(last) and start <= last {
+    journeys.push(ride(empire, CourierId(0), start, 1))
+    start += schedule.interval
+  }
+
+  for day in 1..60 {
+    expect next_journey(empire, CourierId(0), 1, day)
+      == journeys.first_where(journey => journey.leaves >= day)
+  }
+}
