@@ -1,0 +1,243 @@
+// Reads an empire from the novelist's file. README.md describes the format.
+import unicode
+import ./calendar { Calendar, Season }
+import ./empire { Closure, Courier, Empire, Leg, Percent, Road, RoadId, Schedule, Town, TownId }
+import ./statement { Mistake, Statement, dashed_list, max_number }
+
+const usual_garble_chance = 5
+
+// Statements are read in this order, wherever they are in the file, so each kind can name those
+// above it.
+table Kind | example: Str {
+  empire   | "empire The Salt Dominion, seed 7, garbles 5%"
+  season   | "season Winter, lasts 90 days"
+  town     | "town Kesh, in Westmarch, at 120 340, garbles 20%"
+  road     | "road Aurel - Kesh, takes 4 days, by sea"
+  closure  | "closure Snow, on Aurel - Kesh, in Winter"
+  courier  | "courier West Post, rides Aurel - Kesh, every 7 days, from day 2, speed 150%, one way"
+}
+
+// The positions of the things of one kind, by their names in any case.
+type Names { noun: Text, positions: Map<Text, Size> = Map() }
+
+fn Names.add(edit self, entry: Statement) {
+  key = unicode.name_key(entry.subject)
+  if @positions.has(key) {
+    fail entry.mistake("there's already a {@noun} named \"{entry.subject}\"")
+  }
+
+  @positions[key] = @positions.size
+}
+
+fn Names.find(self, name: Str, entry: Statement) -> Size {
+  @positions.get(unicode.name_key(name))
+    else fail entry.mistake("there's no {@noun} named \"{name}\"")
+}
+
+type Reader {
+  empire: Empire = Empire { name: "The Empire", seed: 1, calendar: Calendar.usual() },
+  has_heading: Bool = false,
+  garble_chance: Percent = usual_garble_chance,
+  seasons: Names = Names { noun: "season" },
+  towns: Names = Names { noun: "town" },
+  couriers: Names = Names { noun: "courier" },
+  province_spellings: Map<Text, Text> = Map(),
+  roads: Map<(TownId, TownId), RoadId> = Map(),  // Each road is here in both directions.
+}
+
+pub fn read(text: Str) -> Empire {
+  var entries = List<(Kind, Statement)>()
+  for entry in statement.split(text) {
+    kind = Kind.from_name(entry.keyword) else {
+      known = Kind.all.map(each_kind => each_kind.name).join(", ")
+      fail entry.mistake("a line can't begin with \"{entry.keyword}\". Use one of: {known}")
+    }
+
+    entries.push((kind, entry))
+  }
+
+  entries.sort_by(((kind, _)) => Int(kind))
+  var reader = Reader {}
+  for edit entry in entries { reader.add(entry.0, edit entry.1) }
+  if reader.empire.towns.is_empty() {
+    fail Mistake { line: 1, message: "an empire needs a town. An example: {Kind.town.example}" }
+  }
+
+  reader.empire
+}
+
+fn Reader.add(edit self, kind: Kind, edit entry: Statement) {
+  if entry.subject.is_empty() { fail lacks(entry, kind, "a name") }
+  match kind {
+    :empire => @add_heading(edit entry)
+    :season => @add_season(edit entry)
+    :town => @add_town(edit entry)
+    :road => @add_road(edit entry)
+    :closure => @add_closure(edit entry)
+    :courier => @add_courier(edit entry)
+  }
+
+  entry.finish(kind.example)
+}
+
+fn lacks(entry: Statement, kind: Kind, what: Str) -> Mistake {
+  entry.mistake("this {kind.name} needs {what}. An example: {kind.example}")
+}
+
+fn Reader.add_heading(edit self, edit entry: Statement) {
+  if @has_heading { fail entry.mistake("the empire already has a name") }
+  @has_heading = true
+  @empire.name = entry.subject
+  if entry.phrase("seed") is some(seed) { @empire.seed = entry.number(seed, 0, Int.max_value()) }
+  if entry.phrase("garbles") is some(chance) { @garble_chance = entry.percent(chance, 0, 100) }
+}
+
+fn Reader.add_season(edit self, edit entry: Statement) {
+  length = entry.count("lasts") else fail lacks(entry, :season, "a length")
+  season = Season { name: entry.subject, length }
+  if @seasons.positions.is_empty() {
+    @empire.calendar = Calendar { seasons: [season] }
+  } else {
+    @empire.calendar.seasons.push(season)
+  }
+
+  @seasons.add(entry)
+}
+
+fn Reader.add_town(edit self, edit entry: Statement) {
+  if dashed_list(entry.subject).size > 1 {
+    fail entry.mistake("a town's name can't have a dash between spaces, since roads use that")
+  }
+
+  @towns.add(entry)
+  var town = Town { name: entry.subject, garble_chance: @garble_chance }
+  if entry.phrase("in") is some(province) {
+    town.province = @province_spellings.get_or_insert(unicode.name_key(province), province)
+  }
+
+  if entry.phrase("garbles") is some(chance) { town.garble_chance = entry.percent(chance, 0, 100) }
+  if entry.phrase("at") is some(words) { town.position = @free_position(words, entry) }
+  if @empire.towns.first() is some(first) and (first.position is none) != (town.position is none) {
+    fail entry.mistake("give every town a position, such as \"at 120 340\", or give none")
+  }
+
+  @empire.towns.push(town)
+}
+
+fn Reader.free_position(self, words: Str, entry: Statement) -> (Int, Int) {
+  [east, south] = words.words().list() else fail lacks(entry, :town, "two numbers after \"at\"")
+  position =
+    (entry.number(east, -max_number, max_number), entry.number(south, -max_number, max_number))
+
+  if @empire.towns.first_where(town => town.position == position) is some(other) {
+    fail entry.mistake("{other.name} is already at {words}")
+  }
+
+  position
+}
+
+fn Reader.add_road(edit self, edit entry: Statement) {
+  [from, to] = @stops(entry.subject, entry) else fail lacks(entry, :road, "two towns")
+  if from == to { fail lacks(entry, :road, "two different towns") }
+  if @roads.has((from, to)) {
+    fail entry.mistake("there's already a road between these towns")
+  }
+
+  days = entry.count("takes") else fail lacks(entry, :road, "a length in days")
+  id = RoadId(@empire.roads.size)
+  @roads[(from, to)] = id
+  @roads[(to, from)] = id
+  @empire.roads.push(Road { ends: (from, to), days, is_by_sea: entry.has_flag("by sea") })
+}
+
+fn Reader.stops(self, route: Str, entry: Statement) -> List<TownId> {
+  dashed_list(route).map(name => TownId(@towns.find(name, entry)))
+}
+
+fn Reader.legs(self, route: Str, entry: Statement) -> List<Leg> {
+  stops = @stops(route, entry)
+  if stops.size < 2 {
+    fail entry.mistake("expected two or more towns, such as Aurel - Kesh")
+  }
+
+  var legs = List<Leg>()
+  for at in 1..stops.size {
+    (from, to) = (stops[at - 1], stops[at])
+    road = @roads.get((from, to))
+      else fail entry.mistake("there's no road between {from.name} and {to.name}")
+    legs.push(Leg { road, from, to })
+  }
+
+  legs
+}
+
+fn Reader.add_closure(edit self, edit entry: Statement) {
+  route = entry.phrase("on") else fail lacks(entry, :closure, "a road")
+  closure = if entry.phrase("in") is some(season) {
+    @seasonal_closure(season, entry)
+  } else {
+    dated_closure(edit entry)
+  }
+
+  for leg in @legs(route, entry) {
+    @empire.roads[leg.road].closures.push(closure)
+
+    // A courier would wait at such a road for ever.
+    seasonal = leg.road.closures.filter(other => other.repeats_after is not none)
+    if Set.of(seasonal.map(other => other.first)).size == @empire.calendar.seasons.size {
+      fail entry.mistake("the road {leg.from.name} - {leg.to.name} would be closed all year")
+    }
+  }
+}
+
+fn Reader.seasonal_closure(self, name: Str, entry: Statement) -> Closure {
+  var first = 1
+  for season in @empire.calendar.seasons {
+    last = first + season.length - 1
+    if unicode.name_key(season.name) == unicode.name_key(name) {
+      year = @empire.calendar.year_length()
+      return Closure { reason: entry.subject, first, last, repeats_after: year }
+    }
+
+    first = last + 1
+  }
+
+  fail entry.mistake("there's no season named \"{name}\"")
+}
+
+fn dated_closure(edit entry: Statement) -> Closure {
+  needed = "a season, or both \"from day N\" and \"until day N\""
+  first = entry.count("from day") else fail lacks(entry, :closure, needed)
+  last = entry.count("until day") else fail lacks(entry, :closure, needed)
+  if last < first { fail entry.mistake("the closure ends before it begins") }
+  Closure { reason: entry.subject, first, last }
+}
+
+fn Reader.add_courier(edit self, edit entry: Statement) {
+  @couriers.add(entry)
+  route =
+    entry.phrase("rides") else entry.phrase("sails") else fail lacks(entry, :courier, "a route")
+  var legs = @legs(route, entry)
+  if not entry.has_flag("one way") {
+    legs += legs.reversed().map(leg => Leg { road: leg.road, from: leg.to, to: leg.from })
+  }
+
+  schedule = read_schedule(edit entry)
+  var courier = Courier { name: entry.subject, legs, schedule }
+  if entry.phrase("speed") is some(speed) { courier.speed = entry.percent(speed, 1, max_number) }
+  @empire.couriers.push(courier)
+}
+
+fn read_schedule(edit entry: Statement) -> Schedule {
+  if entry.count("on day") is some(day) { return Schedule { first: day, interval: 1, last: day } }
+  interval = if entry.has_flag("every day") {
+    1
+  } else {
+    entry.count("every") else fail lacks(entry, :courier, "\"every N days\" or \"on day N\"")
+  }
+
+  first = entry.count("from day") else 1
+  last = entry.count("until day") else return Schedule { first, interval }
+  if last < first { fail entry.mistake("the schedule ends before it begins") }
+  Schedule { first, interval, last }
+}

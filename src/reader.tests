@@ -1,0 +1,80 @@
+const three_towns = """
+  town A
+  town B
+  town C
+  road A - B, takes 2 days
+  """
+
+// Returns what's wrong with some lines that follow `three_towns`.
+fn complaint(lines: Str) -> Text {
+  _ = read("{three_towns}\n{lines}") catch mistake {
+    return "{mistake.line}: {mistake.message.cut_text(". ").0}"
+  }
+
+  "nothing"
+}
+
+test "statements come in any order, and names in any case" {
+  empire = read("""
+    courier Post, rides kesh - ÅS, every 7 days, from day 2, until day 30, speed 150%
+    closure Snow, on Ås - Kesh, in frost
+    closure War, on Kesh - Ås, from day 3, until day 4
+    road Ås - Kesh, takes 4 days, by sea
+    town Ås, in North, at -5 10, garbles 50%
+    town Kesh, in north, at 0 0
+    season Sun, lasts 20 days
+    season Frost, lasts 10 days
+    empire Hills, seed 9, garbles 1%
+    """)
+
+  (first, second) = (TownId(0), TownId(1))
+  expect empire.name == "Hills" and empire.seed == 9
+  expect empire.towns == [
+    Town { name: "Ås", province: "North", position: (-5, 10), garble_chance: 50 },
+    Town { name: "Kesh", province: "North", position: (0, 0), garble_chance: 1 },
+  ]
+
+  snow = Closure { reason: "Snow", first: 21, last: 30, repeats_after: 30 }
+  war = Closure { reason: "War", first: 3, last: 4 }
+  expect empire.roads
+    == [Road { ends: (first, second), days: 4, is_by_sea: true, closures: [snow, war] }]
+
+  there = Leg { road: RoadId(0), from: second, to: first }
+  back = Leg { road: RoadId(0), from: first, to: second }
+  schedule = Schedule { first: 2, interval: 7, last: 30 }
+  expect empire.couriers == [Courier { name: "Post", legs: [there, back], schedule, speed: 150 }]
+}
+
+test "a courier can ride once, and one way" {
+  empire = read("{three_towns}\ncourier Spy, rides A - B, on day 9, one way")
+  expect empire.couriers[0].legs.size == 1
+  expect empire.couriers[0].schedule == Schedule { first: 9, interval: 1, last: 9 }
+}
+
+expect read("# Nothing yet") fails Mistake { line: 1, .. }
+expect complaint("village D") == `5: a line can't begin with "village"`
+expect complaint("empire X\nempire Y") == "6: the empire already has a name"
+expect complaint("season Rain") == "5: this season needs a length"
+expect complaint("town") == "5: this town needs a name"
+expect complaint("town b") == `5: there's already a town named "b"`
+expect complaint("town D, garbels 5%") == `5: didn't expect "garbels 5%" here`
+expect complaint("town D, garbles 101%").starts_with("5: expected a whole number from 0 to 100")
+expect complaint("town D, at 1 2").starts_with("5: give every town a position")
+expect read("town A, at 1 2\ntown B, at 1 2") fails Mistake { message: "A is already at 1 2", .. }
+expect complaint("road A - D, takes 1 day") == `5: there's no town named "D"`
+expect complaint("road A - A, takes 1 day") == "5: this road needs two different towns"
+expect complaint("road B - A, takes 1 day") == "5: there's already a road between these towns"
+expect complaint("road A - C") == "5: this road needs a length in days"
+expect complaint("closure Mud, on A - B, in Rain") == `5: there's no season named "Rain"`
+
+expect complaint("closure War, on A - B, from day 5, until day 4")
+  == "5: the closure ends before it begins"
+
+expect complaint("season Ice, lasts 9 days\nclosure Snow, on A - B, in Ice")
+  == "6: the road A - B would be closed all year"
+
+expect complaint("courier X, rides A - B - C, every day") == "5: there's no road between B and C"
+expect complaint("courier X, rides A - B") == `5: this courier needs "every N days" or "on day N"`
+
+expect complaint("courier X, rides A - B, every day, from day 5, until day 4")
+  == "5: the schedule ends before it begins"
