@@ -8,6 +8,7 @@ pub data Empire {
   towns: List<Town> = [],
   roads: List<Road> = [],
   couriers: List<Courier> = [],
+  matters: List<Matter> = [],
 }
 
 pub type TownId = index of Empire.towns
@@ -41,7 +42,30 @@ pub data Courier {
   legs: List<Leg>,  // The whole ride, including the way back if there is one.
   schedule: Schedule,
   speed: Speed = 100,
+  errands: List<Text> = [],  // The names of the only decrees it takes. If empty, it takes any.
 }
 
 pub data Leg { road: RoadId, from: TownId, to: TownId }
 pub data Schedule { first: Day, interval: Days, last: Day? = none }
+
+// A decree and all its corrections, oldest first. Different matters never affect each other.
+pub data Matter { decrees: List<Decree> } where decrees.size > 0
+
+// A decree's position in its matter, so a newer decree has a higher rank.
+pub type Rank = Size
+
+pub data Decree {
+  name: Text,
+  origin: TownId,
+  day: Day,
+  purpose: Purpose = :founds,
+  clauses: List<Clause> = [],
+  strikes: List<Rank> = [],  // If it cancels a decree: that one, and its amendments so far.
+}
+
+pub type Purpose = founds | amends(Rank) | cancels(Rank)
+
+// A clause replaces any on the same topic in its matter's older decrees.
+pub data Clause { topic: Text, text: Text }
+
+pub fn Matter.name(self) -> Str { @decrees[0].name }

@@ -1,10 +1,14 @@
 // Reads an empire from the novelist's file. README.md describes the format.
 import unicode
-import ./calendar { Calendar, Season }
-import ./empire { Closure, Courier, Empire, Leg, Percent, Road, RoadId, Schedule, Town, TownId }
+import ./calendar { Calendar, Day, Season }
+import ./empire {
+  Clause, Closure, Courier, Decree, Empire, Leg, Matter, Percent, Rank, Road, RoadId, Schedule,
+  Town, TownId,
+}
 import ./statement { Mistake, Statement, dashed_list, max_number }
 
 const usual_garble_chance = 5
+const clause_example = "An example: rate: Each house shall pay three measures of salt."
 
 // Statements are read in this order, wherever they are in the file, so each kind can name those
 // above it.
@@ -14,6 +18,7 @@ table Kind | example: Str {
   town     | "town Kesh, in Westmarch, at 120 340, garbles 20%"
   road     | "road Aurel - Kesh, takes 4 days, by sea"
   closure  | "closure Snow, on Aurel - Kesh, in Winter"
+  decree   | "decree Salt Relief, from Aurel, on day 20, amends Salt Tax"
   courier  | "courier West Post, rides Aurel - Kesh, every 7 days, from day 2, speed 150%, one way"
 }
 
@@ -40,25 +45,32 @@ type Reader {
   garble_chance: Percent = usual_garble_chance,
   seasons: Names = Names { noun: "season" },
   towns: Names = Names { noun: "town" },
+  decrees: Names = Names { noun: "decree" },
+  decree_places: List<(Size, Rank)> = [],  // The matter and rank of each of `decrees`.
   couriers: Names = Names { noun: "courier" },
   province_spellings: Map<Text, Text> = Map(),
   roads: Map<(TownId, TownId), RoadId> = Map(),  // Each road is here in both directions.
 }
 
-pub fn read(text: Str) -> Empire {
-  var entries = List<(Kind, Statement)>()
-  for entry in statement.split(text) {
-    kind = Kind.from_name(entry.keyword) else {
-      known = Kind.all.map(each_kind => each_kind.name).join(", ")
-      fail entry.mistake("a line can't begin with \"{entry.keyword}\". Use one of: {known}")
-    }
+// `day` puts the decrees in order, oldest first. For other kinds it's 1.
+data Classified { kind: Kind, day: Day, statement: Statement }
 
-    entries.push((kind, entry))
+fn classify(take entry: Statement) -> Classified {
+  kind = Kind.from_name(entry.keyword) else {
+    known = Kind.all.map(each_kind => each_kind.name).join(", ")
+    fail entry.mistake("a line can't begin with \"{entry.keyword}\". Use one of: {known}")
   }
 
-  entries.sort_by(((kind, _)) => Int(kind))
+  if kind is not :decree { return Classified { kind, day: 1, statement: entry } }
+  day = entry.count("on day") else fail lacks(entry, kind, "a day")
+  Classified { kind, day, statement: entry }
+}
+
+pub fn read(text: Str) -> Empire {
+  var entries = statement.split(text).map(entry => classify(entry))
+  entries.sort_by(entry => (Int(entry.kind), entry.day))
   var reader = Reader {}
-  for edit entry in entries { reader.add(entry.0, edit entry.1) }
+  for edit entry in entries { reader.add(entry.kind, entry.day, edit entry.statement) }
   if reader.empire.towns.is_empty() {
     fail Mistake { line: 1, message: "an empire needs a town. An example: {Kind.town.example}" }
   }
@@ -66,7 +78,7 @@ pub fn read(text: Str) -> Empire {
   reader.empire
 }
 
-fn Reader.add(edit self, kind: Kind, edit entry: Statement) {
+fn Reader.add(edit self, kind: Kind, day: Day, edit entry: Statement) {
   if entry.subject.is_empty() { fail lacks(entry, kind, "a name") }
   match kind {
     :empire => @add_heading(edit entry)
@@ -74,6 +86,7 @@ fn Reader.add(edit self, kind: Kind, edit entry: Statement) {
     :town => @add_town(edit entry)
     :road => @add_road(edit entry)
     :closure => @add_closure(edit entry)
+    :decree => @add_decree(day, edit entry)
     :courier => @add_courier(edit entry)
   }
 
@@ -213,6 +226,76 @@ fn dated_closure(edit entry: Statement) -> Closure {
   Closure { reason: entry.subject, first, last }
 }
 
+fn Reader.add_decree(edit self, day: Day, edit entry: Statement) {
+  town = entry.phrase("from") else fail lacks(entry, :decree, "the town that it comes from")
+  origin = TownId(@towns.find(town, entry))
+  clauses = read_clauses(edit entry)
+  var decree = Decree { name: entry.subject, origin, day, clauses }
+  var matter = @empire.matters.size
+  if entry.phrase("amends") is some(name) {
+    (amended, rank) = @find_earlier_decree(name, entry)
+    matter = amended
+    decree.purpose = :amends(rank)
+  } else if entry.phrase("cancels") is some(name) {
+    (canceled, rank) = @find_earlier_decree(name, entry)
+    matter = canceled
+    decree.purpose = :cancels(rank)
+    decree.strikes = with_amendments(@empire.matters[matter], rank)
+  }
+
+  if decree.clauses.is_empty() and decree.purpose is not :cancels(_) {
+    fail entry.mistake("this decree needs an indented clause below it. {clause_example}")
+  }
+
+  if matter == @empire.matters.size {
+    @empire.matters.push(Matter { decrees: [decree] })
+  } else {
+    @empire.matters[matter].decrees.push(decree)
+  }
+
+  @decrees.add(entry)
+  @decree_places.push((matter, @empire.matters[matter].decrees.size - 1))
+}
+
+fn Reader.find_decree(self, name: Str, entry: Statement) -> (Size, Rank) {
+  @decree_places[@decrees.find(name, entry)]
+}
+
+fn Reader.find_earlier_decree(self, name: Str, entry: Statement) -> (Size, Rank) {
+  @find_decree(name, entry) catch _ {
+    fail entry.mistake("no decree named \"{name}\" was issued before this one")
+  }
+}
+
+fn with_amendments(matter: Matter, rank: Rank) -> List<Rank> {
+  var family: List<Rank> = [rank]
+  for later, decree in matter.decrees {
+    if decree.purpose is :amends(amended) and family.has(amended) { family.push(later) }
+  }
+
+  family
+}
+
+fn read_clauses(edit entry: Statement) -> List<Clause> {
+  var clauses = List<Clause>()
+  for indented in entry.indented_lines() {
+    line = indented.line
+    (label, rest) = indented.text.cut(':')
+    clause = Clause { topic: unicode.name_key(label), text: (rest else "").trim() }
+    if clause.topic.is_empty() or clause.text.is_empty() {
+      fail Mistake { line, message: "a clause needs a topic, a colon and words. {clause_example}" }
+    }
+
+    if clauses.any(other => other.topic == clause.topic) {
+      fail Mistake { line, message: "this decree already has a clause on \"{clause.topic}\"" }
+    }
+
+    clauses.push(clause)
+  }
+
+  clauses
+}
+
 fn Reader.add_courier(edit self, edit entry: Statement) {
   @couriers.add(entry)
   route =
@@ -225,6 +308,11 @@ fn Reader.add_courier(edit self, edit entry: Statement) {
   schedule = read_schedule(edit entry)
   var courier = Courier { name: entry.subject, legs, schedule }
   if entry.phrase("speed") is some(speed) { courier.speed = entry.percent(speed, 1, max_number) }
+  while entry.phrase("carries") is some(name) {
+    (matter, rank) = @find_decree(name, entry)
+    courier.errands.push(@empire.matters[matter].decrees[rank].name)
+  }
+
   @empire.couriers.push(courier)
 }
 

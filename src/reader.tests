@@ -51,6 +51,28 @@ test "a courier can ride once, and one way" {
   expect empire.couriers[0].schedule == Schedule { first: 9, interval: 1, last: 9 }
 }
 
+test "corrections join their decree's matter, by day and then by their place in the file" {
+  empire = read("""
+    {three_towns}
+    decree Repeal, from A, on day 9, cancels tax
+    decree Revival, from B, on day 9, amends Tax
+      rate: Pay one.
+    decree Muster, from B, on day 2
+      Men: Send ten: no fewer.
+    decree Relief, from A, on day 5, amends Tax
+      rate: Pay two.
+    decree Tax, from A, on day 1
+      rate: Pay three.
+    courier Herald, rides A - B, on day 9, carries repeal, carries Muster
+    """)
+
+  [tax, muster] = empire.matters else panic("expected two matters")
+  expect tax.decrees.map(decree => decree.name).join(" ") == "Tax Relief Repeal Revival"
+  expect tax.decrees[2].purpose == :cancels(0) and tax.decrees[2].strikes == [0, 1]
+  expect muster.decrees[0].clauses == [Clause { topic: "men", text: "Send ten: no fewer." }]
+  expect empire.couriers[0].errands.join(" ") == "Repeal Muster"
+}
+
 expect read("# Nothing yet") fails Mistake { line: 1, .. }
 expect complaint("village D") == `5: a line can't begin with "village"`
 expect complaint("empire X\nempire Y") == "6: the empire already has a name"
@@ -78,3 +100,13 @@ expect complaint("courier X, rides A - B") == `5: this courier needs "every N da
 
 expect complaint("courier X, rides A - B, every day, from day 5, until day 4")
   == "5: the schedule ends before it begins"
+
+expect complaint("courier X, rides A - B, on day 1, carries Y") == `5: there's no decree named "Y"`
+expect complaint("decree X, from A\n a: b") == "5: this decree needs a day"
+expect complaint("decree X, from A, on day 1") == "5: this decree needs an indented clause below it"
+expect complaint("decree X, from A, on day 1\n Pay.").starts_with("6: a clause needs a topic")
+expect complaint("decree X, from A, on day 1\n a: b\n A: c").starts_with("7: this decree already")
+expect complaint("decree X, from A, on day 1, cancels X").starts_with(`5: no decree named "X" was`)
+
+expect complaint("decree X, from A, on day 2\n a: b\ndecree Y, from A, on day 1, cancels X")
+  == `7: no decree named "X" was issued before this one`
