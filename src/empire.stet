@@ -9,6 +9,7 @@ pub data Empire {
   roads: List<Road> = [],
   couriers: List<Courier> = [],
   matters: List<Matter> = [],
+  confusions: List<List<Text>> = [],  // Groups of words that copyists take for each other.
 }
 
 pub type TownId = index of Empire.towns

@@ -19,6 +19,7 @@ table Kind | example: Str {
   road     | "road Aurel - Kesh, takes 4 days, by sea"
   closure  | "closure Snow, on Aurel - Kesh, in Winter"
   decree   | "decree Salt Relief, from Aurel, on day 20, amends Salt Tax"
+  confuse  | "confuse salt - silt"
   courier  | "courier West Post, rides Aurel - Kesh, every 7 days, from day 2, speed 150%, one way"
 }
 
@@ -87,6 +88,7 @@ fn Reader.add(edit self, kind: Kind, day: Day, edit entry: Statement) {
     :road => @add_road(edit entry)
     :closure => @add_closure(edit entry)
     :decree => @add_decree(day, edit entry)
+    :confuse => @add_confusion(entry)
     :courier => @add_courier(edit entry)
   }
 
@@ -294,6 +296,15 @@ fn read_clauses(edit entry: Statement) -> List<Clause> {
   }
 
   clauses
+}
+
+fn Reader.add_confusion(edit self, entry: Statement) {
+  words = dashed_list(entry.subject)
+  if words.size < 2 or words.any(word => word.has(' ')) {
+    fail entry.mistake("expected single words between dashes. An example: {Kind.confuse.example}")
+  }
+
+  @empire.confusions.push(words)
 }
 
 fn Reader.add_courier(edit self, edit entry: Statement) {

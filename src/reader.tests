@@ -110,3 +110,5 @@ expect complaint("decree X, from A, on day 1, cancels X").starts_with(`5: no dec
 
 expect complaint("decree X, from A, on day 2\n a: b\ndecree Y, from A, on day 1, cancels X")
   == `7: no decree named "X" was issued before this one`
+
+expect complaint("confuse sea salt - silt") == "5: expected single words between dashes"
