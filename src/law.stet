@@ -1,0 +1,98 @@
+// What a town takes to be the law on one matter, given which of its decrees the town has heard.
+// The order in which it heard them makes no difference.
+import ./empire { Decree, Rank }
+
+// One clause of one decree.
+pub data Provision { decree: Rank, clause: Size }
+
+pub data Law {
+  stands: List<Bool>,                // For each decree, whether it's been heard and not canceled.
+  provisions: Map<Text, Provision>,  // The clause that's obeyed on each topic.
+}
+
+pub fn Law.of(decrees: [Decree], heard: [Bool]) -> Law {
+  require heard.size == decrees.size
+
+  // A town never obeys a decree that it hasn't heard.
+  claim every _, provision in result.provisions { heard.get(provision.decree) == true }
+
+  // Whatever older decrees it has heard, it obeys every topic of the newest from that decree.
+  claim if heard.find_last_where(is_heard => is_heard) is some(newest) {
+    every clause in decrees[newest].clauses {
+      result.provisions.get(clause.topic)?.decree == newest
+    }
+  }
+
+  stands = standing(decrees, heard)
+  Law { provisions: provisions(decrees, stands), stands }
+}
+
+fn standing(decrees: [Decree], heard: [Bool]) -> List<Bool> {
+  require heard.size == decrees.size
+  claim result.size == heard.size
+
+  // A decree that's been heard falls only to a newer one that cancels it, and that itself stands.
+  claim every rank in 0..heard.size {
+    result[rank] == (heard[rank] and not is_struck(decrees, result, rank, rank + 1))
+  }
+
+  var stands = copy heard
+  var struck = Set<Rank>()
+  for rank in reverse 0..decrees.size {
+    invariant every other: Rank { struck.has(other) == is_struck(decrees, stands, other, rank) }
+    invariant every done in rank..heard.size {
+      stands[done] == (heard[done] and not is_struck(decrees, stands, done, done + 1))
+    }
+
+    stands[rank] = heard[rank] and not struck.has(rank)
+    if stands[rank] { struck.extend(decrees[rank].strikes) }
+  }
+
+  stands
+}
+
+// Whether a decree is canceled by a standing one whose rank is `from` or more.
+spec fn is_struck(decrees: [Decree], stands: [Bool], rank: Rank, from: Int) -> Bool {
+  any newer, decree in decrees {
+    newer >= from and stands.get(newer) == true and decree.strikes.has(rank)
+  }
+}
+
+fn provisions(decrees: [Decree], stands: [Bool]) -> Map<Text, Provision> {
+  require stands.size == decrees.size
+  claim every topic, provision in result {
+    stands.get(provision.decree) == true
+      and decrees[provision.decree].clauses.get(provision.clause)?.topic == topic
+  }
+
+  // On no topic is an older decree obeyed in place of a newer one that stands.
+  claim every rank, decree in decrees {
+    if stands[rank] {
+      every clause in decree.clauses {
+        result.get(clause.topic) is some(obeyed) and obeyed.decree >= rank
+      }
+    }
+  }
+
+  var by_topic = Map<Text, Provision>()
+  for rank, decree in decrees {
+    if not stands[rank] { continue }
+    for at, clause in decree.clauses {
+      by_topic[clause.topic] = Provision { decree: rank, clause: at }
+    }
+  }
+
+  by_topic
+}
+
+// Returns the decrees that still count for something, oldest first. Towns only pass these on.
+pub fn Law.in_force(self, decrees: [Decree]) -> List<Rank> {
+  var ranks = @provisions.map((_, provision) => provision.decree)
+  for rank, decree in decrees {
+    if @stands[rank] and decree.purpose is :cancels(_) { ranks.push(rank) }
+  }
+
+  ranks.sort()
+  ranks.dedup()
+  ranks
+}
