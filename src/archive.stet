@@ -1,6 +1,7 @@
 // What one town keeps on one matter: the best copy of each decree that has reached it.
 import ./calendar { Day }
-import ./empire { Rank }
+import ./empire { Matter, Rank }
+import ./law { Law }
 import ./letter { Letter }
 
 pub type Archive { pub readonly copies: List<Letter?> }  // They're in order of rank.
@@ -16,6 +17,14 @@ pub fn Archive.new(decree_count: Size) -> Archive {
 }
 
 pub fn Archive.newest(self) -> Rank? { @copies.find_last_where(kept => kept is not none) }
+
+pub fn Archive.law(self, matter: Matter) -> Law {
+  Law.of(matter.decrees, @copies.map(kept => kept is not none))
+}
+
+pub fn Archive.copy_of(self, rank: Rank) -> read Letter {
+  @copies[rank] else panic("a town's law only names decrees that it has")
+}
 
 pub fn Archive.receive(edit self, letter: Letter) -> Verdict {
   require letter.decree < @copies.size

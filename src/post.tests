@@ -1,0 +1,162 @@
+import ./empire { Decree, Road }
+import ./reader
+import ./worlds
+
+// The model moves every rider a day at a time, and shares no logic with the code.
+data ModelLetter { decree: Rank, copied: List<(TownId, Int)> }
+data Rider { courier: Size, leg: Size = 0, progress: Int = 0, bag: List<ModelLetter> = [] }
+data Received { day: Int, letter: ModelLetter, courier: Int }
+
+type Model {
+  empire: read Empire,
+  decrees: [Decree],
+  received: SideTable<TownId, List<Received>>,
+  riders: List<Rider> = [],
+  sent: List<(Size, Leg, ModelLetter)> = [],
+}
+
+fn model(empire: Empire, last_day: Int) -> SideTable<TownId, List<Received>> {
+  decrees = empire.matters[0].decrees
+  var world = Model { empire, decrees, received: SideTable.filled(empire.towns, []) }
+  for rank, decree in decrees {
+    letter = ModelLetter { decree: rank, copied: [] }
+    world.received[decree.origin].push(Received { day: decree.day, letter, courier: -1 })
+  }
+
+  for day in 1..=last_day {
+    var riders = replace(edit world.riders, [])
+    for number, courier in empire.couriers {
+      plan = courier.schedule
+      if plan.first <= day <= (plan.last else day) and (day - plan.first) % plan.interval == 0 {
+        riders.push(Rider { courier: number })
+      }
+    }
+
+    for rider in take riders { world.advance(rider, day) }
+  }
+
+  world.received
+}
+
+fn is_closed(road: Road, day: Int) -> Bool {
+  road.closures.any(closure => {
+    in_year = if closure.repeats_after is some(year) { (day - 1) % year + 1 } else { day }
+    closure.first <= in_year <= closure.last
+  })
+}
+
+fn Model.advance(edit self, take rider: Rider, day: Int) {
+  courier = @empire.couriers[rider.courier]
+  leg = courier.legs.get(rider.leg) else return
+  road = @empire.roads[leg.road]
+  if not is_closed(road, day) {
+    if rider.progress == 0 { rider.bag = @fill_bag(rider.courier, leg, day) }
+    rider.progress += courier.speed
+  }
+
+  if rider.progress >= road.days * 100 {
+    for letter in rider.bag {
+      @received[leg.to].push(Received { day: day + 1, letter, courier: rider.courier })
+    }
+
+    rider = Rider { courier: rider.courier, leg: rider.leg + 1 }
+  }
+
+  @riders.push(rider)
+}
+
+fn Model.fill_bag(edit self, courier: Size, leg: Leg, day: Int) -> List<ModelLetter> {
+  here = in_order(@received[leg.from]).filter(got => got.day <= day).map(got => got.letter)
+  heard = here.map(letter => letter.decree)
+  errands = @empire.couriers[courier].errands
+  var bag = List<ModelLetter>()
+  for rank, decree in @decrees {
+    rivals = here.filter(letter => letter.decree == rank)
+    best = rivals.min_by(letter => letter.copied.size) else continue
+    if not counts(@decrees, heard, rank) or @sent.has((courier, leg, best)) { continue }
+    if best.copied.any(step => step.0 == leg.to) { continue }
+    if errands.size > 0 and not errands.has(decree.name) { continue }
+    @sent.push((courier, leg, best))
+    bag.push(ModelLetter { decree: rank, copied: best.copied + [(leg.from, day)] })
+  }
+
+  bag
+}
+
+fn stands(decrees: [Decree], heard: [Rank], rank: Rank) -> Bool {
+  not heard.any(other => decrees[other].strikes.has(rank) and stands(decrees, heard, other))
+}
+
+fn counts(decrees: [Decree], heard: [Rank], rank: Rank) -> Bool {
+  newer = heard.filter(other => other > rank and stands(decrees, heard, other))
+  replaced = newer.flat_map(other => decrees[other].clauses.map(clause => clause.topic))
+  has_a_clause_left = decrees[rank].clauses.any(clause => not replaced.has(clause.topic))
+  stands(decrees, heard, rank) and (decrees[rank].purpose is :cancels(_) or has_a_clause_left)
+}
+
+fn in_order(received: [Received]) -> List<Received> {
+  received.sorted_by(got => {
+    (from, left) = got.letter.copied.last() else (TownId(0), 0)
+    (got.day, got.letter.decree, got.letter.copied.size, left, got.courier, Int(from))
+  })
+}
+
+fn as_received(letter: Letter) -> Received {
+  copied = letter.copyings.map(copying => (copying.town, Int(copying.day)))
+  courier = if letter.journey is some(journey) { Int(journey.courier) } else { -1 }
+  Received { day: letter.day, letter: ModelLetter { decree: letter.decree, copied }, courier }
+}
+
+test "every town gets the same letters on the same days as in the model" (seed: u32) {
+  empire = reader.read(worlds.tangled(seed))
+  deliveries = carry(empire, empire.matters[0])
+  last_day = deliveries.items.flat_map(letters => letters.map(letter => letter.day)).max()
+    else panic("a decree was issued")
+
+  expected = model(empire, last_day + 60)
+  for town: TownId, _ in empire.towns {
+    expect deliveries[town].map(as_received) == in_order(expected[town])
+  }
+}
+
+test "each letter was copied from one that its sender had, and its garbles name their maker" (
+  seed: u32,
+) {
+  empire = reader.read(worlds.tangled(seed))
+  deliveries = carry(empire, empire.matters[0])
+  for letter in deliveries.items.flat_map(letters => letters) {
+    journey = letter.journey else continue
+    earlier = letter.copyings[..letter.copyings.size - 1]
+    expect deliveries[journey.leg.from].any(source => {
+      source.decree == letter.decree
+        and source.copyings == earlier
+        and source.day <= journey.leaves
+        and explains_garbles(source, letter, journey)
+    })
+  }
+}
+
+fn explains_garbles(source: Letter, letter: Letter, journey: Journey) -> Bool {
+  for at, garble in letter.garbles {
+    is_new = garble?.made.town == journey.leg.from and garble?.made.day == journey.leaves
+    if is_new and source.garbles[at] is not none { return false }
+    if not is_new and source.garbles[at] != garble { return false }
+  }
+
+  true
+}
+
+test "another town, courier and matter leave the story as it was" (seed: u32) {
+  text = worlds.tangled(seed)
+  before = reader.read(text)
+  after = reader.read("""
+    {text}
+    town New, garbles 90%
+    road T0 - New, takes 1 day
+    courier Extra, rides T0 - New, every day
+    decree Other, from New, on day 9
+      men: Send ten men.
+    """)
+
+  expect carry(after, after.matters[0]).items[..5] == carry(before, before.matters[0]).items
+}
