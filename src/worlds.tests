@@ -59,3 +59,27 @@ fn courier(number: Int, decree_count: Int, edit rng: random.Rng) -> Text {
   if rng.chance(0.2) { text += ", carries D{rng.below(decree_count)}" }
   text + "\n"
 }
+
+// The tax is snowed in on its way to Peak, and its repeal gets there first. Port gets a garbled
+// copy through Ford, and then a better one by barge. Nobody rides to Isle.
+pub const valley = """
+  empire The Valley, garbles 0%
+  town Aurel, in Crown
+  town Ford, in Crown, garbles 100%
+  town Port, in Coast
+  town Isle, in Coast
+  town Peak
+  road Aurel - Ford, takes 1 day
+  road Ford - Port, takes 1 day
+  road Aurel - Port, takes 5 days
+  road Aurel - Peak, takes 3 days
+  road Port - Peak, takes 2 days
+  closure Snow, on Aurel - Peak, from day 2, until day 20
+  courier Post, rides Aurel - Ford - Port, every day
+  courier Barge, sails Aurel - Port, on day 1
+  courier Mule, rides Aurel - Peak, on day 1, one way
+  courier Herald, rides Port - Peak, on day 12, one way
+  decree Tax, from Aurel, on day 1
+    rate: Send 3 eels.
+  decree Repeal, from Aurel, on day 10, cancels Tax
+  """

@@ -1,0 +1,106 @@
+// The diary of one town: each letter that reached it, and what it believed as a result.
+import /src/calendar { Day }
+import /src/empire { Empire, TownId }
+import /src/letter { Letter }
+import /src/story { Arrival, Belief, Story }
+import /src/travel { Journey }
+import ./wording
+
+pub fn write(empire: Empire, town: TownId) -> Text {
+  var entries =
+    empire.matters.flat_map(matter => entries_on(empire, Story.of(empire, matter), town))
+  entries.sort_by(entry => entry.day)
+
+  var text = "The diary of {town.name}\n"
+  if entries.is_empty() { text += "\nNo letter ever arrives.\n" }
+  for day in entries.chunks_by(entry => entry.day) {
+    text += "\nDay {wording.dated(empire, day[0].day)}\n"
+    for entry in day { text += entry.text }
+  }
+
+  text
+}
+
+data Entry { day: Day, text: Text }
+
+fn entries_on(empire: Empire, story: Story, town: TownId) -> List<Entry> {
+  var entries = List<Entry>()
+  var earlier: Belief? = none
+  arrivals = story.arrivals(town)
+  for together in arrivals.chunks_by(arrival => arrival.letter.day) {
+    day = together[0].letter.day
+    var text = together.map(arrival => describe_arrival(empire, story, arrival)).join("")
+    belief = story.belief_on(town, day) else panic("a letter has arrived")
+    if earlier != belief { text += describe_belief(empire, story, town, belief) }
+    earlier = belief
+    entries.push(Entry { day, text })
+  }
+
+  entries
+}
+
+fn describe_arrival(empire: Empire, story: Story, arrival: Arrival) -> Text {
+  letter = arrival.letter
+  title = story.title(letter.decree)
+  journey = letter.journey else return "  {title} is issued here.\n"
+  decree = story.matter.decrees[letter.decree]
+  age = (letter.day - decree.day).with_noun("day")
+  var text = "  {journey.courier.name} brings {title} from {journey.leg.from.name}, {age} old.\n"
+  if describe_delay(empire, journey) is some(delay) { text += "    {delay}\n" }
+  text += "    {describe_copyings(empire, letter)}\n"
+  for at, garble in letter.garbles {
+    slip = garble else continue
+    text += "    Garbled {wording.place_and_day(empire, slip.made)}, "
+    text += "in \"{decree.clauses[at].topic}\": {slip.text}\n"
+  }
+
+  if arrival.overtaken_by is some(newer) {
+    text += "    Old news: {story.name(newer)} got here first.\n"
+  }
+
+  text + describe_rivalry(arrival)
+}
+
+fn describe_delay(empire: Empire, journey: Journey) -> Text? {
+  var reasons = Set<Text>(), days = 0
+  for day in journey.leaves..journey.arrives {
+    closure = travel.closure_on(empire.roads[journey.leg.road], day) else continue
+    _ = reasons.add(closure.reason)
+    days += 1
+  }
+
+  if days == 0 { return none }
+  "Held up on the way for {days.with_noun("day")}: {reasons.keys().join(", ")}."
+}
+
+fn describe_copyings(empire: Empire, letter: Letter) -> Text {
+  steps = letter.copyings.map(copying => wording.place_and_day(empire, copying))
+  "Copied {times(letter.times_copied())}: {steps.join(", ")}."
+}
+
+fn describe_rivalry(arrival: Arrival) -> Text {
+  match arrival.verdict {
+    :first_copy => ""
+    :replaces(rival) => "    It replaces the town's copy, which was copied {times(rival)}.\n"
+    :loses_to(rival) if rival == arrival.letter.times_copied() =>
+      "    Set aside: the town's copy was copied as often, and came first.\n"
+    :loses_to(rival) => "    Set aside: the town's copy was copied only {times(rival)}.\n"
+  }
+}
+
+fn describe_belief(empire: Empire, story: Story, town: TownId, belief: Belief) -> Text {
+  if belief.readings.is_empty() {
+    return "  {town.name} now obeys no clause of {story.matter.name()}.\n"
+  }
+
+  lines = belief.readings.map(clause => "    {wording.reading(empire, story, clause)}\n")
+  "  {town.name} now believes:\n{lines.join("")}"
+}
+
+fn times(count: Int) -> Text {
+  match count {
+    1 => "once"
+    2 => "twice"
+    else => "{count} times"
+  }
+}

@@ -1,0 +1,66 @@
+// What happened on one matter, town by town. The map and all the reports are made from this.
+import ./archive { Archive, Verdict }
+import ./calendar { Day }
+import ./empire { Empire, Matter, Rank, TownId }
+import ./letter { Copying, Letter }
+import ./post { Deliveries }
+
+pub type Story { pub readonly matter: Matter, pub readonly deliveries: Deliveries }
+
+pub fn Story.of(empire: Empire, matter: Matter) -> Story {
+  Story { matter, deliveries: post.carry(empire, matter) }
+}
+
+pub fn Story.name(self, rank: Rank) -> Str { @matter.decrees[rank].name }
+
+// Returns a decree's name and what it does, as in "Salt Repeal (cancels Salt Tax)".
+pub fn Story.title(self, rank: Rank) -> Text {
+  match @matter.decrees[rank].purpose {
+    :founds => @name(rank)
+    :amends(other) => "{@name(rank)} (amends {@name(other)})"
+    :cancels(other) => "{@name(rank)} (cancels {@name(other)})"
+  }
+}
+
+pub data Belief { newest: Rank, readings: List<Reading> }
+
+// A clause that a town obeys, in the words of the town's own copy.
+pub data Reading { topic: Text, text: Text, decree: Rank, garbled: Copying? }
+
+// Returns what a town believes at the end of a day, or none if it hasn't heard anything.
+pub fn Story.belief_on(self, town: TownId, day: Day) -> Belief? {
+  @belief(Archive.on(day, @deliveries[town], @matter.decrees.size))
+}
+
+fn Story.belief(self, archive: Archive) -> Belief? {
+  newest = try archive.newest()
+  readings = archive.law(@matter).provisions.map((topic, provision) => {
+    garble = archive.copy_of(provision.decree).garbles[provision.clause]
+    text = garble?.text else @matter.decrees[provision.decree].clauses[provision.clause].text
+    Reading { topic, text, decree: provision.decree, garbled: garble?.made }
+  })
+
+  Belief { newest, readings }
+}
+
+pub data Arrival {
+  letter: read Letter,
+  verdict: Verdict,
+  overtaken_by: Rank?,  // If the letter is old news, the newer decree that got here first.
+}
+
+pub fn Story.arrivals(self, town: TownId) -> List<Arrival> {
+  var archive = Archive.new(@matter.decrees.size), arrivals = List<Arrival>()
+  for letter in @deliveries[town] {
+    var arrival = Arrival { letter, verdict: archive.receive(letter), overtaken_by: none }
+    if archive.newest() is some(newest) and newest > letter.decree {
+      // Another copy of a decree that the town still obeys is only a rival, and not old news.
+      is_obeyed = archive.law(@matter).in_force(@matter.decrees).has(letter.decree)
+      if arrival.verdict is :first_copy or not is_obeyed { arrival.overtaken_by = newest }
+    }
+
+    arrivals.push(arrival)
+  }
+
+  arrivals
+}
