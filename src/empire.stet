@@ -70,3 +70,12 @@ pub type Purpose = founds | amends(Rank) | cancels(Rank)
 pub data Clause { topic: Text, text: Text }
 
 pub fn Matter.name(self) -> Str { @decrees[0].name }
+
+pub data Province { name: Text?, towns: List<TownId> }
+
+// Returns the provinces in the file's order. Towns that are in none come as one with no name.
+pub fn Empire.provinces(self) -> List<Province> {
+  var members = Map<Text?, List<TownId>>()
+  for id: TownId, town in @towns { members.get_or_insert(town.province, []).push(id) }
+  members.map((name, towns) => Province { name, towns })
+}

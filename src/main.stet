@@ -3,9 +3,12 @@ import cli
 import io
 import system
 import unicode
+import ./calendar { Day }
 import ./empire { Empire, TownId }
 import ./reader
+import ./reports/beliefs
 import ./reports/diary
+import ./reports/garbles
 
 // Carries an empire's decrees by courier, and shows who has heard what.
 data Options {
@@ -17,6 +20,8 @@ data Options {
 
 type Command =
   | diary(file: cli.File, town: Text)  // list the letters that reach a town
+  | beliefs(file: cli.File, day: Day)  // say what each town believes at the end of a day
+  | garbles(file: cli.File)            // trace each garbled clause to its town and day
 
 type Seed = Int where it >= 0
 
@@ -33,6 +38,8 @@ fn run(options: Options) {
       empire = load(file, options)
       diary.write(empire, find_town(empire, town))
     }
+    :beliefs(file, day) => beliefs.write(load(file, options), day)
+    :garbles(file) => garbles.write(load(file, options))
   }
 
   io.save_or_print(options.out?.path(), add => add(output)) catch e {

@@ -64,6 +64,49 @@ test "a town that no courier visits hears nothing" with scenarios {
   expect_output("diary valley Isle", "The diary of Isle\n\nNo letter ever arrives.")
 }
 
+test "beliefs are listed by province, with the decrees that each town has yet to hear"
+    with scenarios {
+  expect_output(
+    "beliefs valley 11",
+    """
+      The Valley, at the end of day 11 (11 Spring)
+
+      On Tax
+        Crown
+          Aurel goes by Repeal (cancels Tax).
+          Ford goes by Repeal (cancels Tax).
+        Coast, which is divided
+          Port goes by Tax, and hasn't heard of Repeal.
+            rate: Send 3 eels. [Tax]
+          Isle has heard nothing.
+        In no province
+          Peak has heard nothing.
+      """,
+  )
+}
+
+test "a garble is traced to its town and day" with scenarios {
+  expect_output(
+    "garbles valley",
+    """
+      Tax, "rate": garbled at Ford on day 2 (2 Spring)
+        Issued as: Send 3 eels.
+        Copied as: Send 30 eels.
+        Reaches Port on day 3.
+        Port obeys it from day 3 until day 6.
+      """,
+  )
+}
+
+test "--seed changes the garbles, and the same seed repeats them" with scenarios {
+  with_tool(() => {
+    write_file("one", worlds.tangled(3))
+    write_file("other", worlds.tangled(3).replace("seed 3", "seed 4"))
+    expect run_command("garbles one") != run_command("garbles other")
+    expect run_command("garbles one --seed 4") == run_command("garbles other")
+  })
+}
+
 test "--out saves what would be printed, but never over the empire" with scenarios {
   with_tool(() => {
     expect run_command("diary valley Port -o saved") == CommandResult {}

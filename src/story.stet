@@ -43,6 +43,25 @@ fn Story.belief(self, archive: Archive) -> Belief? {
   Belief { newest, readings }
 }
 
+// A run of days on which a town's belief stays the same. `until` is the day on which it changes.
+pub data Spell { belief: Belief, from: Day, until: Day? = none }
+
+pub fn Story.spells(self, town: TownId) -> List<Spell> {
+  var archive = Archive.new(@matter.decrees.size), spells = List<Spell>()
+  for together in @deliveries[town].chunks_by(letter => letter.day) {
+    for letter in together { _ = archive.receive(letter) }
+    belief = @belief(archive) else panic("a letter has arrived")
+    if edit spells.last() is some(previous) {
+      if previous.belief == belief { continue }
+      previous.until = together[0].day
+    }
+
+    spells.push(Spell { belief, from: together[0].day })
+  }
+
+  spells
+}
+
 pub data Arrival {
   letter: read Letter,
   verdict: Verdict,
@@ -63,4 +82,8 @@ pub fn Story.arrivals(self, town: TownId) -> List<Arrival> {
   }
 
   arrivals
+}
+
+pub fn Story.first_heard(self, town: TownId, rank: Rank) -> Day? {
+  @deliveries[town].first_where(letter => letter.decree == rank)?.day
 }

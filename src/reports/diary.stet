@@ -24,19 +24,15 @@ pub fn write(empire: Empire, town: TownId) -> Text {
 data Entry { day: Day, text: Text }
 
 fn entries_on(empire: Empire, story: Story, town: TownId) -> List<Entry> {
-  var entries = List<Entry>()
-  var earlier: Belief? = none
-  arrivals = story.arrivals(town)
-  for together in arrivals.chunks_by(arrival => arrival.letter.day) {
-    day = together[0].letter.day
-    var text = together.map(arrival => describe_arrival(empire, story, arrival)).join("")
-    belief = story.belief_on(town, day) else panic("a letter has arrived")
-    if earlier != belief { text += describe_belief(empire, story, town, belief) }
-    earlier = belief
-    entries.push(Entry { day, text })
-  }
+  arrivals = story.arrivals(town).map(arrival => {
+    Entry { day: arrival.letter.day, text: describe_arrival(empire, story, arrival) }
+  })
 
-  entries
+  changes = story.spells(town).map(spell => {
+    Entry { day: spell.from, text: describe_belief(empire, story, town, spell.belief) }
+  })
+
+  arrivals + changes
 }
 
 fn describe_arrival(empire: Empire, story: Story, arrival: Arrival) -> Text {

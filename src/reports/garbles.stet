@@ -1,0 +1,83 @@
+// Each garbled clause: where and when it was miscopied, how far it spread and who obeyed it.
+import /src/empire { Empire, Rank, TownId }
+import /src/letter { Copying }
+import /src/story { Spell, Story }
+import ./wording
+
+data Slip { decree: Rank, topic: Text, text: Text, made: Copying }
+data Obedience { town: TownId, from: Int, until: Int? }
+
+data Spread {
+  true_text: Text,
+  reached: Map<TownId, Int> = Map(),  // The day on which each town first gets it.
+  obeyed: List<Obedience> = [],
+}
+
+pub fn write(empire: Empire) -> Text {
+  var accounts = List<(Int, Text)>()
+  for matter in empire.matters {
+    story = Story.of(empire, matter)
+    for slip, spread in trace_slips(empire, story) {
+      accounts.push((slip.made.day, describe(empire, story, slip, spread)))
+    }
+  }
+
+  if accounts.is_empty() { return "No clause is garbled.\n" }
+  accounts.sorted_by(((day, _)) => day).map(((_, text)) => text).join("\n")
+}
+
+fn trace_slips(empire: Empire, story: Story) -> Map<Slip, Spread> {
+  var spreads = Map<Slip, Spread>()
+  for town: TownId, _ in empire.towns {
+    for letter in story.deliveries[town] {
+      for at, clause in story.matter.decrees[letter.decree].clauses {
+        garble = letter.garbles[at] else continue
+        slip = Slip {
+          decree: letter.decree,
+          topic: clause.topic,
+          text: garble.text,
+          made: garble.made,
+        }
+
+        edit spread = spreads.get_or_insert(slip, Spread { true_text: clause.text })
+        if not spread.reached.has(town) { spread.reached[town] = letter.day }
+      }
+    }
+
+    for spell in story.spells(town) {
+      for clause in spell.belief.readings {
+        made = clause.garbled else continue
+        slip = Slip { decree: clause.decree, topic: clause.topic, text: clause.text, made }
+        edit spread = spreads.get(slip) else panic("a town only obeys what has reached it")
+        spread.add_spell(town, spell)
+      }
+    }
+  }
+
+  spreads
+}
+
+// A town can go on obeying one garbled clause while its other beliefs change.
+fn Spread.add_spell(edit self, town: TownId, spell: Spell) {
+  if edit @obeyed.last() is some(last) and last.town == town and last.until == spell.from {
+    last.until = spell.until
+  } else {
+    @obeyed.push(Obedience { town, from: spell.from, until: spell.until })
+  }
+}
+
+fn describe(empire: Empire, story: Story, slip: Slip, spread: Spread) -> Text {
+  var text = "{story.name(slip.decree)}, \"{slip.topic}\": "
+  text += "garbled at {slip.made.town.name} on day {wording.dated(empire, slip.made.day)}\n"
+  text += "  Issued as: {spread.true_text}\n  Copied as: {slip.text}\n"
+
+  reached = spread.reached.entry_list().sorted_by(entry => entry.value)
+  text += "  Reaches {reached.map(entry => "{entry.key.name} on day {entry.value}").join(", ")}.\n"
+  if spread.obeyed.is_empty() { text += "  Nobody obeys it.\n" }
+  for spell in spread.obeyed.sorted_by(spell => spell.from) {
+    ending = if spell.until is some(day) { " until day {day}" } else { ", and is never put right" }
+    text += "  {spell.town.name} obeys it from day {spell.from}{ending}.\n"
+  }
+
+  text
+}
