@@ -9,6 +9,7 @@ import ./reader
 import ./reports/beliefs
 import ./reports/diary
 import ./reports/garbles
+import ./reports/news
 
 // Carries an empire's decrees by courier, and shows who has heard what.
 data Options {
@@ -21,6 +22,7 @@ data Options {
 type Command =
   | diary(file: cli.File, town: Text)  // list the letters that reach a town
   | beliefs(file: cli.File, day: Day)  // say what each town believes at the end of a day
+  | news(file: cli.File)               // say who hears each decree first, last, too late or never
   | garbles(file: cli.File)            // trace each garbled clause to its town and day
 
 type Seed = Int where it >= 0
@@ -39,6 +41,7 @@ fn run(options: Options) {
       diary.write(empire, find_town(empire, town))
     }
     :beliefs(file, day) => beliefs.write(load(file, options), day)
+    :news(file) => news.write(load(file, options))
     :garbles(file) => garbles.write(load(file, options))
   }
 

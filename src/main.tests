@@ -85,6 +85,28 @@ test "beliefs are listed by province, with the decrees that each town has yet to
   )
 }
 
+test "the news says who hears last, too late or never" with scenarios {
+  expect_output(
+    "news valley",
+    """
+      Tax, issued at Aurel on day 1 (1 Spring)
+        Ford  day 2     1 day old
+        Port  day 3    2 days old
+        Peak  day 23  22 days old
+        Last to hear: Peak, on day 23.
+        Never heard in: Isle.
+        Old news at Peak on day 23: Repeal got there first.
+
+      Repeal (cancels Tax), issued at Aurel on day 10 (10 Spring)
+        Ford  day 11   1 day old
+        Port  day 12  2 days old
+        Peak  day 14  4 days old
+        Last to hear: Peak, on day 14.
+        Never heard in: Isle.
+      """,
+  )
+}
+
 test "a garble is traced to its town and day" with scenarios {
   expect_output(
     "garbles valley",

@@ -87,3 +87,26 @@ pub fn Story.arrivals(self, town: TownId) -> List<Arrival> {
 pub fn Story.first_heard(self, town: TownId, rank: Rank) -> Day? {
   @deliveries[town].first_where(letter => letter.decree == rank)?.day
 }
+
+// How one decree spread. `heard` is in order of day, and so begins with the town that issued it.
+pub data Reach { heard: List<(TownId, Day)> = [], unheard: List<TownId> = [] }
+
+pub fn Story.reach(self, rank: Rank) -> Reach {
+  var reach = Reach {}
+  for at in 0..@deliveries.items.size {
+    town = TownId(at)
+    match @first_heard(town, rank) {
+      some(day) => reach.heard.push((town, day))
+      none => reach.unheard.push(town)
+    }
+  }
+
+  reach.heard.sort_by(((_, day)) => day)
+  reach
+}
+
+// Returns the towns that share the last day, and that day.
+pub fn Reach.last_to_hear(self) -> (List<TownId>, Day) {
+  (_, last_day) = @heard.last() else panic("a decree is heard where it's issued")
+  (@heard.filter(((_, day)) => day == last_day).map(((town, _)) => town), last_day)
+}
