@@ -1,0 +1,33 @@
+import /src/reader
+import /src/worlds
+
+fn laid_out(text: Str) -> List<Point> { Layout.of(reader.read(text)).towns.items }
+
+test "given positions keep their shape, at any scale" {
+  far = each(2, 1_000_000)
+  towns = laid_out("town A, at 0 0\ntown B, at {far} 0\ntown C, at 0 {far / 2}")
+  expect towns[0].y == towns[1].y and towns[0].x == towns[2].x
+  expect ((towns[1].x - towns[0].x) / (towns[2].y - towns[0].y) - 2.0).abs() < 0.001
+  expect towns[1].x > towns[0].x
+}
+
+test "without positions, a longer road is drawn longer" {
+  towns = laid_out("town A\ntown B\ntown C\nroad A - B, takes 1 day\nroad B - C, takes 9 days")
+  expect (towns[2] - towns[1]).length() > 2.0 * (towns[1] - towns[0]).length()
+}
+
+fn expect_apart_and_on_the_map(text: Str) {
+  towns = laid_out(text)
+  for at, town in towns {
+    expect 0.0 < town.x < width and 0.0 < town.y < height
+    expect towns[..at].all(other => (other - town).length() > 20.0)
+  }
+}
+
+test "towns are on the map, and apart" (seed: u32) {
+  expect_apart_and_on_the_map(worlds.tangled(seed))
+}
+
+test "so are towns that have no roads" {
+  expect_apart_and_on_the_map(each("town A", "town A\ntown B\ntown C", worlds.valley))
+}
