@@ -5,6 +5,7 @@ import system
 import unicode
 import ./calendar { Day }
 import ./empire { Empire, TownId }
+import ./map/atlas
 import ./reader
 import ./reports/beliefs
 import ./reports/diary
@@ -20,22 +21,35 @@ data Options {
 }
 
 type Command =
+  | map(file: cli.File, MapOptions)    // draw an animated SVG map, colored by belief
   | diary(file: cli.File, town: Text)  // list the letters that reach a town
   | beliefs(file: cli.File, day: Day)  // say what each town believes at the end of a day
   | news(file: cli.File)               // say who hears each decree first, last, too late or never
   | garbles(file: cli.File)            // trace each garbled clause to its town and day
 
+data MapOptions {
+  day: Day?,          // draw a still picture of this day
+  seconds: Seconds?,  // how long the animation takes
+} where day is none or seconds is none, "a still picture has no --seconds"
+
+type Seconds = Int where it >= 1
 type Seed = Int where it >= 0
 
 Options is cli.Cli {
   about as "--about DECREE", out as "-o --out", command as "COMMAND"
 }
 
+MapOptions is cli.Cli
+
 // The ways that a run can fail. Each one holds the message for the user.
 type Failure = bad_empire(Text) | bad_request(Text) | write_failed(Text)
 
 fn run(options: Options) {
   output = match options.command {
+    :map(file, map) => {
+      timing: atlas.Timing = if map.day is some(day) { :still(day) } else { :animated(map.seconds) }
+      atlas.draw(load(file, options), timing)
+    }
     :diary(file, town) => {
       empire = load(file, options)
       diary.write(empire, find_town(empire, town))

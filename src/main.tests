@@ -129,6 +129,16 @@ test "--seed changes the garbles, and the same seed repeats them" with scenarios
   })
 }
 
+test "a map is animated, unless it's of one day" with scenarios {
+  with_tool(() => {
+    expect run_command("map valley --seconds 45").stdout.contains("dur='45s'")
+    still = run_command("map valley --day 4").stdout
+    expect still.contains(">Day 4<") and not still.contains("<animate")
+    expect run_command("map valley --day 4 --seconds 45").exit_code == 2
+    expect run_command("map valley --day 0").exit_code == 2
+  })
+}
+
 test "--out saves what would be printed, but never over the empire" with scenarios {
   with_tool(() => {
     expect run_command("diary valley Port -o saved") == CommandResult {}

@@ -23,7 +23,8 @@ internal fn coasts(empire: Empire, places: Layout) -> List<List<Point>> {
     }
   }
 
-  outlines
+  // A lake or an island of only a node or two would look like a speck of dirt.
+  outlines.filter(outline => outline.size > 8)
 }
 
 // Returns each node's height above the sea. The outermost nodes are all under water, so every shore

@@ -1,0 +1,136 @@
+// Puts the picture together: a sheet for each matter, one below the other.
+import markup
+import vectors { vec2 }
+import /src/calendar { Day }
+import /src/empire { Empire, TownId }
+import /src/story { Story }
+import ./layout { Layout }
+import ./reel { Reel }
+import ./scenery
+import ./sheet { Sheet }
+import ./svg
+import ./symbols
+
+const margin = 20.0
+const header_height = 72.0
+const page_width = layout.width + 2.0 * margin
+
+// A longer story's date skips days, since they'd go by too fast to read.
+const max_dates = 1000
+
+pub type Timing = animated(seconds: Int?) | still(Day)
+
+pub fn draw(empire: Empire, timing: Timing) -> Text {
+  places = Layout.of(empire)
+  var sheets = List<Html>(), page_height = 0.0
+  for matter in empire.matters {
+    story = Story.of(empire, matter)
+    (drawing, height) = draw_sheet(Sheet { empire, places, reel: reel_for(story, timing), story })
+    sheets.push(svg.placed(vec2(margin, page_height), 1.0, drawing))
+    page_height += height
+  }
+
+  if empire.matters.is_empty() {
+    quiet: Html = "{heading(empire, "No decree is issued")}{framed(draw_towns(empire, places, []))}"
+    sheets.push(svg.placed(vec2(margin, 0.0), 1.0, quiet))
+    page_height = header_height + layout.height + margin
+  }
+
+  picture: Html = """
+    <svg xmlns='http://www.w3.org/2000/svg' viewBox='0 0 {page_width} {svg.number(page_height)}'
+    font-family='Georgia, Liberation Serif, serif'>
+    <title>{empire.name}</title>
+    <defs>{scenery.definitions(empire, places)}</defs>
+    <g fill='{svg.paper}'>{svg.rectangle(0.0, 0.0, page_width, page_height)}</g>
+    {sheets}</svg>
+    """
+  picture.xml() + "\n"
+}
+
+fn reel_for(story: Story, timing: Timing) -> Reel {
+  first = story.matter.decrees[0].day
+  last = story.deliveries.items.filter_map(letters => letters.last()?.day).max()
+    else panic("a decree is delivered where it's issued")
+  match timing {
+    :still(day) => Reel {
+      first: min(first, day),
+      last: max(last, day),
+      still_day: day,
+      seconds: none,
+    }
+    :animated(seconds) => {
+      // Three days a second is easy to follow.
+      usual = ((last - first) / 3).clamp(10, 90)
+      Reel { first, last, still_day: (first + last) / 2, seconds: seconds else usual }
+    }
+  }
+}
+
+// Returns the drawing and its height.
+fn draw_sheet(sheet: Sheet) -> (Html, F64) {
+  origins = sheet.story.matter.decrees.map(decree => decree.origin)
+  map = framed(draw_towns(sheet.empire, sheet.places, origins), colors: draw_beliefs(sheet))
+  title = heading(sheet.empire, "Who has heard what of {sheet.story.matter.name()}")
+  ("{title}{draw_dates(sheet)}{map}", header_height + layout.height + margin)
+}
+
+fn heading(empire: Empire, subtitle: Str) -> Html {
+  title = svg.text(0.0, 38.0, 26, svg.shortened(empire.name, 26, 740))
+  "{title}{svg.text(0.0, 60.0, 15, svg.shortened(subtitle, 15, 740), svg.faded_ink)}"
+}
+
+fn framed(marks: Html, colors: Html = "") -> Html {
+  """
+    <g transform='translate(0,{header_height})'><g clip-path='url(#frame)'>
+    <use href='#ground'/><g clip-path='url(#land)'>{colors}</g><use href='#lines'/>
+    {marks}</g>
+    <g fill='none' stroke='{svg.ink}'>{svg.rectangle(0.0, 0.0, layout.width, layout.height)}</g></g>
+    """
+}
+
+fn draw_towns(empire: Empire, places: Layout, origins: [TownId]) -> Html {
+  var marks = List<Html>()
+  for town: TownId, _ in empire.towns {
+    marks.push(
+      svg.placed(places.towns[town], places.symbol_scale(), symbols.town(origins.has(town)))
+    )
+  }
+
+  "{marks}<use href='#names'/>"
+}
+
+fn draw_beliefs(sheet: Sheet) -> Html {
+  var patches = List<Html>()
+  for town: TownId, _ in sheet.empire.towns {
+    district: Html = "<use href='#district{Int(town)}'/>"
+    for spell in sheet.story.spells(town) {
+      patches.push(
+        sheet.reel.during(spell.from, spell.until, symbols.painted(district, spell.belief))
+      )
+    }
+  }
+
+  "{patches}"
+}
+
+fn draw_dates(sheet: Sheet) -> Html {
+  reel = sheet.reel
+  if reel.seconds is none { return draw_date(sheet.empire, reel.still_day) }
+
+  var days: List<Day> = [reel.still_day, reel.last]
+  for day in reel.first..reel.last by reel.day_count().ceil_div(max_dates) { days.push(day) }
+  days.sort()
+  days.dedup()
+
+  var dates = List<Html>()
+  for at, day in days {
+    dates.push(reel.during(day, days.get(at + 1), draw_date(sheet.empire, day)))
+  }
+
+  "{dates}"
+}
+
+fn draw_date(empire: Empire, day: Day) -> Html {
+  date = svg.text(layout.width, 60.0, 15, empire.calendar.describe(day), svg.faded_ink)
+  "<g text-anchor='end'>{svg.text(layout.width, 38.0, 26, "Day {day}")}{date}</g>"
+}

@@ -1,0 +1,24 @@
+import /src/reader
+import /src/worlds
+
+// Returns how Port's district is painted.
+fn port_on(day: Day) -> Text {
+  picture = draw(reader.read(worlds.valley), :still(day))
+  fills = [("tax", "#e9ae4f"), ("repeal", "#8dbb84"), ("garbled", "url(#garbled)")]
+  fills
+    .filter(((_, fill)) => picture.contains("<g fill='{fill}'><use href='#district2'/>"))
+    .map(((name, _)) => name)
+    .join(" ")
+}
+
+expect port_on(2) == ""
+expect port_on(3) == "tax garbled"
+expect port_on(6) == "tax"
+expect port_on(12) == "repeal"
+expect port_on(Int.max_value()) == "repeal"
+
+test "names can't break the picture, and an empire with no decrees still has a map" {
+  picture = draw(reader.read("empire <script>\ntown A&B, in </svg>"), :animated(none))
+  expect picture.contains(">A&amp;B<") and not picture.contains("<script")
+  expect picture.lower_ascii().count("</svg>") == 1
+}

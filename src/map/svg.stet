@@ -1,0 +1,36 @@
+// Small pieces of SVG.
+import markup
+import unicode
+import ./layout { Point }
+
+internal const ink = "#3a2e22"
+internal const faded_ink = "#75664f"
+internal const paper = "#f7efdc"
+
+internal fn number(value: F64) -> Text { value.to_fixed(1).trim_suffix(".0") }
+
+internal fn pair(point: Point) -> Text { "{number(point.x)},{number(point.y)}" }
+
+internal fn path(points: [Point]) -> Text { "M{points.map(pair).join(" ")}" }
+
+// Moves a symbol that's drawn around the origin.
+internal fn placed(point: Point, scale: F64, symbol: Html) -> Html {
+  "<g transform='translate({pair(point)}) scale({scale.to_fixed(2)})'>{symbol}</g>\n"
+}
+
+internal fn text(x: F64, y: F64, size: Int, words: Str, color: Str = ink) -> Html {
+  "<text x='{number(x)}' y='{number(y)}' font-size='{size}' fill='{color}'>{words}</text>\n"
+}
+
+internal fn rectangle(x: F64, y: F64, width: F64, height: F64) -> Html {
+  "<rect x='{number(x)}' y='{number(y)}' width='{number(width)}' height='{number(height)}'/>"
+}
+
+// This is an estimate, since the viewer chooses the font.
+internal fn text_width(words: Str, size: Int) -> F64 {
+  0.52 * F64(size * unicode.display_width(words))
+}
+
+internal fn shortened(words: Str, size: Int, width: Int) -> Text {
+  unicode.truncate(words, width * 100 / (52 * size))
+}
