@@ -11,6 +11,13 @@ pub fn Story.of(empire: Empire, matter: Matter) -> Story {
   Story { matter, deliveries: post.carry(empire, matter) }
 }
 
+pub fn Story.first_day(self) -> Day { @matter.decrees[0].day }
+
+pub fn Story.last_day(self) -> Day {
+  @deliveries.items.filter_map(letters => letters.last()?.day).max()
+    else panic("a decree is delivered where it's issued")
+}
+
 pub fn Story.name(self, rank: Rank) -> Str { @matter.decrees[rank].name }
 
 // Returns a decree's name and what it does, as in "Salt Repeal (cancels Salt Tax)".

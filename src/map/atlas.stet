@@ -10,6 +10,7 @@ import ./scenery
 import ./sheet { Sheet }
 import ./svg
 import ./symbols
+import ./traffic
 
 const margin = 20.0
 const header_height = 72.0
@@ -48,19 +49,11 @@ pub fn draw(empire: Empire, timing: Timing) -> Text {
 }
 
 fn reel_for(story: Story, timing: Timing) -> Reel {
-  first = story.matter.decrees[0].day
-  last = story.deliveries.items.filter_map(letters => letters.last()?.day).max()
-    else panic("a decree is delivered where it's issued")
   match timing {
-    :still(day) => Reel {
-      first: min(first, day),
-      last: max(last, day),
-      still_day: day,
-      seconds: none,
-    }
+    :still(day) => Reel { first: day, last: day, still_day: day, seconds: none }
     :animated(seconds) => {
-      // Three days a second is easy to follow.
-      usual = ((last - first) / 3).clamp(10, 90)
+      (first, last) = (story.first_day(), story.last_day())
+      usual = ((last - first) / 3).clamp(10, 90)  // Three days a second is easy to follow.
       Reel { first, last, still_day: (first + last) / 2, seconds: seconds else usual }
     }
   }
@@ -69,7 +62,9 @@ fn reel_for(story: Story, timing: Timing) -> Reel {
 // Returns the drawing and its height.
 fn draw_sheet(sheet: Sheet) -> (Html, F64) {
   origins = sheet.story.matter.decrees.map(decree => decree.origin)
-  map = framed(draw_towns(sheet.empire, sheet.places, origins), colors: draw_beliefs(sheet))
+  towns = draw_towns(sheet.empire, sheet.places, origins)
+  marks: Html = "{traffic.draw_closures(sheet)}{towns}{traffic.draw_couriers(sheet)}"
+  map = framed(marks, colors: draw_beliefs(sheet))
   title = heading(sheet.empire, "Who has heard what of {sheet.story.matter.name()}")
   ("{title}{draw_dates(sheet)}{map}", header_height + layout.height + margin)
 }

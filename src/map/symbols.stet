@@ -2,9 +2,11 @@
 import markup
 import /src/empire { Rank }
 import /src/story { Belief }
+import ./layout { Point }
 import ./svg
 
 internal const unheard_color = "#ece2c6"
+internal const alarm = "#a3241c"
 
 const palette: List<Text> = [
   "#e9ae4f", "#8dbb84", "#a195d0", "#e28b7b", "#5fb0b7", "#d993bd", "#b9bd58", "#7b9fd9",
@@ -36,6 +38,33 @@ internal fn town(issues_decrees: Bool) -> Html {
   """
     <path d='M-8,7v-14h3.6v3h2.6v-3h3.6v3h2.6v-3h3.6v14h-5.5v-4a2.5,2.5 0 0 0 -5,0v4z'
     fill='{svg.ink}' stroke='{svg.paper}'/>
+    """
+}
+
+internal fn envelope(rank: Rank, is_garbled: Bool) -> Html {
+  stain: Html = if is_garbled {
+    "<g transform='translate(5,3) scale(.75)'>{blot()}</g>"
+  } else {
+    ""
+  }
+
+  """
+    <rect x='-11' y='-8' width='22' height='16' rx='2.5' fill='#fffdf6'/>
+    <path d='M-9,-6h18v12h-18zl9,7l9,-7' fill='{color(rank)}' stroke='{svg.ink}'/>{stain}
+    """
+}
+
+internal fn blot() -> Html {
+  """
+    <path fill='#1e1a2e' d='M-4,-2q-4,-6 2,-2q2,-6 4,0q7,-3 2,3q7,3 0,4q1,7 -4,2q-5,5 -4,-2q-7,-2 0,-5z'/>
+    """
+}
+
+internal fn closed_road(from: Point, to: Point, scale: F64) -> Html {
+  line = svg.path([from, to])
+  """
+    <g stroke-width='{svg.number(4.0 * scale)}'><path d='{line}' stroke='#fffdf6'/>
+    <path d='{line}' stroke='{alarm}' stroke-dasharray='5 5'/></g>
     """
 }
 

@@ -1,0 +1,87 @@
+// What happens on the roads: letters on their way, and closures.
+import markup
+import vectors { vec2 }
+import /src/calendar { Day }
+import /src/empire { Road }
+import /src/letter { Letter }
+import /src/travel { Journey }
+import ./layout { Point }
+import ./sheet { Sheet }
+import ./symbols
+
+internal fn draw_couriers(sheet: Sheet) -> Html {
+  var bags = Map<Journey, List<Letter>>()
+  for letters in sheet.story.deliveries.items {
+    for letter in letters {
+      if letter.journey is some(journey) { bags.get_or_insert(journey, []).push(letter) }
+    }
+  }
+
+  couriers = bags.map((journey, bag) => {
+    moving = sheet.reel.moving(stops(sheet, journey), draw_bag(sheet, journey, bag))
+    sheet.reel.during(journey.leaves, journey.arrives, moving)
+  })
+
+  "{couriers}"
+}
+
+fn draw_bag(sheet: Sheet, journey: Journey, bag: [Letter]) -> Html {
+  var envelopes = List<Html>()
+  for at, letter in bag {
+    offset = vec2(5.0, -5.0).scale(F64(at) * sheet.places.symbol_scale())
+    envelopes.push(sheet.place(offset, symbols.envelope(letter.decree, letter.is_garbled())))
+  }
+
+  contents = bag.map(letter => sheet.story.name(letter.decree)).join(", ")
+  "<title>{sheet.empire.couriers[journey.courier].name}: {contents}</title>{envelopes}"
+}
+
+// Returns where a courier is on each day that he starts or stops moving.
+fn stops(sheet: Sheet, journey: Journey) -> List<(Int, Point)> {
+  var progress: List<(Int, Int)> = [(journey.leaves, 0)]
+  var days_lost = 0
+  for halt in halts(sheet.empire.roads[journey.leg.road], journey.leaves, journey.arrives - 1) {
+    ridden = halt.first - journey.leaves - days_lost
+    progress += [(halt.first, ridden), (halt.last + 1, ridden)]
+    days_lost += halt.last + 1 - halt.first
+  }
+
+  total = journey.arrives - journey.leaves - days_lost
+  progress.push((journey.arrives, total))
+  (from, to) = (sheet.places.towns[journey.leg.from], sheet.places.towns[journey.leg.to])
+  progress.map(((day, ridden)) => (day, from.mix(to, F64(ridden) / F64(total))))
+}
+
+// A run of days on which a road is closed for one reason.
+data Halt { reason: Text, first: Int, last: Int }
+
+fn halts(road: Road, first: Day, last: Day) -> List<Halt> {
+  var found = List<Halt>()
+  if road.closures.is_empty() { return found }
+  for day in first..=last {
+    closure = travel.closure_on(road, day) else continue
+    if edit found.last() is some(halt) and halt.last == day - 1 and halt.reason == closure.reason {
+      halt.last = day
+    } else {
+      found.push(Halt { reason: closure.reason, first: day, last: day })
+    }
+  }
+
+  found
+}
+
+internal fn draw_closures(sheet: Sheet) -> Html {
+  reel = sheet.reel
+  var barriers = List<Html>()
+  for road in sheet.empire.roads {
+    (from, to) = (sheet.places.towns[road.ends.0], sheet.places.towns[road.ends.1])
+    line = symbols.closed_road(from, to, sheet.places.symbol_scale())
+    for halt in halts(road, reel.first, reel.last) {
+      reason = sheet.place(from.mix(to, 0.5), symbols.label(halt.reason, -12.0, 12, symbols.alarm))
+      until = if halt.last < reel.last { halt.last + 1 } else { none }
+      barriers.push(reel.during(halt.first, until, "{line}<g font-style='italic'>{reason}</g>"))
+    }
+  }
+
+  "{barriers}"
+}
