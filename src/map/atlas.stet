@@ -4,6 +4,7 @@ import vectors { vec2 }
 import /src/calendar { Day }
 import /src/empire { Empire, TownId }
 import /src/story { Story }
+import ./events
 import ./layout { Layout }
 import ./reel { Reel }
 import ./scenery
@@ -63,15 +64,28 @@ fn reel_for(story: Story, timing: Timing) -> Reel {
 fn draw_sheet(sheet: Sheet) -> (Html, F64) {
   origins = sheet.story.matter.decrees.map(decree => decree.origin)
   towns = draw_towns(sheet.empire, sheet.places, origins)
-  marks: Html = "{traffic.draw_closures(sheet)}{towns}{traffic.draw_couriers(sheet)}"
-  map = framed(marks, colors: draw_beliefs(sheet))
-  title = heading(sheet.empire, "Who has heard what of {sheet.story.matter.name()}")
-  ("{title}{draw_dates(sheet)}{map}", header_height + layout.height + margin)
+  moments = events.find(sheet.empire, sheet.story)
+  layers: List<Html> = [
+    traffic.draw_closures(sheet),
+    events.draw_marks(sheet, moments),
+    towns,
+    traffic.draw_couriers(sheet),
+  ]
+
+  map_bottom = header_height + layout.height
+  parts: List<Html> = [
+    heading(sheet.empire, "Who has heard what of {sheet.story.matter.name()}"),
+    draw_dates(sheet),
+    framed("{layers}", colors: draw_beliefs(sheet)),
+    svg.placed(vec2(0.0, map_bottom + 4.0), 1.0, events.draw_headlines(sheet, moments)),
+  ]
+
+  ("{parts}", map_bottom + events.headlines_height + margin)
 }
 
 fn heading(empire: Empire, subtitle: Str) -> Html {
-  title = svg.text(0.0, 38.0, 26, svg.shortened(empire.name, 26, 740))
-  "{title}{svg.text(0.0, 60.0, 15, svg.shortened(subtitle, 15, 740), svg.faded_ink)}"
+  title = svg.text(0.0, 38.0, 26, svg.shortened(empire.name, 26, 740.0))
+  "{title}{svg.text(0.0, 60.0, 15, svg.shortened(subtitle, 15, 740.0), svg.faded_ink)}"
 }
 
 fn framed(marks: Html, colors: Html = "") -> Html {

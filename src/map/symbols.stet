@@ -60,6 +60,20 @@ internal fn blot() -> Html {
     """
 }
 
+internal fn hourglass() -> Html {
+  """
+    <path d='M-5,-7h10v2l-4,5l4,5v2h-10v-2l4,-5l-4,-5z' fill='{alarm}' stroke='#fffdf6'
+    stroke-width='2.5' paint-order='stroke'/>
+    """
+}
+
+internal fn ring(ink: Str) -> Html {
+  """
+    <g fill='none' stroke='{ink}'><circle r='20' stroke-width='2' opacity='.7'/>
+    <circle r='28' opacity='.5'/></g>
+    """
+}
+
 internal fn closed_road(from: Point, to: Point, scale: F64) -> Html {
   line = svg.path([from, to])
   """
