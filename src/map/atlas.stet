@@ -9,13 +9,14 @@ import ./layout { Layout }
 import ./reel { Reel }
 import ./scenery
 import ./sheet { Sheet }
+import ./sidebar
 import ./svg
 import ./symbols
 import ./traffic
 
 const margin = 20.0
 const header_height = 72.0
-const page_width = layout.width + 2.0 * margin
+const page_width = layout.width + sidebar.width + 3.0 * margin
 
 // A longer story's date skips days, since they'd go by too fast to read.
 const max_dates = 1000
@@ -72,15 +73,17 @@ fn draw_sheet(sheet: Sheet) -> (Html, F64) {
     traffic.draw_couriers(sheet),
   ]
 
+  column = sidebar.draw(sheet, moments)
   map_bottom = header_height + layout.height
   parts: List<Html> = [
     heading(sheet.empire, "Who has heard what of {sheet.story.matter.name()}"),
     draw_dates(sheet),
     framed("{layers}", colors: draw_beliefs(sheet)),
     svg.placed(vec2(0.0, map_bottom + 4.0), 1.0, events.draw_headlines(sheet, moments)),
+    svg.placed(vec2(layout.width + margin, margin), 1.0, "{column.parts}"),
   ]
 
-  ("{parts}", map_bottom + events.headlines_height + margin)
+  ("{parts}", max(map_bottom + events.headlines_height, margin + column.height) + margin)
 }
 
 fn heading(empire: Empire, subtitle: Str) -> Html {

@@ -17,6 +17,15 @@ expect port_on(6) == "tax"
 expect port_on(12) == "repeal"
 expect port_on(Int.max_value()) == "repeal"
 
+test "the timeline has a bar for each belief, as long as the days on which it was held" {
+  picture = draw(reader.read(worlds.valley), :animated(none))
+
+  // Port obeys the garble on days 3 to 5 of 23, and the bars run from 96 to 380.
+  (_, some(bar)) = picture.cut_text("<g fill='url(#garbled)'><rect ") else panic("there's no bar")
+  expect bar.starts_with("x='120.7'") and bar.words().get(2) == "width='37'"
+  expect picture.contains(">COAST<") and picture.contains(">“Send 3 eels.”<")
+}
+
 test "names can't break the picture, and an empire with no decrees still has a map" {
   picture = draw(reader.read("empire <script>\ntown A&B, in </svg>"), :animated(none))
   expect picture.contains(">A&amp;B<") and not picture.contains("<script")

@@ -52,10 +52,10 @@ fn position_at_midday(stops: [(Int, Point)], day: Day) -> Point {
 
 internal fn Reel.day_count(self) -> Int { @last - @first + 1 }
 
-// The fraction of the story that has passed when a day begins.
-internal fn Reel.progress(self, day: Int) -> F64 { F64(day - @first) / F64(@day_count()) }
-
-fn Reel.time(self, day: Int) -> F64 { @progress(day) * (1.0 - closing_pause) }
+// The fraction of the loop that has passed when a day begins.
+fn Reel.time(self, day: Int) -> F64 {
+  F64(day - @first) / F64(@day_count()) * (1.0 - closing_pause)
+}
 
 data Keyframe { time: F64, value: Value }
 type Value = hidden | shown | at(Point)
