@@ -26,9 +26,10 @@ pub type Timing = animated(seconds: Int?) | still(Day)
 pub fn draw(empire: Empire, timing: Timing) -> Text {
   places = Layout.of(empire)
   var sheets = List<Html>(), page_height = 0.0
-  for matter in empire.matters {
-    story = Story.of(empire, matter)
-    (drawing, height) = draw_sheet(Sheet { empire, places, reel: reel_for(story, timing), story })
+  stories = empire.matters.map(matter => Story.of(empire, matter))
+  reel = reel_for(stories, timing)
+  for story in take stories {
+    (drawing, height) = draw_sheet(Sheet { empire, places, story, reel })
     sheets.push(svg.placed(vec2(margin, page_height), 1.0, drawing))
     page_height += height
   }
@@ -50,11 +51,13 @@ pub fn draw(empire: Empire, timing: Timing) -> Text {
   picture.xml() + "\n"
 }
 
-fn reel_for(story: Story, timing: Timing) -> Reel {
+// All the sheets share one reel, so that they always show the same day.
+fn reel_for(stories: [Story], timing: Timing) -> Reel {
   match timing {
     :still(day) => Reel { first: day, last: day, still_day: day, seconds: none }
     :animated(seconds) => {
-      (first, last) = (story.first_day(), story.last_day())
+      first = stories.map(story => story.first_day()).min() else 1
+      last = stories.map(story => story.last_day()).max() else first
       usual = ((last - first) / 3).clamp(10, 90)  // Three days a second is easy to follow.
       Reel { first, last, still_day: (first + last) / 2, seconds: seconds else usual }
     }
