@@ -54,6 +54,11 @@ pub fn Letter.copy_for(self, journey: Journey, slips: [Text?]) -> Letter {
       or (@garbles[at] is none and garble?.made == Copying { town: @town, day: journey.leaves })
   }
 
+  // A clause that was faithful is garbled just where the copyist slipped.
+  claim every at, garble in result.garbles {
+    if @garbles[at] is none { garble?.text == slips[at] }
+  }
+
   made = Copying { town: @town, day: journey.leaves }
   garbles =
     List.filled_by(slips.size, at => @garbles[at] else slips[at].map(text => Garble { text, made }))

@@ -173,3 +173,26 @@ test "each kind of failure has its message and exit code" with scenarios {
     expect run_command("diary valley Port -o nowhere/saved").exit_code == 3
   })
 }
+
+test "a damaged file is either refused by its line, or told in full" (
+  seed: u8,
+  position: u16,
+  new_byte: u8?,
+) {
+  var bytes = worlds.tangled(seed).into_bytes()
+  at = Int(position) % bytes.size
+  if new_byte is some(byte) { bytes[at] = byte } else { bytes.truncate(at) }
+  text = bytes.utf8_lossy()
+  empire = reader.read(text) catch mistake {
+    expect 1 <= mistake.line <= max(text.lines().size, 1)
+    return
+  }
+
+  reports = [
+    diary.write(empire, TownId(0)),
+    beliefs.write(empire, 20),
+    news.write(empire),
+    garbles.write(empire),
+  ]
+  expect reports.all(report => report.ends_with("\n"))
+}

@@ -80,6 +80,7 @@ expect complaint("season Rain") == "5: this season needs a length"
 expect complaint("town") == "5: this town needs a name"
 expect complaint("town b") == `5: there's already a town named "b"`
 expect complaint("town D, garbels 5%") == `5: didn't expect "garbels 5%" here`
+expect complaint("town D, in") == `5: didn't expect "in" here`
 expect complaint("town D, garbles 101%").starts_with("5: expected a whole number from 0 to 100")
 expect complaint("town D, at 1 2").starts_with("5: give every town a position")
 expect read("town A, at 1 2\ntown B, at 1 2") fails Mistake { message: "A is already at 1 2", .. }

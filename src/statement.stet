@@ -56,7 +56,7 @@ pub fn Statement.mistake(self, message: Str) -> Mistake { Mistake { line: @line,
 
 // Removes the first phrase that begins with the words of `opening`, and returns the rest of it.
 pub fn Statement.phrase(edit self, opening: Str) -> Text? {
-  at = try @phrases.find_where(phrase => "{phrase.lower_ascii()} ".starts_with("{opening} "))
+  at = try @phrases.find_where(phrase => phrase.lower_ascii().starts_with("{opening} "))
   found = @phrases.remove(at)
   found[opening.size..].trim()
 }

@@ -31,3 +31,10 @@ test "names can't break the picture, and an empire with no decrees still has a m
   expect picture.contains(">A&amp;B<") and not picture.contains("<script")
   expect picture.lower_ascii().count("</svg>") == 1
 }
+
+test "a lone town, or towns that are very close and very far, can be drawn" {
+  others = each("", "town B, at 1 0\ntown C, at -1000000 1000000")
+  empire = reader.read("town A, in P, at 0 0\n{others}\ndecree D, from A, on day 1\n a: b")
+  picture = draw(empire, :animated(none))
+  expect picture.contains(">Day 1<") and not picture.lower_ascii().contains("nan")
+}
