@@ -24,8 +24,11 @@ internal fn Layout.of(empire: Empire) -> Layout {
   fit(given.map(((east, south)) => vec2(F64(east), F64(south))))
 }
 
-// How large to draw names and symbols, so that a crowded map can be read by zooming in.
-internal fn Layout.symbol_scale(self) -> F64 { (@spacing / 75.0).clamp(0.2, 1.0) }
+// How large to draw names and symbols. They shrink with a crowded map, which can then be read by
+// zooming in, and grow more slowly on an empty one.
+internal fn Layout.symbol_scale(self) -> F64 {
+  min(@spacing / 75.0, (@spacing / 100.0).sqrt()).clamp(0.2, 1.5)
+}
 
 // Scales the points to fill the map, with room for a coast around them.
 fn fit(points: [Point]) -> Layout {
