@@ -16,3 +16,28 @@
 4. Every garbled clause can be traced to one town and one day.
 5. No courier makes headway on a closed road.
 6. The same file and seed always tell the same story, and the map and the diaries agree on it.
+
+## Other rules that a user would notice
+- Of two decrees issued on one day, the one later in the file is newer.
+- A town may correct a decree that it hasn't heard. That doesn't teach it the decree's words.
+- A cancellation also strikes out the amendments of a decree that the town never heard.
+- Letters are opened in the morning, oldest decree first, and can leave again that day.
+- Equally good copies that arrive together are opened in the order that they set out, and then in
+  the file's order of couriers.
+- A courier leaves each stop with fresh copies, so a letter is copied once for each road. He rides
+  his route back again unless he's `one way`. Each scheduled day sends a new rider.
+- A town passes on only what it believes is in force. So some towns never hear a decree that was
+  canceled or wholly replaced before a courier could take it further.
+- A courier takes a decree down a road once, and again only if the town gets a better copy. No copy
+  goes back to a town that it came through.
+- A courier waits in town while the road is closed, and shelters on the road if it closes under him.
+  A closure includes its last day. A road can't be closed in every season.
+- A ride at another speed is rounded up to whole days.
+- The copy copied fewer times wins even if it's the garbled one.
+- A garble changes only a clause's words, and never a decree's date or what it amends or cancels.
+- A garble depends on the seed, the day, the clause, and the names of the decree, the courier and
+  the two towns. So unrelated edits to the file leave it as it was.
+- A letter is old news if a newer decree on its matter got there first, unless it's just another
+  copy of one that the town still obeys.
+- A viewer that can't animate shows the story's middle day. In a story of over 1,000 days, the
+  map's date skips some days.
