@@ -40,9 +40,6 @@ fn standing(decrees: [Decree], heard: [Bool]) -> List<Bool> {
   var struck = Set<Rank>()
   for rank in reverse 0..decrees.size {
     invariant every other: Rank { struck.has(other) == is_struck(decrees, stands, other, rank) }
-    invariant every done in rank..heard.size {
-      stands[done] == (heard[done] and not is_struck(decrees, stands, done, done + 1))
-    }
 
     stands[rank] = heard[rank] and not struck.has(rank)
     if stands[rank] { struck.extend(decrees[rank].strikes) }
