@@ -87,8 +87,8 @@ out a decree and its amendments so far. Numbers of days go up to 1,000,000.
 Proved:
 - A copy can be read only where and when its courier's journey ends. A town's archive on a day has
   only letters that have arrived by then, and its law comes only from decrees that it has heard.
-- Filing a letter never disturbs another decree. On each topic, a town obeys the newest decree that
-  it has heard and that no newer one cancels.
+- Filing a letter never disturbs another decree. Given the decrees that a town has heard, the law on
+  each topic comes from the newest that speaks of it and that the town doesn't take to be canceled.
 - Of rival copies, a town keeps the one copied fewest times, in whatever order they come.
 - Copying passes on each garble unchanged, and charges a new one to the town and day of that copy.
 - A crossing takes just the needed number of days on which the road is open.

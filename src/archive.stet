@@ -19,6 +19,8 @@ pub fn Archive.new(decree_count: Size) -> Archive {
 pub fn Archive.newest(self) -> Rank? { @copies.find_last_where(kept => kept is not none) }
 
 pub fn Archive.law(self, matter: Matter) -> Law {
+  claim every _, provision in result.provisions { @copies[provision.decree] is not none }
+
   Law.of(matter.decrees, @copies.map(kept => kept is not none))
 }
 

@@ -23,6 +23,9 @@ pub fn Law.of(decrees: [Decree], heard: [Bool]) -> Law {
     }
   }
 
+  claim result.stands == standing(decrees, heard)
+  claim identical(result.provisions, provisions(decrees, result.stands))
+
   stands = standing(decrees, heard)
   Law { provisions: provisions(decrees, stands), stands }
 }
