@@ -1,26 +1,27 @@
-import ./empire { Decree, Road }
+import ./empire { Road }
 import ./reader
-import ./worlds
+import ./worlds { Edict, Tangle }
 
-// The model moves every rider a day at a time, and shares no logic with the code.
-data ModelLetter { decree: Rank, copied: List<(TownId, Int)> }
+// The model moves every rider a day at a time, and shares no logic with the code. It carries all
+// the decrees at once, as they were drawn, so it doesn't rely on how the reader groups or links
+// them.
+data ModelLetter { decree: Size, copied: List<(TownId, Int)> }
 data Rider { courier: Size, leg: Size = 0, progress: Int = 0, bag: List<ModelLetter> = [] }
 data Received { day: Int, letter: ModelLetter, courier: Int }
 
 type Model {
   empire: read Empire,
-  decrees: [Decree],
+  decrees: [Edict],
   received: SideTable<TownId, List<Received>>,
   riders: List<Rider> = [],
   sent: List<(Size, Leg, ModelLetter)> = [],
 }
 
-fn model(empire: Empire, last_day: Int) -> SideTable<TownId, List<Received>> {
-  decrees = empire.matters[0].decrees
+fn model(empire: Empire, decrees: [Edict], last_day: Int) -> SideTable<TownId, List<Received>> {
   var world = Model { empire, decrees, received: SideTable.filled(empire.towns, []) }
   for rank, decree in decrees {
     letter = ModelLetter { decree: rank, copied: [] }
-    world.received[decree.origin].push(Received { day: decree.day, letter, courier: -1 })
+    world.received.items[decree.origin].push(Received { day: decree.day, letter, courier: -1 })
   }
 
   for day in 1..=last_day {
@@ -83,15 +84,32 @@ fn Model.fill_bag(edit self, courier: Size, leg: Leg, day: Int) -> List<ModelLet
   bag
 }
 
-fn stands(decrees: [Decree], heard: [Rank], rank: Rank) -> Bool {
-  not heard.any(other => decrees[other].strikes.has(rank) and stands(decrees, heard, other))
+fn founder(decrees: [Edict], number: Size) -> Size {
+  founder(decrees, decrees[number].corrects else return number)
 }
 
-fn counts(decrees: [Decree], heard: [Rank], rank: Rank) -> Bool {
-  newer = heard.filter(other => other > rank and stands(decrees, heard, other))
-  replaced = newer.flat_map(other => decrees[other].clauses.map(clause => clause.topic))
-  has_a_clause_left = decrees[rank].clauses.any(clause => not replaced.has(clause.topic))
-  stands(decrees, heard, rank) and (decrees[rank].purpose is :cancels(_) or has_a_clause_left)
+// Whether a decree is `target`, or amends it, directly or through other amendments.
+fn leads_to(decrees: [Edict], number: Size, target: Size?) -> Bool {
+  if number == target { return true }
+  amended = decrees[number].corrects else return false
+  not decrees[number].is_cancellation and leads_to(decrees, amended, target)
+}
+
+fn stands(decrees: [Edict], heard: [Size], number: Size) -> Bool {
+  not heard.any(other => {
+    other > number
+      and decrees[other].is_cancellation
+      and leads_to(decrees, number, decrees[other].corrects)
+      and stands(decrees, heard, other)
+  })
+}
+
+fn counts(decrees: [Edict], heard: [Size], number: Size) -> Bool {
+  related = heard.filter(other => founder(decrees, other) == founder(decrees, number))
+  newer = related.filter(other => other > number and stands(decrees, heard, other))
+  replaced = newer.flat_map(other => decrees[other].clauses.map(((topic, _)) => topic))
+  has_a_clause_left = decrees[number].clauses.any(((topic, _)) => not replaced.has(topic))
+  stands(decrees, heard, number) and (decrees[number].is_cancellation or has_a_clause_left)
 }
 
 fn in_order(received: [Received]) -> List<Received> {
@@ -101,38 +119,75 @@ fn in_order(received: [Received]) -> List<Received> {
   })
 }
 
-fn as_received(letter: Letter) -> Received {
+fn as_received(letter: Letter, matter: Matter, decrees: [Edict]) -> Received {
+  decree = decrees.find_where(drawn => drawn.name == matter.decrees[letter.decree].name)
+    else panic("every decree was drawn")
   copied = letter.copyings.map(copying => (copying.town, Int(copying.day)))
   courier = if letter.journey is some(journey) { Int(journey.courier) } else { -1 }
-  Received { day: letter.day, letter: ModelLetter { decree: letter.decree, copied }, courier }
+  Received { day: letter.day, letter: ModelLetter { decree, copied }, courier }
 }
 
 test "every town gets the same letters on the same days as in the model" (seed: u32) {
-  empire = reader.read(worlds.tangled(seed))
-  deliveries = carry(empire, empire.matters[0])
-  last_day = deliveries.items.flat_map(letters => letters.map(letter => letter.day)).max()
-    else panic("a decree was issued")
+  Tangle { file, edicts } = Tangle.draw(seed)
+  empire = reader.read(file)
+  carried = empire.matters.map(matter => carry(empire, matter))
+  letters = carried.flat_map(deliveries => deliveries.items.flatten())
+  last_day = letters.map(letter => letter.day).max() else panic("a decree was issued")
+  expected = model(empire, edicts, last_day + 60)
 
-  expected = model(empire, last_day + 60)
-  for town: TownId, _ in empire.towns {
-    expect deliveries[town].map(as_received) == in_order(expected[town])
+  founders = edicts.filter(edict => edict.corrects is none).map(edict => edict.name)
+  expect empire.matters.map(matter => matter.decrees[0].name) == founders
+  for at, matter in empire.matters {
+    for town: TownId, _ in empire.towns {
+      on_matter = expected[town].filter(
+        got => edicts[founder(edicts, got.letter.decree)].name == founders[at]
+      )
+      expect carried[at][town].map(letter => as_received(letter, matter, edicts))
+        == in_order(on_matter)
+    }
   }
+}
+
+test "the drawn empires have several matters, and every kind of cancellation" {
+  var drawn = List<List<Edict>>()
+  for seed in 0..100 { drawn.push(Tangle.draw(seed).edicts) }
+  expect drawn.any(edicts => edicts.count(edict => edict.corrects is none) >= 3)
+
+  var kinds = Set<(Bool, Text)>()
+  for edicts in drawn {
+    for edict in edicts.filter(edict => edict.is_cancellation) {
+      target = edicts[edict.corrects else panic("it cancels something")]
+      kind = if target.is_cancellation {
+        "cancellation"
+      } else if target.corrects is none {
+        "decree"
+      } else {
+        "amendment"
+      }
+
+      _ = kinds.add((edict.clauses.is_empty(), kind))
+    }
+  }
+
+  expect kinds.size == 6
 }
 
 test "each letter was copied from one that its sender had, and its garbles name their maker" (
   seed: u32,
 ) {
   empire = reader.read(worlds.tangled(seed))
-  deliveries = carry(empire, empire.matters[0])
-  for letter in deliveries.items.flat_map(letters => letters) {
-    journey = letter.journey else continue
-    earlier = letter.copyings[..letter.copyings.size - 1]
-    expect deliveries[journey.leg.from].any(source => {
-      source.decree == letter.decree
-        and source.copyings == earlier
-        and source.day <= journey.leaves
-        and explains_garbles(source, letter, journey)
-    })
+  for matter in empire.matters {
+    deliveries = carry(empire, matter)
+    for letter in deliveries.items.flatten() {
+      journey = letter.journey else continue
+      earlier = letter.copyings[..letter.copyings.size - 1]
+      expect deliveries[journey.leg.from].any(source => {
+        source.decree == letter.decree
+          and source.copyings == earlier
+          and source.day <= journey.leaves
+          and explains_garbles(source, letter, journey)
+      })
+    }
   }
 }
 
@@ -158,5 +213,9 @@ test "another town, courier and matter leave the story as it was" (seed: u32) {
       men: Send ten men.
     """)
 
-  expect carry(after, after.matters[0]).items[..5] == carry(before, before.matters[0]).items
+  kept = after.matters.filter(matter => matter.name() != "Other")
+  expect kept == before.matters
+  for matter in kept {
+    expect carry(after, matter).items[..5] == carry(before, matter).items
+  }
 }

@@ -1,21 +1,36 @@
 // Small, busy empires for tests, in which roads close often and decrees cross each other.
 import random
 
-// Returns the file of an empire that has five towns, a road between each two, and one matter.
-pub fn tangled(seed: Int) -> Text {
+// A decree as it was drawn, so that a model needn't take the reader's word for it.
+pub data Edict {
+  name: Text,
+  origin: Size,
+  day: Int,
+  corrects: Size? = none,  // The position of an earlier edict.
+  is_cancellation: Bool = false,
+  clauses: List<(Text, Text)> = [],
+}
+
+pub data Tangle { file: Text, edicts: List<Edict> }  // The edicts are oldest first.
+
+// Draws an empire that has five towns, a road between each two, and one matter or several.
+pub fn Tangle.draw(seed: Int) -> Tangle {
   var rng = random.new(seed)
-  var text = "empire Tangle, seed {seed}, garbles 20%\n"
-  text += "season Sun, lasts 7 days\nseason Frost, lasts 4 days\n"
+  var file = "empire Tangle, seed {seed}, garbles 20%\n"
+  file += "season Sun, lasts 7 days\nseason Frost, lasts 4 days\n"
   for town in 0..5 {
-    text += "town T{town}, in P{town / 2}\n"
-    for other in 0..town { text += road("T{town} - T{other}", edit rng) }
+    file += "town T{town}, in P{town / 2}\n"
+    for other in 0..town { file += road("T{town} - T{other}", edit rng) }
   }
 
-  decree_count = rng.between(1, 5)
-  for number in 0..decree_count { text += decree(number, edit rng) }
-  for number in 0..rng.between(2, 8) { text += courier(number, decree_count, edit rng) }
-  text
+  var edicts = List<Edict>()
+  for number in 0..rng.between(1, 8) { edicts.push(Edict.draw(number, edit rng)) }
+  for edict in edicts { file += edict.lines() }
+  for number in 0..rng.between(2, 8) { file += courier(number, edicts.size, edit rng) }
+  Tangle { file, edicts }
 }
+
+pub fn tangled(seed: Int) -> Text { Tangle.draw(seed).file }
 
 fn road(ends: Str, edit rng: random.Rng) -> Text {
   var text = "road {ends}, takes {rng.between(1, 8)} days\n"
@@ -27,16 +42,30 @@ fn road(ends: Str, edit rng: random.Rng) -> Text {
   text
 }
 
-fn decree(number: Int, edit rng: random.Rng) -> Text {
-  var text = "decree D{number}, from T{rng.below(3)}, on day {4 * number + rng.between(1, 5)}"
-  if number > 0 {
-    if rng.chance(0.3) { return "{text}, cancels D{rng.below(number)}\n" }
-    text += ", amends D{rng.below(number)}"
+fn Edict.draw(number: Size, edit rng: random.Rng) -> Edict {
+  var edict = Edict { name: "D{number}", origin: rng.below(3), day: 4 * number + rng.between(1, 5) }
+  if number > 0 and rng.chance(0.8) {
+    edict.corrects = rng.below(number)
+    edict.is_cancellation = rng.chance(0.4)
   }
 
-  text += "\n  rate: Pay {number + 10} measures.\n"
-  if rng.chance(0.5) { text += "  due: Pay before day {number + 20}.\n" }
-  text
+  if rng.chance(0.5) { edict.clauses.push(("rate", "Pay {number + 10} measures.")) }
+  if rng.chance(0.4) { edict.clauses.push(("due", "Pay before day {number + 20}.")) }
+  if edict.clauses.is_empty() and not edict.is_cancellation {
+    edict.clauses.push(("rate", "Pay {number + 10} coins."))
+  }
+
+  edict
+}
+
+fn Edict.lines(self) -> Text {
+  var text = "decree {@name}, from T{@origin}, on day {@day}"
+  if @corrects is some(other) {
+    text += if @is_cancellation { ", cancels D{other}" } else { ", amends D{other}" }
+  }
+
+  for (topic, words) in @clauses { text += "\n  {topic}: {words}" }
+  text + "\n"
 }
 
 fn courier(number: Int, decree_count: Int, edit rng: random.Rng) -> Text {
