@@ -21,7 +21,7 @@ pub fn Archive.newest(self) -> Rank? { @copies.find_last_where(kept => kept is n
 pub fn Archive.law(self, matter: Matter) -> Law {
   claim every _, provision in result.provisions { @copies[provision.decree] is not none }
 
-  Law.of(matter.decrees, @copies.map(kept => kept is not none))
+  Law.of(matter, @copies.map(kept => kept is not none))
 }
 
 pub fn Archive.copy_of(self, rank: Rank) -> read Letter {

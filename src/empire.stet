@@ -50,7 +50,17 @@ pub data Leg { road: RoadId, from: TownId, to: TownId }
 pub data Schedule { first: Day, interval: Days, last: Day? = none }
 
 // A decree and all its corrections, oldest first. Different matters never affect each other.
-pub data Matter { decrees: List<Decree> } where decrees.size > 0
+pub type Matter {
+  pub readonly decrees: List<Decree>,
+  pub readonly strikes: List<List<Rank>>,  // For each decree, those that it strikes out.
+} where decrees.size > 0
+  claim every newer, decree in @decrees {
+    every older in 0..newer { @decrees[older].day <= decree.day }
+  }
+  claim @strikes.size == @decrees.size
+  claim every newer, struck in @strikes {
+    every rank: Rank { struck.has(rank) == cancels(@decrees, newer, rank) }
+  }
 
 // A decree's position in its matter, so a newer decree has a higher rank.
 pub type Rank = Size
@@ -61,13 +71,71 @@ pub data Decree {
   day: Day,
   purpose: Purpose = :founds,
   clauses: List<Clause> = [],
-  strikes: List<Rank> = [],  // If it cancels a decree: that one, and its amendments so far.
 }
 
 pub type Purpose = founds | amends(Rank) | cancels(Rank)
 
 // A clause replaces any on the same topic in its matter's older decrees.
 pub data Clause { topic: Text, text: Text }
+
+// A cancellation strikes out the decree that it names, and that decree's amendments so far.
+pub spec fn cancels(decrees: [Decree], newer: Int, rank: Int) -> Bool {
+  0 <= rank < newer < decrees.size
+    and decrees[newer].purpose is :cancels(named)
+    and leads_to(decrees, rank, named)
+}
+
+// Whether a decree is `target`, or amends it, directly or through other amendments.
+spec fn leads_to(decrees: [Decree], rank: Int, target: Int) -> Bool {
+  decreases rank
+
+  if not 0 <= rank < decrees.size { return false }
+  rank == target
+    or (decrees[rank].purpose is :amends(amended)
+      and amended < rank
+      and leads_to(decrees, amended, target))
+}
+
+pub fn Matter.new(take decree: Decree) -> Matter {
+  claim result.decrees == [old decree]
+
+  Matter { decrees: [decree], strikes: [[]] }
+}
+
+pub fn Matter.add(edit self, take decree: Decree) {
+  require decree.day >= @decrees[@decrees.size - 1].day
+  claim @decrees == old @decrees + [old decree]
+
+  proof newer_decree_changes_no_link(@decrees, decree)
+  struck = if decree.purpose is :cancels(named) { with_amendments(@decrees, named) } else { [] }
+  @strikes.push(struck)
+  @decrees.push(decree)
+}
+
+proof fn newer_decree_changes_no_link(decrees: [Decree], newer: Decree) {
+  claim every rank in 0..decrees.size {
+    every target: Rank {
+      leads_to(decrees + [newer], rank, target) == leads_to(decrees, rank, target)
+    }
+  }
+}
+
+fn with_amendments(decrees: [Decree], target: Rank) -> List<Rank> {
+  claim every rank: Rank { result.has(rank) == leads_to(decrees, rank, target) }
+
+  var family = List<Rank>()
+  for rank, decree in decrees {
+    invariant every other: Rank {
+      family.has(other) == (other < rank and leads_to(decrees, other, target))
+    }
+
+    if rank == target or (decree.purpose is :amends(amended) and family.has(amended)) {
+      family.push(rank)
+    }
+  }
+
+  family
+}
 
 pub fn Matter.name(self) -> Str { @decrees[0].name }
 

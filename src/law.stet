@@ -1,6 +1,6 @@
 // What a town takes to be the law on one matter, given which of its decrees the town has heard.
 // The order in which it heard them makes no difference.
-import ./empire { Decree, Rank }
+import ./empire { Decree, Matter, Rank, cancels }
 
 // One clause of one decree.
 pub data Provision { decree: Rank, clause: Size }
@@ -10,42 +10,44 @@ pub data Law {
   provisions: Map<Text, Provision>,  // The clause that's obeyed on each topic.
 }
 
-pub fn Law.of(decrees: [Decree], heard: [Bool]) -> Law {
-  require heard.size == decrees.size
+pub fn Law.of(matter: Matter, heard: [Bool]) -> Law {
+  require heard.size == matter.decrees.size
 
   // A town never obeys a decree that it hasn't heard.
   claim every _, provision in result.provisions { heard.get(provision.decree) == true }
 
   // Whatever older decrees it has heard, it obeys every topic of the newest from that decree.
   claim if heard.find_last_where(is_heard => is_heard) is some(newest) {
-    every clause in decrees[newest].clauses {
+    every clause in matter.decrees[newest].clauses {
       result.provisions.get(clause.topic)?.decree == newest
     }
   }
 
-  claim result.stands == standing(decrees, heard)
-  claim identical(result.provisions, provisions(decrees, result.stands))
+  claim result.stands == standing(matter, heard)
+  claim identical(result.provisions, provisions(matter.decrees, result.stands))
 
-  stands = standing(decrees, heard)
-  Law { provisions: provisions(decrees, stands), stands }
+  stands = standing(matter, heard)
+  Law { provisions: provisions(matter.decrees, stands), stands }
 }
 
-fn standing(decrees: [Decree], heard: [Bool]) -> List<Bool> {
-  require heard.size == decrees.size
+fn standing(matter: Matter, heard: [Bool]) -> List<Bool> {
+  require heard.size == matter.decrees.size
   claim result.size == heard.size
 
   // A decree that's been heard falls only to a newer one that cancels it, and that itself stands.
   claim every rank in 0..heard.size {
-    result[rank] == (heard[rank] and not is_struck(decrees, result, rank, rank + 1))
+    result[rank] == (heard[rank] and not is_struck(matter.decrees, result, rank, rank + 1))
   }
 
   var stands = copy heard
   var struck = Set<Rank>()
-  for rank in reverse 0..decrees.size {
-    invariant every other: Rank { struck.has(other) == is_struck(decrees, stands, other, rank) }
+  for rank in reverse 0..heard.size {
+    invariant every other: Rank {
+      struck.has(other) == is_struck(matter.decrees, stands, other, rank)
+    }
 
     stands[rank] = heard[rank] and not struck.has(rank)
-    if stands[rank] { struck.extend(decrees[rank].strikes) }
+    if stands[rank] { struck.extend(matter.strikes[rank]) }
   }
 
   stands
@@ -53,8 +55,8 @@ fn standing(decrees: [Decree], heard: [Bool]) -> List<Bool> {
 
 // Whether a decree is canceled by a standing one whose rank is `from` or more.
 spec fn is_struck(decrees: [Decree], stands: [Bool], rank: Rank, from: Int) -> Bool {
-  any newer, decree in decrees {
-    newer >= from and stands.get(newer) == true and decree.strikes.has(rank)
+  any newer in 0..decrees.size {
+    newer >= from and stands.get(newer) == true and cancels(decrees, newer, rank)
   }
 }
 

@@ -20,7 +20,7 @@ const salt_laws = """
 fn after_hearing(names: Str) -> Text {
   empire = reader.read(salt_laws)
   decrees = empire.matters[0].decrees
-  law = Law.of(decrees, decrees.map(decree => names.words().has(decree.name)))
+  law = Law.of(empire.matters[0], decrees.map(decree => names.words().has(decree.name)))
   obeyed = law.provisions.map((_, found) => decrees[found.decree].clauses[found.clause].text)
   "{obeyed.join(" ")} / {law.in_force(decrees).map(rank => decrees[rank].name).join(" ")}"
 }

@@ -242,7 +242,6 @@ fn Reader.add_decree(edit self, day: Day, edit entry: Statement) {
     (canceled, rank) = @find_earlier_decree(name, entry)
     matter = canceled
     decree.purpose = :cancels(rank)
-    decree.strikes = with_amendments(@empire.matters[matter], rank)
   }
 
   if decree.clauses.is_empty() and decree.purpose is not :cancels(_) {
@@ -250,9 +249,9 @@ fn Reader.add_decree(edit self, day: Day, edit entry: Statement) {
   }
 
   if matter == @empire.matters.size {
-    @empire.matters.push(Matter { decrees: [decree] })
+    @empire.matters.push(Matter.new(decree))
   } else {
-    @empire.matters[matter].decrees.push(decree)
+    @empire.matters[matter].add(decree)
   }
 
   @decrees.add(entry)
@@ -267,15 +266,6 @@ fn Reader.find_earlier_decree(self, name: Str, entry: Statement) -> (Size, Rank)
   @find_decree(name, entry) catch _ {
     fail entry.mistake("no decree named \"{name}\" was issued before this one")
   }
-}
-
-fn with_amendments(matter: Matter, rank: Rank) -> List<Rank> {
-  var family: List<Rank> = [rank]
-  for later, decree in matter.decrees {
-    if decree.purpose is :amends(amended) and family.has(amended) { family.push(later) }
-  }
-
-  family
 }
 
 fn read_clauses(edit entry: Statement) -> List<Clause> {
