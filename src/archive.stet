@@ -41,6 +41,11 @@ pub fn Archive.receive(edit self, letter: Letter) -> Verdict {
     else => @copies[letter.decree] == letter
   }
 
+  claim is_verdict(result, letter, (old @copies)[letter.decree])
+
+  // The post passes on nothing after a letter that loses, so such a letter mustn't change anything.
+  claim (result is :loses_to(_)) == (@copies == old @copies)
+
   var verdict = Verdict.first_copy
   if @copies[letter.decree] is some(rival) {
     if rival.times_copied() <= letter.times_copied() { return :loses_to(rival.times_copied()) }
@@ -49,6 +54,16 @@ pub fn Archive.receive(edit self, letter: Letter) -> Verdict {
 
   @copies[letter.decree] = letter
   verdict
+}
+
+// Whether `verdict` truly says how a letter fared against the copy that the town had, if any.
+pub spec fn is_verdict(verdict: Verdict, letter: Letter, had: Letter?) -> Bool {
+  rival = had else return verdict is :first_copy
+  match verdict {
+    :first_copy => false
+    :replaces(times) => times == rival.copyings.size and letter.copyings.size < times
+    :loses_to(times) => times == rival.copyings.size and letter.copyings.size >= times
+  }
 }
 
 // Returns what a town has at the end of a day, given all the letters that it will ever get.
@@ -65,8 +80,12 @@ pub fn Archive.on(day: Day, letters: [Letter], decree_count: Size) -> Archive {
     if letter.day <= day { has_as_good(result, letter) }
   }
 
+  claim every rank, kept in result.copies { kept == best_copy(letters, rank, day) }
+
   var archive = Archive.new(decree_count)
-  for letter in letters {
+  for at, letter in letters {
+    invariant every rank, kept in archive.copies { kept == best_copy(letters[..at], rank, day) }
+
     if letter.day <= day { _ = archive.receive(letter) }
   }
 
@@ -77,4 +96,26 @@ spec fn has_as_good(archive: Archive, letter: Letter) -> Bool {
   letter.decree < archive.copies.size
     and archive.copies[letter.decree] is some(kept)
     and kept.copyings.size <= letter.copyings.size
+}
+
+// The copy of a decree that a town should have at the end of a day.
+pub spec fn best_copy(letters: [Letter], rank: Int, day: Int) -> Letter? {
+  claim (result is not none) == any letter in letters { is_copy_by(letter, rank, day) }
+  claim if result is some(best) { letters.has(best) and is_copy_by(best, rank, day) }
+  claim if result is some(best) {
+    every letter in letters {
+      if is_copy_by(letter, rank, day) { best.copyings.size <= letter.copyings.size }
+    }
+  }
+
+  last = letters.last() else return none
+  earlier = best_copy(letters[..letters.size - 1], rank, day)
+  if not is_copy_by(last, rank, day) { return earlier }
+
+  // A tie goes to the one that came first.
+  if earlier is some(rival) and rival.copyings.size <= last.copyings.size { earlier } else { last }
+}
+
+pub spec fn is_copy_by(letter: Letter, rank: Int, day: Int) -> Bool {
+  letter.decree == rank and letter.day <= day
 }
