@@ -1,7 +1,7 @@
 // What one town keeps on one matter: the best copy of each decree that has reached it.
 import ./calendar { Day }
 import ./empire { Matter, Rank }
-import ./law { Law }
+import ./law { Law, is_law }
 import ./letter { Letter }
 
 pub type Archive { pub readonly copies: List<Letter?> }  // They're in order of rank.
@@ -20,9 +20,12 @@ pub fn Archive.newest(self) -> Rank? { @copies.find_last_where(kept => kept is n
 
 pub fn Archive.law(self, matter: Matter) -> Law {
   claim every _, provision in result.provisions { @copies[provision.decree] is not none }
+  claim is_law(result, matter.decrees, heard(@copies))
 
   Law.of(matter, @copies.map(kept => kept is not none))
 }
+
+pub spec fn heard(copies: [Letter?]) -> [Bool] { copies.map(kept => kept is not none) }
 
 pub fn Archive.copy_of(self, rank: Rank) -> read Letter {
   @copies[rank] else panic("a town's law only names decrees that it has")

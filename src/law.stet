@@ -10,6 +10,44 @@ pub data Law {
   provisions: Map<Text, Provision>,  // The clause that's obeyed on each topic.
 }
 
+// A decree that's been heard falls only to a newer one that cancels it, and that itself stands.
+pub spec fn is_standing(decrees: [Decree], heard: [Bool], rank: Int) -> Bool {
+  decreases decrees.size - rank
+
+  heard.get(rank) == true and every newer in rank + 1..decrees.size {
+    not (cancels(decrees, newer, rank) and is_standing(decrees, heard, newer))
+  }
+}
+
+// Whether a decree is the newest of those that stand and speak of a topic.
+pub spec fn governs(decrees: [Decree], heard: [Bool], rank: Int, topic: Text) -> Bool {
+  0 <= rank < decrees.size
+    and is_standing(decrees, heard, rank)
+    and speaks_of(decrees[rank], topic)
+    and every newer in rank + 1..decrees.size {
+      not (is_standing(decrees, heard, newer) and speaks_of(decrees[newer], topic))
+    }
+}
+
+spec fn speaks_of(decree: Decree, topic: Text) -> Bool {
+  any clause in decree.clauses { clause.topic == topic }
+}
+
+// Each topic is obeyed from the decree that governs it, and no topic that stands is left out.
+pub spec fn is_law(law: Law, decrees: [Decree], heard: [Bool]) -> Bool {
+  law.stands.size == decrees.size
+    and every rank, stands in law.stands { stands == is_standing(decrees, heard, rank) }
+    and every topic, provision in law.provisions {
+      governs(decrees, heard, provision.decree, topic)
+        and decrees[provision.decree].clauses.get(provision.clause)?.topic == topic
+    }
+    and every rank, decree in decrees {
+      if law.stands[rank] {
+        every clause in decree.clauses { law.provisions.has(clause.topic) }
+      }
+    }
+}
+
 pub fn Law.of(matter: Matter, heard: [Bool]) -> Law {
   require heard.size == matter.decrees.size
 
@@ -23,6 +61,7 @@ pub fn Law.of(matter: Matter, heard: [Bool]) -> Law {
     }
   }
 
+  claim is_law(result, matter.decrees, heard)
   claim result.stands == standing(matter, heard)
   claim identical(result.provisions, provisions(matter.decrees, result.stands))
 
@@ -34,7 +73,7 @@ fn standing(matter: Matter, heard: [Bool]) -> List<Bool> {
   require heard.size == matter.decrees.size
   claim result.size == heard.size
 
-  // A decree that's been heard falls only to a newer one that cancels it, and that itself stands.
+  claim every rank, stands in result { stands == is_standing(matter.decrees, heard, rank) }
   claim every rank in 0..heard.size {
     result[rank] == (heard[rank] and not is_struck(matter.decrees, result, rank, rank + 1))
   }
@@ -42,6 +81,10 @@ fn standing(matter: Matter, heard: [Bool]) -> List<Bool> {
   var stands = copy heard
   var struck = Set<Rank>()
   for rank in reverse 0..heard.size {
+    invariant every done in rank..heard.size {
+      stands[done] == is_standing(matter.decrees, heard, done)
+    }
+
     invariant every other: Rank {
       struck.has(other) == is_struck(matter.decrees, stands, other, rank)
     }
@@ -89,6 +132,9 @@ fn provisions(decrees: [Decree], stands: [Bool]) -> Map<Text, Provision> {
 
 // Returns the decrees that still count for something, oldest first. Towns only pass these on.
 pub fn Law.in_force(self, decrees: [Decree]) -> List<Rank> {
+  claim every at in 1..result.size { result[at - 1] < result[at] }
+  claim every rank: Rank { result.has(rank) == is_in_force(self, decrees, rank) }
+
   var ranks = @provisions.map((_, provision) => provision.decree)
   for rank, decree in decrees {
     if @stands[rank] and decree.purpose is :cancels(_) { ranks.push(rank) }
@@ -97,4 +143,10 @@ pub fn Law.in_force(self, decrees: [Decree]) -> List<Rank> {
   ranks.sort()
   ranks.dedup()
   ranks
+}
+
+// A decree counts while one of its clauses is obeyed, and a cancellation for as long as it stands.
+pub spec fn is_in_force(law: Law, decrees: [Decree], rank: Int) -> Bool {
+  (any _, provision in law.provisions { provision.decree == rank })
+    or (law.stands.get(rank) == true and decrees.get(rank)?.purpose is some(:cancels(_)))
 }
