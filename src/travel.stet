@@ -5,32 +5,75 @@ import ./empire { Closure, CourierId, Empire, Leg, Road, Speed }
 // One rider's crossing of one road. He's on the road from `leaves` until the day before `arrives`.
 pub data Journey { courier: CourierId, leg: Leg, leaves: Day, arrives: Day } where leaves < arrives
 
+// Whether a journey is over one of its courier's legs, and takes him just as many days of open road
+// as he needs at his speed.
+pub spec fn is_ridden(empire: Empire, journey: Journey) -> Bool {
+  opaque
+  courier = empire.couriers.get(Int(journey.courier)) else return false
+  road = empire.roads.get(Int(journey.leg.road)) else return false
+  courier.legs.has(journey.leg)
+    and not is_closed(road, journey.leaves)
+    and not is_closed(road, journey.arrives - 1)
+    and is_just_enough(open_days(road, journey.leaves, journey.arrives), road, courier.speed)
+}
+
+spec fn is_just_enough(days: Int, road: Road, speed: Int) -> Bool {
+  (days - 1) * speed < road.days * 100 <= days * speed
+}
+
+spec fn is_closed(road: Road, day: Int) -> Bool {
+  any closure in road.closures { falls_in(closure, day) }
+}
+
+spec fn falls_in(closure: Closure, day: Int) -> Bool {
+  opaque
+  period = closure.repeats_after else return closure.first <= day <= closure.last
+  any years: Int { years >= 0 and is_in_repeat(closure, day, years, period) }
+}
+
+spec fn is_in_repeat(closure: Closure, day: Int, years: Int, period: Int) -> Bool {
+  closure.first <= day - years * period <= closure.last
+}
+
 fn covers(closure: Closure, day: Day) -> Bool {
+  claim result == falls_in(closure, day)
+
   if day < closure.first { return false }
   period = closure.repeats_after else return day <= closure.last
+  prove is_in_repeat(closure, day, (day - closure.first) / period, period)
+    == ((day - closure.first) % period <= closure.last - closure.first)
   (day - closure.first) % period <= closure.last - closure.first
 }
 
 pub fn closure_on(road: Road, day: Day) -> read Closure? {
+  claim (result is not none) == is_closed(road, day)
+
   road.closures.first_where(closure => covers(closure, day))
 }
 
 pub fn is_open(road: Road, day: Day) -> Bool { closure_on(road, day) is none }
 
-fn riding_days(road: Road, speed: Speed) -> Days { (road.days * 100).ceil_div(speed) }
+fn riding_days(road: Road, speed: Speed) -> Days {
+  claim is_just_enough(result, road, speed)
 
-spec fn open_days(road: Road, from: Day, until: Day) -> Int {
+  (road.days * 100).ceil_div(speed)
+}
+
+spec fn open_days(road: Road, from: Int, until: Int) -> Int {
+  decreases until - from
+
   if until <= from { return 0 }
-  open_days(road, from, until - 1) + if is_open(road, until - 1) { 1 } else { 0 }
+  open_days(road, from, until - 1) + if is_closed(road, until - 1) { 0 } else { 1 }
 }
 
 // Returns the days on which a rider leaves and arrives. He waits in town while the road is closed,
 // and shelters where he is if it closes under him. The road has to be open in some season.
 fn cross(road: Road, ready: Day, needed: Days) -> (Day, Day) {
-  claim ready <= result.0 < result.1 and is_open(road, result.0)
+  claim ready <= result.0 < result.1 and not is_closed(road, result.0)
+  claim every day in ready..result.0 { is_closed(road, day) }
 
   // Only the days on which the road is open bring him closer, and he arrives right after the last.
-  claim open_days(road, result.0, result.1) == needed and is_open(road, result.1 - 1)
+  claim open_days(road, result.0, result.1) == needed and not is_closed(road, result.1 - 1)
 
   var leaves = ready
   while not is_open(road, leaves) { leaves += 1 }
@@ -46,6 +89,9 @@ fn cross(road: Road, ready: Day, needed: Days) -> (Day, Day) {
 
 // Follows the rider who starts on `start` as far as one leg of his ride.
 fn ride(empire: Empire, id: CourierId, start: Day, leg_number: Size) -> Journey {
+  claim result.courier == id and result.leg == empire.couriers[id].legs[leg_number]
+  claim is_ridden(empire, result)
+
   courier = empire.couriers[id]
   var leaves = start, arrives = start
   for leg in courier.legs[..leg_number + 1] {
@@ -58,6 +104,13 @@ fn ride(empire: Empire, id: CourierId, start: Day, leg_number: Size) -> Journey 
 
 // Returns the courier's first journey over a leg that leaves on `day` or later, if there is one.
 pub fn next_journey(empire: Empire, id: CourierId, leg_number: Size, day: Day) -> Journey? {
+  claim if result is some(journey) {
+    journey.courier == id
+      and journey.leg == empire.couriers[id].legs[leg_number]
+      and journey.leaves >= day
+      and is_ridden(empire, journey)
+  }
+
   schedule = empire.couriers[id].schedule
   var high = max(day - schedule.first, 0).ceil_div(schedule.interval)
   if schedule.last is some(last) {
