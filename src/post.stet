@@ -1,7 +1,6 @@
 // Carries one matter's letters around the empire, until no town has anything new to pass on.
-import sorted { SortedMap }
+import ./agenda { Agenda }
 import ./archive { Archive }
-import ./calendar { Day }
 import ./copyist
 import ./empire { CourierId, Empire, Leg, Matter, Rank, TownId }
 import ./letter { Letter }
@@ -9,9 +8,6 @@ import ./travel { Journey }
 
 // Every letter that each town gets, in the order in which it opens them.
 pub type Deliveries = SideTable<TownId, List<Letter>>
-
-// What's due to happen on one day.
-data Business { arrivals: List<Letter> = [], departures: Set<Journey> = Set() }
 
 // A courier takes a decree down a road once, and again only if the town has got a better copy.
 // Copies can't improve for ever, so the story ends.
@@ -23,18 +19,20 @@ type Post {
   ways_out: SideTable<TownId, List<(CourierId, Size)>>,  // The legs that start in each town.
   archives: SideTable<TownId, Archive>,
   deliveries: Deliveries,
-  agenda: SortedMap<Day, Business> = SortedMap.new(),
+  agenda: Agenda = Agenda.new(),
   dispatched: Set<Dispatch> = Set(),
 }
 
 pub fn carry(empire: Empire, matter: Matter) -> Deliveries {
   var post = Post.new(empire, matter)
-  for rank in 0..matter.decrees.size { post.send(Letter.original(matter.decrees, rank)) }
+  for rank in 0..matter.decrees.size {
+    post.agenda.add_arrival(Letter.original(matter.decrees, rank))
+  }
 
   // Letters are opened in the morning, so their news can leave again on the same day.
-  while post.agenda.pop_first() is some(today) {
-    for letter in today.value.arrivals.sorted_by(opening_order) { post.deliver(letter) }
-    for journey in today.value.departures { post.pack(journey) }
+  while post.agenda.take_next() is some(today) {
+    for letter in today.arrivals.sorted_by(opening_order) { post.deliver(letter) }
+    for journey in today.departures { post.pack(journey) }
   }
 
   post.deliveries
@@ -69,17 +67,12 @@ fn opening_order(letter: Letter) -> (Int, Int, Int, Int, Int) {
   )
 }
 
-fn Post.send(edit self, take letter: Letter) {
-  day = letter.day
-  @agenda.get_or_insert(day, Business {}).arrivals.push(letter)
-}
-
 fn Post.deliver(edit self, letter: Letter) {
   @deliveries[letter.town].push(letter)
   if @archives[letter.town].receive(letter) is :loses_to(_) { return }
   for (courier, leg_number) in @ways_out[letter.town] {
     journey = travel.next_journey(@empire, courier, leg_number, letter.day) else continue
-    _ = @agenda.get_or_insert(journey.leaves, Business {}).departures.add(journey)
+    @agenda.add_departure(journey)
   }
 }
 
@@ -97,6 +90,6 @@ fn Post.pack(edit self, journey: Journey) {
     dispatch = Dispatch { courier: journey.courier, leg: journey.leg, decree: rank, times_copied }
     if not @dispatched.add(dispatch) { continue }
     letter = kept.copy_for(journey, copyist.slips(@empire, decree, journey))
-    @send(letter)
+    @agenda.add_arrival(letter)
   }
 }
