@@ -35,7 +35,7 @@ pub fn Agenda.new() -> Agenda {
 }
 
 pub fn Agenda.add_arrival(edit self, take letter: Letter) {
-  require letter.day >= @today
+  proved require letter.day >= @today
   claim @today == old @today
   claim every other: Letter {
     @has_arrival(other) == ((old self).has_arrival(other) or other == old letter)
@@ -48,7 +48,7 @@ pub fn Agenda.add_arrival(edit self, take letter: Letter) {
 }
 
 pub fn Agenda.add_departure(edit self, journey: Journey) {
-  require journey.leaves >= @today
+  proved require journey.leaves >= @today
   claim @today == old @today
   claim every letter: Letter { @has_arrival(letter) == (old self).has_arrival(letter) }
   claim every other: Journey {

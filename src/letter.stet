@@ -23,7 +23,35 @@ pub type Letter {
   }
   claim every copying in @copyings { copying.day < @day }
 
+// Whether a letter is a decree as it was issued, in its own town and on its own day.
+pub spec fn is_original(letter: Letter, decrees: [Decree]) -> Bool {
+  decree = decrees.get(letter.decree) else return false
+  letter.town == decree.origin
+    and letter.day == decree.day
+    and letter.journey is none
+    and letter.copyings.size == 0
+    and letter.garbles.size == decree.clauses.size
+    and every garble in letter.garbles { garble is none }
+}
+
+// Whether a letter was copied from `source`, where and when its courier set out. Any garble that
+// `source` doesn't have is charged to that town and day.
+pub spec fn is_copy_of(letter: Letter, source: Letter) -> Bool {
+  opaque
+  journey = letter.journey else return false
+  made = Copying { town: journey.leg.from, day: journey.leaves }
+  letter.decree == source.decree
+    and source.town == made.town
+    and source.day <= made.day
+    and letter.copyings == source.copyings + [made]
+    and letter.garbles.size == source.garbles.size
+    and every at, garble in letter.garbles {
+      garble == source.garbles[at] or (source.garbles[at] is none and garble?.made == made)
+    }
+}
+
 pub fn Letter.original(decrees: [Decree], rank: Rank) -> Letter {
+  claim is_original(result, decrees)
   claim result.decree == rank and result.times_copied() == 0 and not result.is_garbled()
   claim result.town == decrees[rank].origin and result.day == decrees[rank].day
 
@@ -43,7 +71,9 @@ pub fn Letter.original(decrees: [Decree], rank: Rank) -> Letter {
 // of each clause, or none where he's careful.
 pub fn Letter.copy_for(self, journey: Journey, slips: [Text?]) -> Letter {
   require journey.leg.from == @town and journey.leaves >= @day
+  proved require journey.leg.from == @town and journey.leaves >= @day
   require slips.size == @garbles.size
+  claim is_copy_of(result, self)
   claim result.decree == @decree and result.journey == journey and result.day > @day
   claim result.times_copied() == @times_copied() + 1
   claim result.garbles.size == @garbles.size

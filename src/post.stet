@@ -1,13 +1,42 @@
 // Carries one matter's letters around the empire, until no town has anything new to pass on.
-import ./agenda { Agenda }
+import ./agenda { Agenda, Business, is_on }
 import ./archive { Archive }
 import ./copyist
 import ./empire { CourierId, Empire, Leg, Matter, Rank, TownId }
-import ./letter { Letter }
-import ./travel { Journey }
+import ./letter { Letter, is_copy_of, is_original }
+import ./travel { Journey, is_ridden }
 
 // Every letter that each town gets, in the order in which it opens them.
 pub type Deliveries = SideTable<TownId, List<Letter>>
+
+pub spec fn is_in_order(letters: [Letter]) -> Bool {
+  every later, letter in letters {
+    every earlier in 0..later { letters[earlier].day <= letter.day }
+  }
+}
+
+// Whether a letter was issued where it is, or else a courier rode there with a copy of a letter
+// that had been delivered to the town that he left.
+pub spec fn is_accounted_for(
+  letter: Letter,
+  empire: Empire,
+  matter: Matter,
+  deliveries: Deliveries,
+) -> Bool {
+  opaque
+  journey = letter.journey else return is_original(letter, matter.decrees)
+  is_ridden(empire, journey) and any source: Letter {
+    is_delivered(source, deliveries) and is_copy_of(letter, source)
+  }
+}
+
+pub spec fn is_delivered(letter: Letter, deliveries: Deliveries) -> Bool {
+  deliveries.items.get(Int(letter.town)) is some(letters) and letters.has(letter)
+}
+
+spec fn is_original_of(letter: Letter, rank: Int) -> Bool {
+  letter.decree == rank and letter.journey is none
+}
 
 // A courier takes a decree down a road once, and again only if the town has got a better copy.
 // Copies can't improve for ever, so the story ends.
@@ -19,29 +48,90 @@ type Post {
   ways_out: SideTable<TownId, List<(CourierId, Size)>>,  // The legs that start in each town.
   archives: SideTable<TownId, Archive>,
   deliveries: Deliveries,
-  agenda: Agenda = Agenda.new(),
+  agenda: Agenda,
   dispatched: Set<Dispatch> = Set(),
 }
-
-pub fn carry(empire: Empire, matter: Matter) -> Deliveries {
-  var post = Post.new(empire, matter)
-  for rank in 0..matter.decrees.size {
-    post.agenda.add_arrival(Letter.original(matter.decrees, rank))
+  claim @deliveries.items.size == @empire.towns.size
+  claim every letters in @deliveries.items { is_in_order(letters) }
+  claim every town, letters in @deliveries.items {
+    every letter in letters { Int(letter.town) == town and letter.day <= @agenda.today }
+  }
+  claim every letter: Letter {
+    if is_delivered(letter, @deliveries) or @agenda.has_arrival(letter) {
+      is_accounted_for(letter, @empire, @matter, @deliveries)
+    }
+  }
+  claim every journey: Journey {
+    if @agenda.has_departure(journey) { is_ridden(@empire, journey) }
+  }
+  claim every town, archive in @archives.items {
+    every kept in archive.copies {
+      if kept is some(letter) {
+        Int(letter.town) == town and is_delivered(letter, @deliveries)
+      }
+    }
   }
 
-  // Letters are opened in the morning, so their news can leave again on the same day.
-  while post.agenda.take_next() is some(today) {
-    for letter in today.arrivals.sorted_by(opening_order) { post.deliver(letter) }
-    for journey in today.departures { post.pack(journey) }
+pub fn carry(empire: Empire, matter: Matter) -> Deliveries {
+  claim result.items.size == empire.towns.size
+  claim every town, letters in result.items {
+    is_in_order(letters) and every letter in letters { Int(letter.town) == town }
+  }
+
+  // No town knows a decree before a courier brings it, unless the decree was issued there.
+  claim every letters in result.items {
+    every letter in letters { is_accounted_for(letter, empire, matter, result) }
+  }
+
+  // Every decree is delivered where it's issued.
+  claim every rank in 0..matter.decrees.size {
+    any letter: Letter {
+      is_original_of(letter, rank) and is_delivered(letter, result)
+    }
+  }
+
+  var post = Post.new(empire, matter)
+  while post.agenda.take_next() is some(business) {
+    invariant identical(post.empire, empire) and identical(post.matter, matter)
+    invariant every rank in 0..matter.decrees.size {
+      any letter: Letter {
+        is_original_of(letter, rank)
+          and (post.agenda.has_arrival(letter) or is_delivered(letter, post.deliveries))
+      }
+    }
+
+    post.attend_to(business)
   }
 
   post.deliveries
 }
 
 fn Post.new(empire: Empire, matter: Matter) -> Post {
+  claim identical(result.empire, empire) and identical(result.matter, matter)
+  claim every rank in 0..matter.decrees.size {
+    any letter: Letter {
+      is_original_of(letter, rank) and result.agenda.has_arrival(letter)
+    }
+  }
+
   var ways_out = SideTable<TownId, List<(CourierId, Size)>>.filled(empire.towns, [])
   for id: CourierId, courier in empire.couriers {
     for number, leg in courier.legs { ways_out[leg.from].push((id, number)) }
+  }
+
+  var agenda = Agenda.new()
+  for rank in 0..matter.decrees.size {
+    invariant agenda.today == 1
+    invariant every journey: Journey { not agenda.has_departure(journey) }
+    invariant every letter: Letter {
+      if agenda.has_arrival(letter) { is_original(letter, matter.decrees) }
+    }
+
+    invariant every done in 0..rank {
+      any letter: Letter { is_original_of(letter, done) and agenda.has_arrival(letter) }
+    }
+
+    agenda.add_arrival(Letter.original(matter.decrees, rank))
   }
 
   Post {
@@ -50,6 +140,52 @@ fn Post.new(empire: Empire, matter: Matter) -> Post {
     ways_out,
     archives: SideTable.filled(empire.towns, Archive.new(matter.decrees.size)),
     deliveries: SideTable.filled(empire.towns, []),
+    agenda,
+  }
+}
+
+// Letters are opened in the morning, so their news can leave again on the same day.
+fn Post.attend_to(edit self, business: Business) {
+  proved require is_on(business, @agenda.today)
+  proved require every letter in business.arrivals {
+    is_accounted_for(letter, @empire, @matter, @deliveries)
+  }
+
+  proved require every journey in business.departures { is_ridden(@empire, journey) }
+  claim every letter: Letter {
+    if is_delivered(letter, old @deliveries) or business.arrivals.has(letter) {
+      is_delivered(letter, @deliveries)
+    }
+  }
+
+  claim every letter: Letter {
+    if (old @agenda).has_arrival(letter) { @agenda.has_arrival(letter) }
+  }
+
+  arrivals = business.arrivals.sorted_by(opening_order)
+  for at, letter in arrivals {
+    invariant @agenda.today == old @agenda.today
+    invariant every due in arrivals { is_accounted_for(due, @empire, @matter, @deliveries) }
+    invariant every other: Letter {
+      if is_delivered(other, old @deliveries) or arrivals[..at].has(other) {
+        is_delivered(other, @deliveries)
+      }
+    }
+
+    invariant every other: Letter {
+      if (old @agenda).has_arrival(other) { @agenda.has_arrival(other) }
+    }
+
+    @deliver(letter)
+  }
+
+  for journey in business.departures {
+    invariant @agenda.today == old @agenda.today
+    invariant every other: Letter {
+      if (old @agenda).has_arrival(other) { @agenda.has_arrival(other) }
+    }
+
+    @pack(journey)
   }
 }
 
@@ -68,6 +204,23 @@ fn opening_order(letter: Letter) -> (Int, Int, Int, Int, Int) {
 }
 
 fn Post.deliver(edit self, letter: Letter) {
+  proved require letter.day == @agenda.today
+    and is_accounted_for(letter, @empire, @matter, @deliveries)
+  claim @agenda.today == old @agenda.today
+  claim every other: Letter {
+    @agenda.has_arrival(other) == (old @agenda).has_arrival(other)
+  }
+
+  claim every other: Letter {
+    is_delivered(other, @deliveries) == (is_delivered(other, old @deliveries) or other == letter)
+  }
+
+  claim every other: Letter {
+    if is_accounted_for(other, @empire, @matter, old @deliveries) {
+      is_accounted_for(other, @empire, @matter, @deliveries)
+    }
+  }
+
   @deliveries[letter.town].push(letter)
   if @archives[letter.town].receive(letter) is :loses_to(_) { return }
   for (courier, leg_number) in @ways_out[letter.town] {
@@ -77,6 +230,12 @@ fn Post.deliver(edit self, letter: Letter) {
 }
 
 fn Post.pack(edit self, journey: Journey) {
+  proved require journey.leaves == @agenda.today and is_ridden(@empire, journey)
+  claim @agenda.today == old @agenda.today
+  claim every letter: Letter {
+    if (old @agenda).has_arrival(letter) { @agenda.has_arrival(letter) }
+  }
+
   errands = @empire.couriers[journey.courier].errands
   for rank in @archives[journey.leg.from].law(@matter).in_force(@matter.decrees) {
     decree = @matter.decrees[rank]
