@@ -83,7 +83,7 @@ pub fn Archive.on(day: Day, letters: [Letter], decree_count: Size) -> Archive {
     if letter.day <= day { has_as_good(result, letter) }
   }
 
-  claim every rank, kept in result.copies { kept == best_copy(letters, rank, day) }
+  claim result.copies == best_copies(letters, day, decree_count)
 
   var archive = Archive.new(decree_count)
   for at, letter in letters {
@@ -99,6 +99,10 @@ spec fn has_as_good(archive: Archive, letter: Letter) -> Bool {
   letter.decree < archive.copies.size
     and archive.copies[letter.decree] is some(kept)
     and kept.copyings.size <= letter.copyings.size
+}
+
+pub spec fn best_copies(letters: [Letter], day: Int, decree_count: Size) -> [Letter?] {
+  range_list(0, decree_count).map(rank => best_copy(letters, rank, day))
 }
 
 // The copy of a decree that a town should have at the end of a day.

@@ -1,13 +1,22 @@
 // What happened on one matter, town by town. The map and all the reports are made from this.
-import ./archive { Archive, Verdict }
+import ./archive { Archive, Verdict, best_copies, heard }
 import ./calendar { Day }
-import ./empire { Empire, Matter, Rank, TownId }
+import ./empire { Decree, Empire, Matter, Rank, TownId }
+import ./law { governs, is_standing }
 import ./letter { Copying, Letter }
-import ./post { Deliveries }
+import ./post { Deliveries, is_accounted_for, is_in_order }
 
 pub type Story { pub readonly matter: Matter, pub readonly deliveries: Deliveries }
+  claim every town, letters in @deliveries.items {
+    is_in_order(letters) and every letter in letters { Int(letter.town) == town }
+  }
 
 pub fn Story.of(empire: Empire, matter: Matter) -> Story {
+  claim identical(result.matter, matter) and result.deliveries.items.size == empire.towns.size
+  claim every letters in result.deliveries.items {
+    every letter in letters { is_accounted_for(letter, empire, matter, result.deliveries) }
+  }
+
   Story { matter, deliveries: post.carry(empire, matter) }
 }
 
@@ -34,12 +43,58 @@ pub data Belief { newest: Rank, readings: List<Reading> }
 // A clause that a town obeys, in the words of the town's own copy.
 pub data Reading { topic: Text, text: Text, decree: Rank, garbled: Copying? }
 
+// Whether `belief` is what a town should believe at the end of a day.
+pub spec fn Story.is_right(self, belief: Belief, town: TownId, day: Int) -> Bool {
+  letters = @deliveries.items.get(Int(town)) else return false
+  follows_from(belief, @matter.decrees, best_copies(letters, day, @matter.decrees.size))
+}
+
+spec fn follows_from(belief: Belief, decrees: [Decree], copies: [Letter?]) -> Bool {
+  opaque
+
+  // The town goes by the newest decree that it has.
+  belief.newest < copies.size == decrees.size
+    and copies[belief.newest] is not none
+    and every newer in belief.newest + 1..copies.size { copies[newer] is none }
+    // Each topic is obeyed once, from the decree that governs it, in the words of the town's copy.
+    and every at, reading in belief.readings {
+      governs(decrees, heard(copies), reading.decree, reading.topic)
+        and copies[reading.decree] is some(letter)
+        and is_read_from(reading, decrees[reading.decree], letter)
+        and every earlier in 0..at { belief.readings[earlier].topic != reading.topic }
+    }
+    // No topic of a standing decree is left out.
+    and every rank, decree in decrees {
+      if is_standing(decrees, heard(copies), rank) {
+        every clause in decree.clauses {
+          any reading in belief.readings { reading.topic == clause.topic }
+        }
+      }
+    }
+}
+
+// A reading has the decree's own words, or else the letter's garble, with its town and day.
+spec fn is_read_from(reading: Reading, decree: Decree, letter: Letter) -> Bool {
+  any at, clause in decree.clauses {
+    clause.topic == reading.topic and at < letter.garbles.size and match letter.garbles[at] {
+      some(garble) => reading.text == garble.text and reading.garbled == garble.made
+      none => reading.text == clause.text and reading.garbled is none
+    }
+  }
+}
+
 // Returns what a town believes at the end of a day, or none if it hasn't heard anything.
 pub fn Story.belief_on(self, town: TownId, day: Day) -> Belief? {
+  claim (result is not none) == any letter in @deliveries[town] { letter.day <= day }
+  claim if result is some(belief) { @is_right(belief, town, day) }
+
   @belief(Archive.on(day, @deliveries[town], @matter.decrees.size))
 }
 
 fn Story.belief(self, archive: Archive) -> Belief? {
+  claim (result is none) == every kept in archive.copies { kept is none }
+  claim if result is some(belief) { follows_from(belief, @matter.decrees, archive.copies) }
+
   newest = try archive.newest()
   readings = archive.law(@matter).provisions.map((topic, provision) => {
     garble = archive.copy_of(provision.decree).garbles[provision.clause]
