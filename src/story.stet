@@ -1,5 +1,5 @@
 // What happened on one matter, town by town. The map and all the reports are made from this.
-import ./archive { Archive, Verdict, best_copies, heard }
+import ./archive { Archive, Verdict, best_copies, best_copy, heard }
 import ./calendar { Day }
 import ./empire { Decree, Empire, Matter, Rank, TownId }
 import ./law { governs, is_standing }
@@ -108,20 +108,110 @@ fn Story.belief(self, archive: Archive) -> Belief? {
 // A run of days on which a town's belief stays the same. `until` is the day on which it changes.
 pub data Spell { belief: Belief, from: Day, until: Day? = none }
 
+pub spec fn Spell.covers(self, day: Int) -> Bool {
+  @from <= day and (@until is none or (@until is some(end) and day < end))
+}
+
+// Each spell ends where the next begins, with another belief, and the last one never ends.
+spec fn is_unbroken(spells: [Spell]) -> Bool {
+  every at, spell in spells {
+    match spells.get(at + 1) {
+      some(next) =>
+        spell.until == next.from and spell.from < next.from and spell.belief != next.belief
+      none => spell.until is none
+    }
+  }
+}
+
 pub fn Story.spells(self, town: TownId) -> List<Spell> {
+  claim is_unbroken(result)
+  claim result.first()?.from == @deliveries[town].first()?.day
+  claim every spell in result {
+    every day: Day {
+      if spell.covers(day) { @is_right(spell.belief, town, day) }
+    }
+  }
+
+  letters = @deliveries[town]
   var archive = Archive.new(@matter.decrees.size), spells = List<Spell>()
-  for together in @deliveries[town].chunks_by(letter => letter.day) {
-    for letter in together { _ = archive.receive(letter) }
-    belief = @belief(archive) else panic("a letter has arrived")
-    if edit spells.last() is some(previous) {
-      if previous.belief == belief { continue }
-      previous.until = together[0].day
+  for at, letter in letters {
+    invariant archive.copies.size == @matter.decrees.size
+    invariant every rank, kept in archive.copies {
+      kept == best_copy(letters[..at], rank, Int.max_value())
     }
 
-    spells.push(Spell { belief, from: together[0].day })
+    invariant is_unbroken(spells)
+    invariant if at < letters.size {
+      every spell in spells { spell.from < letters[at].day }
+    }
+
+    invariant if spells.size > 0 {
+      spells[0].from == letters.first()?.day
+    } else {
+      at == 0 or (at < letters.size and letters[at].day == letters[0].day)
+    }
+
+    invariant every spell in spells {
+      every day: Day {
+        if spell.covers(day) and (at == letters.size or day < letters[at].day) {
+          @is_right(spell.belief, town, day)
+        }
+      }
+    }
+
+    _ = archive.receive(letter)
+    if letters.get(at + 1)?.day == letter.day { continue }
+    belief = @belief(archive) else panic("a letter has arrived")
+    prove every day: Day {
+      if letter.day <= day and (at + 1 == letters.size or day < letters[at + 1].day) {
+        @is_right(belief, town, day)
+      }
+    } by {
+      only_arrived_letters_count(letters, at + 1, day)
+      prove archive.copies == best_copies(letters, day, @matter.decrees.size)
+    }
+
+    add_belief(edit spells, belief, letter.day)
   }
 
   spells
+}
+
+// Records what a town believes from `day` on.
+fn add_belief(edit spells: List<Spell>, belief: Belief, day: Day) {
+  proved require is_unbroken(spells) and every spell in spells { spell.from < day }
+  claim is_unbroken(spells) and every spell in spells { spell.from <= day }
+  claim spells.first()?.from == ((old spells).first()?.from else day)
+  claim every spell in spells {
+    every other: Day {
+      if spell.covers(other) {
+        if other >= day {
+          spell.belief == belief
+        } else {
+          any was in old spells { was.covers(other) and was.belief == spell.belief }
+        }
+      }
+    }
+  }
+
+  if edit spells.last() is some(previous) {
+    if previous.belief == belief { return }
+    previous.until = day
+  }
+
+  spells.push(Spell { belief, from: day })
+}
+
+proof fn only_arrived_letters_count(letters: [Letter], count: Int, day: Int) {
+  require 0 <= count <= letters.size and day <= Int.max_value()
+  require every at, letter in letters { (letter.day <= day) == (at < count) }
+  claim every rank: Rank {
+    best_copy(letters, rank, day) == best_copy(letters[..count], rank, Int.max_value())
+  }
+
+  if letters.size > 0 {
+    only_arrived_letters_count(letters[..letters.size - 1], min(count, letters.size - 1), day)
+  }
 }
 
 pub data Arrival {
