@@ -72,6 +72,9 @@ pub data Decree {
   purpose: Purpose = :founds,
   clauses: List<Clause> = [],
 }
+  where every at, clause in clauses {
+    every earlier in 0..at { clauses[earlier].topic != clause.topic }
+  }
 
 pub type Purpose = founds | amends(Rank) | cancels(Rank)
 

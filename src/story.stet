@@ -83,6 +83,13 @@ spec fn is_read_from(reading: Reading, decree: Decree, letter: Letter) -> Bool {
   }
 }
 
+// The rule leaves no choice but the order of the clauses, so whatever meets it agrees.
+pub proof fn right_beliefs_agree(story: Story, town: TownId, day: Day, one: Belief, other: Belief) {
+  require story.is_right(one, town, day) and story.is_right(other, town, day)
+  claim one.newest == other.newest
+  claim every reading in one.readings { other.readings.has(reading) }
+}
+
 // Returns what a town believes at the end of a day, or none if it hasn't heard anything.
 pub fn Story.belief_on(self, town: TownId, day: Day) -> Belief? {
   claim (result is not none) == any letter in @deliveries[town] { letter.day <= day }
