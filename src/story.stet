@@ -1,5 +1,5 @@
 // What happened on one matter, town by town. The map and all the reports are made from this.
-import ./archive { Archive, Verdict, best_copies, best_copy, heard }
+import ./archive { Archive, Verdict, best_copies, best_copy, heard, is_verdict }
 import ./calendar { Day }
 import ./empire { Decree, Empire, Matter, Rank, TownId }
 import ./law { governs, is_standing }
@@ -23,6 +23,14 @@ pub fn Story.of(empire: Empire, matter: Matter) -> Story {
 pub fn Story.first_day(self) -> Day { @matter.decrees[0].day }
 
 pub fn Story.last_day(self) -> Day {
+  claim every letters in @deliveries.items {
+    every letter in letters { letter.day <= result }
+  }
+
+  claim any letters in @deliveries.items {
+    any letter in letters { letter.day == result }
+  }
+
   @deliveries.items.filter_map(letters => letters.last()?.day).max()
     else panic("a decree is delivered where it's issued")
 }
@@ -227,9 +235,37 @@ pub data Arrival {
   overtaken_by: Rank?,  // If the letter is old news, the newer decree that got here first.
 }
 
+// Whether an arrival truly tells of the last of `letters`, which are all that the town has opened.
+spec fn tells_of(arrival: Arrival, letters: [Letter]) -> Bool {
+  opaque
+  letter = letters.last() else return false
+  earlier = letters[..letters.size - 1]
+  is_overtaken = any other in earlier { other.decree > letter.decree }
+  arrival.letter == letter
+    and is_verdict(arrival.verdict, letter, best_copy(earlier, letter.decree, Int.max_value()))
+    and match arrival.overtaken_by {
+      some(newest) => is_overtaken
+        and (any other in earlier { other.decree == newest })
+        and every other in earlier { other.decree <= newest }
+      none => not (is_overtaken and arrival.verdict is :first_copy)
+    }
+}
+
 pub fn Story.arrivals(self, town: TownId) -> List<Arrival> {
+  claim result.size == @deliveries[town].size
+  claim every at, arrival in result { tells_of(arrival, @deliveries[town][..at + 1]) }
+
+  letters = @deliveries[town]
   var archive = Archive.new(@matter.decrees.size), arrivals = List<Arrival>()
-  for letter in @deliveries[town] {
+  for at, letter in letters {
+    invariant archive.copies.size == @matter.decrees.size and arrivals.size == at
+    invariant every other in letters[..at] { other.decree < archive.copies.size }
+    invariant every rank, kept in archive.copies {
+      kept == best_copy(letters[..at], rank, Int.max_value())
+    }
+
+    invariant every done, arrival in arrivals { tells_of(arrival, letters[..done + 1]) }
+
     var arrival = Arrival { letter, verdict: archive.receive(letter), overtaken_by: none }
     if archive.newest() is some(newest) and newest > letter.decree {
       // Another copy of a decree that the town still obeys is only a rival, and not old news.
@@ -237,6 +273,11 @@ pub fn Story.arrivals(self, town: TownId) -> List<Arrival> {
       if arrival.verdict is :first_copy or not is_obeyed { arrival.overtaken_by = newest }
     }
 
+    prove every other in letters[..at] { archive.copies[other.decree] is not none } by {
+      prove best_copy(letters[..at], other.decree, Int.max_value()) is not none
+    }
+
+    prove tells_of(arrival, letters[..at + 1])
     arrivals.push(arrival)
   }
 
@@ -244,6 +285,11 @@ pub fn Story.arrivals(self, town: TownId) -> List<Arrival> {
 }
 
 pub fn Story.first_heard(self, town: TownId, rank: Rank) -> Day? {
+  claim every day: Day {
+    (result is some(first) and first <= day)
+      == (best_copy(@deliveries[town], rank, day) is not none)
+  }
+
   @deliveries[town].first_where(letter => letter.decree == rank)?.day
 }
 
