@@ -232,6 +232,8 @@ fn Reader.add_decree(edit self, day: Day, edit entry: Statement) {
   town = entry.phrase("from") else fail lacks(entry, :decree, "the town that it comes from")
   origin = TownId(@towns.find(town, entry))
   clauses = read_clauses(edit entry)
+
+  // allow(slow-guard): it compares the topics of one decree, as read_clauses just has.
   var decree = Decree { name: entry.subject, origin, day, clauses }
   var matter = @empire.matters.size
   if entry.phrase("amends") is some(name) {
