@@ -1,32 +1,81 @@
 #!/usr/bin/env python3
-"""Plays the example's map as a browser would, and compares each day with the beliefs report."""
+"""Plays maps as a browser would, and compares each sheet on each day with the beliefs report."""
 import os
 import re
 import subprocess
 from pathlib import Path
 from xml.etree import ElementTree
 
-EMPIRE = Path(__file__).resolve().parent.parent / "examples" / "salt.empire"
+SALT = Path(__file__).resolve().parent.parent / "examples" / "salt.empire"
 SVG = "{http://www.w3.org/2000/svg}"
-COLORS = {"Salt Tax": "#e9ae4f", "Salt Relief": "#8dbb84", "Salt Repeal": "#a195d0"}
-TOWNS = re.findall(r"^town ([^,]+)", EMPIRE.read_text(), re.MULTILINE)
+PALETTE = ["#e9ae4f", "#8dbb84", "#a195d0"]
+UNHEARD = "#ece2c6"
 
+# Each sheet's decrees, oldest first.
+TAX = ["Salt Tax", "Salt Relief", "Salt Repeal"]
+MUSTER = ["The Muster", "The Stand-Down"]
 
-def orders(command, *arguments):
-    words = [os.environ["PROGRAM"], command, EMPIRE, *arguments, "--about", "Salt Tax"]
-    return subprocess.run(words, check=True, capture_output=True, encoding="utf-8").stdout
+# The second matter is over before the first is, and before the third begins. Each has a garble.
+STAGGERED = """\
+empire Staggered, garbles 0%
+town Aurel
+town Ford, garbles 100%
+town Port
+town Isle
+road Aurel - Ford, takes 1 day
+road Ford - Port, takes 1 day
+road Aurel - Port, takes 5 days
+courier Post, rides Aurel - Ford - Port, every day
+courier Barge, sails Aurel - Port, every 10 days, from day 3
+decree Tax, from Aurel, on day 3
+  rate: Send 3 eels.
+decree Repeal, from Port, on day 25, cancels Tax
+  debtors: Debtors are freed.
+decree Muster, from Port, on day 6
+  men: Send ten men.
+decree Feast, from Aurel, on day 40
+  bells: Bells shall ring.
+"""
 
 
 def visible(element, time):
-    """Yields the elements that are displayed at a fraction of the loop."""
+    """Yields the elements that are displayed at a fraction of the loop. If time is None, it yields
+    those that a viewer displays if it can't animate."""
     animation = element.find(SVG + "animate")
-    if animation is not None:
-        frames = zip(animation.get("keyTimes").split(";"), animation.get("values").split(";"))
-        if [value for start, value in frames if float(start) <= time][-1] == "none":
-            return
+    display = element.get("display")
+    if animation is not None and time is not None:
+        display = [value for start, value in keyframes(animation) if start <= time][-1]
+    if display == "none":
+        return
     yield element
     for child in element:
         yield from visible(child, time)
+
+
+def keyframes(animation):
+    times = map(float, animation.get("keyTimes").split(";"))
+    return list(zip(times, animation.get("values").split(";")))
+
+
+def sheets_of(picture, matters):
+    # A browser ignores an animation whose times are out of order or don't match its values.
+    for animation in picture.iterfind(".//*[@keyTimes]"):
+        times = [float(time) for time in animation.get("keyTimes").split(";")]
+        assert times == sorted(times) and times[0] == 0 and times[-1] <= 1, times
+        assert len(times) == len(animation.get("values").split(";"))
+
+    durations = {animation.get("dur") for animation in picture.iterfind(".//*[@keyTimes]")}
+    assert len(durations) <= 1, f"the parts drift apart: {durations}"
+
+    sheets = picture.findall(SVG + "g[@transform]")
+    headings = [sheet[1].text for sheet in sheets]
+    assert headings == [f"Who has heard what of {names[0]}" for names in matters], headings
+    tops = [float(re.search(r",([\d.]+)\)", sheet.get("transform"))[1]) for sheet in sheets]
+    bottoms = tops[1:] + [float(picture.get("viewBox").split()[3])]
+    for sheet, top, bottom in zip(sheets, tops, bottoms):
+        height = float(re.search(r",([\d.]+)\)", sheet[-2].get("transform"))[1])
+        assert top + height < bottom, "a map is covered by the next, or is off the page"
+    return sheets
 
 
 def shown_day(elements):
@@ -34,37 +83,87 @@ def shown_day(elements):
     return int(day)
 
 
-def shown_fills(elements):
-    fills = {town: [] for town in TOWNS}
+def shown_fills(elements, towns):
+    fills = {town: [] for town in towns}
     for group in elements:
         for use in group.findall(SVG + "use"):
             if found := re.fullmatch(r"#district(\d+)", use.get("href")):
-                fills[TOWNS[int(found[1])]].append(group.get("fill"))
+                fills[towns[int(found[1])]].append(group.get("fill"))
     return fills
 
 
-def reported_fills(day):
-    fills = {town: [] for town in TOWNS}
-    entry = r"    (.+) goes by (Salt \w+).*\n((?:      .*\n)*)"
-    for town, decree, clauses in re.findall(entry, orders("beliefs", str(day))):
-        fills[town] = [COLORS[decree]] + (["url(#garbled)"] if "garbled" in clauses else [])
+def timeline_fills(sheet, time):
+    """Returns the fills of the bars that the timeline's cursor crosses, in each town's row."""
+    sidebar = sheet[-1]
+    [cursor] = sidebar.iter(SVG + "animateTransform")
+    stops = [(start, float(point.split(",")[0])) for start, point in keyframes(cursor)]
+    (start, left), (end, right) = next(pair for pair in zip(stops, stops[1:]) if time < pair[1][0])
+    x = min(left + (right - left) * (time - start) / (end - start), stops[-1][1] - 0.5)
+
+    fills = {}
+    for part in sidebar:
+        if part.tag == SVG + "text":
+            label = part.text
+        elif part.get("fill") == UNHEARD:
+            fills[label] = []
+        elif part.get("fill") and (bar := part.find(SVG + "rect")) is not None:
+            if 0 <= x - float(bar.get("x")) < float(bar.get("width")):
+                fills[label].append(part.get("fill"))
     return fills
 
 
-picture = ElementTree.fromstring(orders("map"))
+def reported_fills(report, names, towns):
+    fills = {town: [] for town in towns}
+    entry = r"    (.+) goes by ([^(,.]+).*\n((?:      .*\n)*)"
+    for town, decree, clauses in re.findall(entry, report):
+        if decree.strip() in names:
+            hatching = ["url(#garbled)"] if "garbled" in clauses else []
+            fills[town] = [PALETTE[names.index(decree.strip())]] + hatching
+    return fills
 
-# A browser ignores an animation whose times are out of order or don't match its values.
-for animation in picture.iterfind(".//*[@keyTimes]"):
-    times = [float(time) for time in animation.get("keyTimes").split(";")]
-    assert times == sorted(times) and times[0] == 0 and times[-1] <= 1, times
-    assert len(times) == len(animation.get("values").split(";"))
 
-reports = {}
-for step in range(300):
-    elements = list(visible(picture, step / 300))
-    day = shown_day(elements)
-    if day not in reports:
-        reports[day] = reported_fills(day)
-    assert shown_fills(elements) == reports[day], f"the map is wrong on day {day}"
+def check(empire, options, matters, days):
+    def orders(command, *arguments):
+        words = [os.environ["PROGRAM"], command, empire, *arguments, *options]
+        return subprocess.run(words, check=True, capture_output=True, encoding="utf-8").stdout
 
-assert list(reports) == list(range(2, 101)), "the days don't all go by in order"
+    towns = re.findall(r"^town ([^,\n]+)", empire.read_text(), re.MULTILINE)
+    reports = {day: orders("beliefs", str(day)) for day in days}
+
+    def check_frame(sheet, names, time):
+        elements = list(visible(sheet, time))
+        day = shown_day(elements)
+        expected = reported_fills(reports[day], names, towns)
+        assert shown_fills(elements, towns) == expected, f"{names[0]} is wrong on day {day}"
+        return day
+
+    clocks = []
+    sheets = sheets_of(ElementTree.fromstring(orders("map")), matters)
+    for sheet, names in zip(sheets, matters):
+        clock = {}
+        for step in range(300):
+            clock.setdefault(check_frame(sheet, names, step / 300), []).append(step / 300)
+        assert list(clock) == list(days), "the days don't all go by in order"
+        assert check_frame(sheet, names, None) == (days[0] + days[-1]) // 2
+        clocks.append(clock)
+
+        # Until a matter begins, its cursor waits at its first day.
+        for day, times in clock.items():
+            expected = reported_fills(reports[day], names, towns)
+            if any(expected.values()):
+                midday = (times[0] + times[-1]) / 2
+                assert timeline_fills(sheet, midday) == expected, f"{names[0]}'s bars, day {day}"
+
+    assert all(clock == clocks[0] for clock in clocks), "the sheets show different days"
+
+    for day in days[::7]:
+        still = ElementTree.fromstring(orders("map", "--day", str(day)))
+        for sheet, names in zip(sheets_of(still, matters), matters):
+            assert check_frame(sheet, names, None) == day
+
+
+check(SALT, ["--about", "Salt Tax"], [TAX], range(2, 101))
+check(SALT, [], [TAX, MUSTER], range(2, 101))
+
+Path("staggered").write_text(STAGGERED)
+check(Path("staggered"), [], [["Tax", "Repeal"], ["Muster"], ["Feast"]], range(3, 50))
