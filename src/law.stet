@@ -150,3 +150,16 @@ pub spec fn is_in_force(law: Law, decrees: [Decree], rank: Int) -> Bool {
   (any _, provision in law.provisions { provision.decree == rank })
     or (law.stands.get(rank) == true and decrees.get(rank)?.purpose is some(:cancels(_)))
 }
+
+// The same rule, in terms of what a town has heard.
+pub spec fn still_counts(decrees: [Decree], heard: [Bool], rank: Int) -> Bool {
+  opaque
+  decree = decrees.get(rank) else return false
+  (any clause in decree.clauses { governs(decrees, heard, rank, clause.topic) })
+    or (is_standing(decrees, heard, rank) and decree.purpose is :cancels(_))
+}
+
+pub proof fn what_counts_is_in_force(law: Law, decrees: [Decree], heard: [Bool], rank: Int) {
+  require is_law(law, decrees, heard)
+  claim is_in_force(law, decrees, rank) == still_counts(decrees, heard, rank)
+}

@@ -2,7 +2,7 @@
 import ./archive { Archive, Verdict, best_copies, best_copy, heard, is_verdict }
 import ./calendar { Day }
 import ./empire { Decree, Empire, Matter, Rank, TownId }
-import ./law { governs, is_standing }
+import ./law { governs, is_standing, still_counts, what_counts_is_in_force }
 import ./letter { Copying, Letter }
 import ./post { Deliveries, is_accounted_for, is_in_order }
 
@@ -236,24 +236,30 @@ pub data Arrival {
 }
 
 // Whether an arrival truly tells of the last of `letters`, which are all that the town has opened.
-spec fn tells_of(arrival: Arrival, letters: [Letter]) -> Bool {
+spec fn tells_of(arrival: Arrival, letters: [Letter], decrees: [Decree]) -> Bool {
   opaque
   letter = letters.last() else return false
   earlier = letters[..letters.size - 1]
-  is_overtaken = any other in earlier { other.decree > letter.decree }
+  known = heard(best_copies(letters, Int.max_value(), decrees.size))
+  is_old_news = (any other in earlier { other.decree > letter.decree })
+    and (arrival.verdict is :first_copy or not still_counts(decrees, known, letter.decree))
+
   arrival.letter == letter
     and is_verdict(arrival.verdict, letter, best_copy(earlier, letter.decree, Int.max_value()))
-    and match arrival.overtaken_by {
-      some(newest) => is_overtaken
-        and (any other in earlier { other.decree == newest })
+    and (arrival.overtaken_by is not none) == is_old_news
+    and if arrival.overtaken_by is some(newest) {
+      (any other in earlier { other.decree == newest })
         and every other in earlier { other.decree <= newest }
-      none => not (is_overtaken and arrival.verdict is :first_copy)
+    } else {
+      true
     }
 }
 
 pub fn Story.arrivals(self, town: TownId) -> List<Arrival> {
   claim result.size == @deliveries[town].size
-  claim every at, arrival in result { tells_of(arrival, @deliveries[town][..at + 1]) }
+  claim every at, arrival in result {
+    tells_of(arrival, @deliveries[town][..at + 1], @matter.decrees)
+  }
 
   letters = @deliveries[town]
   var archive = Archive.new(@matter.decrees.size), arrivals = List<Arrival>()
@@ -264,12 +270,22 @@ pub fn Story.arrivals(self, town: TownId) -> List<Arrival> {
       kept == best_copy(letters[..at], rank, Int.max_value())
     }
 
-    invariant every done, arrival in arrivals { tells_of(arrival, letters[..done + 1]) }
+    invariant every done, arrival in arrivals {
+      tells_of(arrival, letters[..done + 1], @matter.decrees)
+    }
 
     var arrival = Arrival { letter, verdict: archive.receive(letter), overtaken_by: none }
+    prove archive.copies == best_copies(letters[..at + 1], Int.max_value(), @matter.decrees.size)
     if archive.newest() is some(newest) and newest > letter.decree {
       // Another copy of a decree that the town still obeys is only a rival, and not old news.
-      is_obeyed = archive.law(@matter).in_force(@matter.decrees).has(letter.decree)
+      local_law = archive.law(@matter)
+      proof what_counts_is_in_force(
+        local_law,
+        @matter.decrees,
+        heard(archive.copies),
+        letter.decree,
+      )
+      is_obeyed = local_law.in_force(@matter.decrees).has(letter.decree)
       if arrival.verdict is :first_copy or not is_obeyed { arrival.overtaken_by = newest }
     }
 
@@ -277,7 +293,7 @@ pub fn Story.arrivals(self, town: TownId) -> List<Arrival> {
       prove best_copy(letters[..at], other.decree, Int.max_value()) is not none
     }
 
-    prove tells_of(arrival, letters[..at + 1])
+    prove tells_of(arrival, letters[..at + 1], @matter.decrees)
     arrivals.push(arrival)
   }
 
