@@ -3,7 +3,12 @@ import server/scenarios { CommandResult, read_file, run_command, write_file }
 import ./worlds
 
 fn with_tool(scene: fn()) {
-  scenarios.run(main, autostart: false, files: [("valley", worlds.valley)], scene)
+  scenarios.run(
+    main,
+    autostart: false,
+    files: [("valley", worlds.valley), ("crossroads", worlds.crossroads)],
+    scene,
+  )
 }
 
 fn expect_output(arguments: Str, lines: Str) {
@@ -60,6 +65,44 @@ test "a diary shows a garbled copy giving way to a better one" with scenarios {
   )
 }
 
+test "a diary says why a rival copy is set aside" with scenarios {
+  expect_output(
+    "diary crossroads Cross",
+    """
+      The diary of Cross
+
+      Day 3 (3 Spring)
+        Post brings Tax from Ford, 2 days old.
+          Copied twice: at Aurel on day 1, at Ford on day 2.
+          Garbled at Ford on day 2, in "rate": Send 30 eels.
+          Garbled at Ford on day 2, in "due": Send by dawn.
+        Cross now believes:
+          rate: Send 30 eels. [Tax, garbled at Ford on day 2]
+          due: Send by dawn. [Tax, garbled at Ford on day 2]
+
+      Day 4 (4 Spring)
+        Mule brings Tax from Hill, 3 days old.
+          Copied twice: at Aurel on day 1, at Hill on day 2.
+          Set aside: the town's copy was copied as often, and came first.
+
+      Day 5 (5 Spring)
+        Tinker brings Tax from Mill, 4 days old.
+          Copied 3 times: at Aurel on day 1, at Hill on day 2, at Mill on day 4.
+          Set aside: the town's copy was copied only twice.
+
+      Day 10 (10 Spring)
+        Repeal (cancels Tax) is issued here.
+        Cross now obeys no clause of Tax.
+
+      Day 20 (20 Spring)
+        Restoration (cancels Repeal) is issued here.
+        Cross now believes:
+          rate: Send 30 eels. [Tax, garbled at Ford on day 2]
+          due: Send by dawn. [Tax, garbled at Ford on day 2]
+      """,
+  )
+}
+
 test "a town that no courier visits hears nothing" with scenarios {
   expect_output("diary valley Isle", "The diary of Isle\n\nNo letter ever arrives.")
 }
@@ -83,6 +126,21 @@ test "beliefs are listed by province, with the decrees that each town has yet to
           Peak has heard nothing.
       """,
   )
+}
+
+test "a province is divided if its towns have one decree in different words" with scenarios {
+  with_tool(() => {
+    report = run_command("beliefs crossroads 4").stdout
+    expect report.contains("\n  Crown\n") and report.contains("\n  Hills, which is divided\n")
+  })
+}
+
+test "a decree is listed as unheard from the day that it's issued" with scenarios {
+  with_tool(() => {
+    expect run_command("beliefs crossroads 9").stdout.contains("Hill goes by Tax.\n")
+    expect run_command("beliefs crossroads 10").stdout
+      .contains("Hill goes by Tax, and hasn't heard of Repeal.\n")
+  })
 }
 
 test "the news says who hears last, too late or never" with scenarios {
@@ -116,6 +174,27 @@ test "a garble is traced to its town and day" with scenarios {
         Copied as: Send 30 eels.
         Reaches Port on day 3.
         Port obeys it from day 3 until day 6.
+      """,
+  )
+}
+
+test "a garble that comes twice counts from the first, and can be obeyed again" with scenarios {
+  expect_output(
+    "garbles crossroads",
+    """
+      Tax, "rate": garbled at Ford on day 2 (2 Spring)
+        Issued as: Send 3 eels.
+        Copied as: Send 30 eels.
+        Reaches Cross on day 3, Mill on day 7.
+        Cross obeys it from day 3 until day 10.
+        Cross obeys it from day 20, and is never put right.
+
+      Tax, "due": garbled at Ford on day 2 (2 Spring)
+        Issued as: Send by dusk.
+        Copied as: Send by dawn.
+        Reaches Cross on day 3, Mill on day 7.
+        Cross obeys it from day 3 until day 10.
+        Cross obeys it from day 20, and is never put right.
       """,
   )
 }

@@ -112,3 +112,30 @@ pub const valley = """
     rate: Send 3 eels.
   decree Repeal, from Aurel, on day 10, cancels Tax
   """
+
+// Cross gets a garbled copy of the tax, then one as good and one that's worse, and sends its own to
+// Mill twice. The tax is repealed, and then restored.
+pub const crossroads = """
+  empire The Crossroads, garbles 0%
+  town Aurel, in Crown
+  town Ford, in Crown, garbles 100%
+  town Hill, in Hills
+  town Cross, in Hills
+  town Mill
+  road Aurel - Ford, takes 1 day
+  road Ford - Cross, takes 1 day
+  road Aurel - Hill, takes 1 day
+  road Hill - Cross, takes 2 days
+  road Hill - Mill, takes 2 days
+  road Mill - Cross, takes 1 day
+  courier Post, rides Aurel - Ford - Cross, on day 1, one way
+  courier Mule, rides Aurel - Hill - Cross, on day 1, one way
+  courier Tinker, rides Aurel - Hill - Mill - Cross, on day 1, one way
+  courier Carter, rides Cross - Mill, on day 6, one way
+  courier Miller, rides Cross - Mill, on day 7, one way
+  decree Tax, from Aurel, on day 1
+    rate: Send 3 eels.
+    due: Send by dusk.
+  decree Repeal, from Cross, on day 10, cancels Tax
+  decree Restoration, from Cross, on day 20, cancels Repeal
+  """
