@@ -67,3 +67,47 @@ test "a copy is garbled as often as the sending town's copyist slips" {
   expect 70 <= slips_in_400_seeds(25) <= 130
   expect slips_in_400_seeds(100) == 400
 }
+
+const errand = """
+  town Aurel, garbles 50%
+  town Kesh
+  road Aurel - Kesh, takes 1 day
+  courier Post, rides Aurel - Kesh, on day 5
+  decree Tax, from Aurel, on day 1
+    rate: Pay ten.
+  """
+
+// Returns what the last courier's copy of the last matter's last clause says, under each of 40
+// seeds.
+fn slips_by_seed(file: Str) -> List<Text?> {
+  var empire = reader.read(file)
+  journey =
+    travel.next_journey(empire, CourierId(empire.couriers.size - 1), 0, 1) else panic("he rides")
+  decree = copy empire.matters[empire.matters.size - 1].decrees[0]
+  var written = List<Text?>()
+  for seed in 0..40 {
+    empire.seed = seed
+    written.push(slips(empire, decree, journey)[decree.clauses.size - 1])
+  }
+
+  written
+}
+
+test "another day, clause, decree, courier or town makes other slips" {
+  word = each("day 5", "rate", "Tax", "Post", "Aurel", "Kesh")
+  expect slips_by_seed(errand.replace(word, "{word}0")) != slips_by_seed(errand)
+}
+
+test "a slip doesn't depend on where anything is in the file" {
+  above = """
+    town Orm
+    town Pell
+    road Orm - Pell, takes 1 day
+    courier Mule, rides Orm - Pell, every day
+    decree Muster, from Orm, on day 1
+      men: Send ten.
+    """
+
+  longer = errand.replace("  rate:", "  due: Pay at dawn.\n  rate:")
+  expect slips_by_seed("{above}\n{longer}") == slips_by_seed(errand)
+}
