@@ -28,3 +28,10 @@ test "a closure and a letter are each drawn on just their own days" {
     expect draw_couriers(sheet).text().contains("Herald: Repeal") == (12 <= day < 14)
   })
 }
+
+test "only a garbled letter is stained" {
+  day = each(1..30)
+  with_valley_on(day, sheet => {
+    expect draw_couriers(sheet).text().contains(symbols.blot().text()) == (day == 2)
+  })
+}
