@@ -128,6 +128,7 @@ fn with_amendments(decrees: [Decree], target: Rank) -> List<Rank> {
 
   var family = List<Rank>()
   for rank, decree in decrees {
+    // One pass is enough, since a decree only amends an older one.
     invariant every other: Rank {
       family.has(other) == (other < rank and leads_to(decrees, other, target))
     }

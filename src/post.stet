@@ -164,29 +164,16 @@ fn Post.attend_to(edit self, business: Business) {
 
   arrivals = business.arrivals.sorted_by(opening_order)
   for at, letter in arrivals {
-    invariant @agenda.today == old @agenda.today
-    invariant every due in arrivals { is_accounted_for(due, @empire, @matter, @deliveries) }
     invariant every other: Letter {
       if is_delivered(other, old @deliveries) or arrivals[..at].has(other) {
         is_delivered(other, @deliveries)
       }
     }
 
-    invariant every other: Letter {
-      if (old @agenda).has_arrival(other) { @agenda.has_arrival(other) }
-    }
-
     @deliver(letter)
   }
 
-  for journey in business.departures {
-    invariant @agenda.today == old @agenda.today
-    invariant every other: Letter {
-      if (old @agenda).has_arrival(other) { @agenda.has_arrival(other) }
-    }
-
-    @pack(journey)
-  }
+  for journey in business.departures { @pack(journey) }
 }
 
 // Older decrees are opened first, so one that comes with its correction isn't old news. Of equally

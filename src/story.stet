@@ -264,14 +264,9 @@ pub fn Story.arrivals(self, town: TownId) -> List<Arrival> {
   letters = @deliveries[town]
   var archive = Archive.new(@matter.decrees.size), arrivals = List<Arrival>()
   for at, letter in letters {
-    invariant archive.copies.size == @matter.decrees.size and arrivals.size == at
     invariant every other in letters[..at] { other.decree < archive.copies.size }
     invariant every rank, kept in archive.copies {
       kept == best_copy(letters[..at], rank, Int.max_value())
-    }
-
-    invariant every done, arrival in arrivals {
-      tells_of(arrival, letters[..done + 1], @matter.decrees)
     }
 
     var arrival = Arrival { letter, verdict: archive.receive(letter), overtaken_by: none }
@@ -289,9 +284,7 @@ pub fn Story.arrivals(self, town: TownId) -> List<Arrival> {
       if arrival.verdict is :first_copy or not is_obeyed { arrival.overtaken_by = newest }
     }
 
-    prove every other in letters[..at] { archive.copies[other.decree] is not none } by {
-      prove best_copy(letters[..at], other.decree, Int.max_value()) is not none
-    }
+    prove every other in letters[..at] { archive.copies[other.decree] is not none }
 
     prove tells_of(arrival, letters[..at + 1], @matter.decrees)
     arrivals.push(arrival)
