@@ -41,3 +41,5 @@
   copy of one that the town still obeys.
 - A viewer that can't animate shows the story's middle day. In a story of over 1,000 days, the
   map's date skips some days.
+- All of a map's sheets show the same day. A sheet's timeline covers only its own matter's days, and
+  its cursor waits at either end.

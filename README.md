@@ -84,18 +84,39 @@ out a decree and its amendments so far. Numbers of days go up to 1,000,000.
 
 ## What's proved and what's tested
 
-Proved:
-- A copy can be read only where and when its courier's journey ends. A town's archive on a day has
-  only letters that have arrived by then, and its law comes only from decrees that it has heard.
-- Filing a letter never disturbs another decree. Given the decrees that a town has heard, the law on
-  each topic comes from the newest that speaks of it and that the town doesn't take to be canceled.
-- Of rival copies, a town keeps the one copied fewest times, in whatever order they come.
+The proofs begin with the empire as it's been read, and end with the story that all five commands
+are made from. They cover every run that finishes.
+
+Proved of the post:
+- Every decree is delivered in its own town on its own day. Any other letter that a town gets is a
+  copy of one that the sending town already had, and comes at the end of a courier's journey.
+- A town's letters are all for that town, and are in order of day.
+- A journey is over a leg of its courier's route, sets out on an open day, and takes just the days
+  of open road that he needs at his speed. That includes closures that repeat each year.
 - Copying passes on each garble unchanged, and charges a new one to the town and day of that copy.
-- A crossing takes just the needed number of days on which the road is open.
 
-Checked on every call: a letter is copied only in the town that has it, and not before it arrives.
+Proved of what a town believes on each day, given its letters:
+- It believes nothing before the first arrives. Then it goes by the newest decree that has arrived.
+- It obeys every topic of the decrees that it has heard and doesn't take to be canceled, each from
+  the newest of them that speaks of it, and nothing else. A cancellation covers the decree that it
+  names and that decree's amendments so far, unless it's canceled itself.
+- The words are those of the least copied letter, or the first such to come. If they're garbled,
+  the belief has that garble's town and day.
+- The runs of days that `map`, `diary` and `garbles` use have no gaps or overlaps, and on each day
+  give the same decree and clauses as `beliefs` uses.
+- The verdict on each letter is true: that it's the first copy, replaces one or is set aside, how
+  often its rival was copied, and whether it's old news. So is the day on which a town first hears
+  a decree.
 
-Only tested: reading the file, including which decrees a cancellation covers; which days a road is
-closed, when couriers ride and what they take (against a model that moves every rider day by day);
-the words of a garble, and that a seed repeats them; and the reports and the map, including that
-they agree on every day.
+Checked on every run: a matter's decrees are added oldest first, with one clause on each topic.
+
+Only tested:
+- Reading the file, including which decree a correction names, which road joins two towns and which
+  days a season covers.
+- When couriers ride and what they take, so that news does get through and the story ends. This is
+  compared with a model that moves every rider day by day, and works out cancellations for itself.
+- The words of a garble, how often one is made, and that a seed repeats it.
+- Putting the story into words, and who hears last. The reports are read back on random empires, and
+  compared with the story or with each other.
+- Drawing the map. Three maps, of one to three sheets, are played and compared with `beliefs` on
+  every day. Couriers, closures and marks are tested on one small empire.
