@@ -122,12 +122,20 @@ def reported_fills(report, names, towns):
     return fills
 
 
+def run(*arguments):
+    words = [os.environ["PROGRAM"], *arguments]
+    return subprocess.run(words, check=True, capture_output=True, encoding="utf-8").stdout
+
+
+def towns_of(empire):
+    return re.findall(r"^town ([^,\n]+)", empire.read_text(), re.MULTILINE)
+
+
 def check(empire, options, matters, days):
     def orders(command, *arguments):
-        words = [os.environ["PROGRAM"], command, empire, *arguments, *options]
-        return subprocess.run(words, check=True, capture_output=True, encoding="utf-8").stdout
+        return run(command, empire, *arguments, *options)
 
-    towns = re.findall(r"^town ([^,\n]+)", empire.read_text(), re.MULTILINE)
+    towns = towns_of(empire)
     reports = {day: orders("beliefs", str(day)) for day in days}
 
     def check_frame(sheet, names, time):
@@ -167,3 +175,10 @@ check(SALT, [], [TAX, MUSTER], range(2, 101))
 
 Path("staggered").write_text(STAGGERED)
 check(Path("staggered"), [], [["Tax", "Repeal"], ["Muster"], ["Feast"]], range(3, 50))
+
+# In a story of 3,000 days, Ford hears of the tax on day 4, which is the second.
+Path("long").write_text(STAGGERED + "decree Late, from Isle, on day 3002\n  word: Hello.\n")
+first_sheet = ElementTree.fromstring(run("map", "long")).find(SVG + "g[@transform]")
+frame = list(visible(first_sheet, 0.9 * 1.5 / 3000))
+assert shown_fills(frame, towns_of(Path("long")))["Ford"] == [PALETTE[0]]
+assert shown_day(frame) == 4, f"Ford knows of the tax on day {shown_day(frame)}"
