@@ -1,6 +1,7 @@
 #!/usr/bin/env python3
 """Plays maps as a browser would, and compares each sheet on each day with the beliefs report."""
 import os
+import random
 import re
 import subprocess
 from pathlib import Path
@@ -170,6 +171,24 @@ def check(empire, options, matters, days):
             assert check_frame(sheet, names, None) == day
 
 
+def check_each_change(empire, matters):
+    """For a story that's too long to play by days. Just before and after any town's color changes,
+    every sheet has to show one date, and what's believed on that date."""
+    towns = towns_of(empire)
+    picture = ElementTree.fromstring(run("map", empire))
+    sheets = sheets_of(picture, matters)
+    patches = picture.iterfind(f".//*[@clip-path='url(#land)']/*/{SVG}animate")
+    changes = {start for patch in patches for start, _ in keyframes(patch)}
+    assert len(changes) > 1
+    for time in sorted(changes | {start - 1e-7 for start in changes if start > 0}):
+        frames = [list(visible(sheet, time)) for sheet in sheets]
+        [day] = {shown_day(frame) for frame in frames}
+        report = run("beliefs", empire, str(day))
+        for frame, names in zip(frames, matters):
+            expected = reported_fills(report, names, towns)
+            assert shown_fills(frame, towns) == expected, f"{empire} is wrong on day {day}"
+
+
 check(SALT, ["--about", "Salt Tax"], [TAX], range(2, 101))
 check(SALT, [], [TAX, MUSTER], range(2, 101))
 
@@ -182,3 +201,13 @@ first_sheet = ElementTree.fromstring(run("map", "long")).find(SVG + "g[@transfor
 frame = list(visible(first_sheet, 0.9 * 1.5 / 3000))
 assert shown_fills(frame, towns_of(Path("long")))["Ford"] == [PALETTE[0]]
 assert shown_day(frame) == 4, f"Ford knows of the tax on day {shown_day(frame)}"
+
+# The example, with its corrections put off for up to a million days.
+for seed in range(4):
+    rng = random.Random(seed)
+    relief, repeal, stand_down = sorted(rng.sample(range(10, 10 ** (3 + seed)), 3))
+    text = SALT.read_text().replace("on day 22, amends", f"on day {relief}, amends")
+    text = text.replace("on day 42, cancels", f"on day {repeal}, cancels")
+    text = text.replace("on day 30, cancels", f"on day {stand_down}, cancels")
+    Path(f"delayed{seed}").write_text(text)
+    check_each_change(Path(f"delayed{seed}"), [TAX, MUSTER])
