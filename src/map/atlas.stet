@@ -18,8 +18,8 @@ const margin = 20.0
 const header_height = 72.0
 const page_width = layout.width + sidebar.width + 3.0 * margin
 
-// A longer story's date skips days, since they'd go by too fast to read.
-const max_dates = 1000
+// A longer story's date skips quiet days, since they'd go by too fast to read.
+const max_quiet_dates = 1000
 
 pub type Timing = animated(seconds: Int?) | still(Day)
 
@@ -28,8 +28,9 @@ pub fn draw(empire: Empire, timing: Timing) -> Text {
   var sheets = List<Html>(), page_height = 0.0
   stories = empire.matters.map(matter => Story.of(empire, matter))
   reel = reel_for(stories, timing)
+  dates = draw_dates(empire, stories, reel)
   for story in take stories {
-    (drawing, height) = draw_sheet(Sheet { empire, places, story, reel })
+    (drawing, height) = draw_sheet(Sheet { empire, places, story, reel }, dates)
     sheets.push(svg.placed(vec2(margin, page_height), 1.0, drawing))
     page_height += height
   }
@@ -65,7 +66,7 @@ fn reel_for(stories: [Story], timing: Timing) -> Reel {
 }
 
 // Returns the drawing and its height.
-fn draw_sheet(sheet: Sheet) -> (Html, F64) {
+fn draw_sheet(sheet: Sheet, dates: Html) -> (Html, F64) {
   origins = sheet.story.matter.decrees.map(decree => decree.origin)
   towns = draw_towns(sheet.empire, sheet.places, origins)
   moments = events.find(sheet.empire, sheet.story)
@@ -80,7 +81,7 @@ fn draw_sheet(sheet: Sheet) -> (Html, F64) {
   map_bottom = header_height + layout.height
   parts: List<Html> = [
     heading(sheet.empire, "Who has heard what of {sheet.story.matter.name()}"),
-    draw_dates(sheet),
+    dates,
     framed("{layers}", colors: draw_beliefs(sheet)),
     svg.placed(vec2(0.0, map_bottom + 4.0), 1.0, events.draw_headlines(sheet, moments)),
     svg.placed(vec2(layout.width + margin, margin), 1.0, "{column.parts}"),
@@ -128,18 +129,28 @@ fn draw_beliefs(sheet: Sheet) -> Html {
   "{patches}"
 }
 
-fn draw_dates(sheet: Sheet) -> Html {
-  reel = sheet.reel
-  if reel.seconds is none { return draw_date(sheet.empire, reel.still_day) }
+fn draw_dates(empire: Empire, stories: [Story], reel: Reel) -> Html {
+  if reel.seconds is none { return draw_date(empire, reel.still_day) }
 
   var days: List<Day> = [reel.still_day, reel.last]
-  for day in reel.first..reel.last by reel.day_count().ceil_div(max_dates) { days.push(day) }
+  for day in reel.first..reel.last by reel.day_count().ceil_div(max_quiet_dates) { days.push(day) }
+
+  // Skipping a day on which a letter leaves or arrives would show it under an earlier date.
+  for story in stories {
+    for letters in story.deliveries.items {
+      for letter in letters {
+        days.push(letter.day)
+        if letter.journey is some(journey) { days.push(journey.leaves) }
+      }
+    }
+  }
+
   days.sort()
   days.dedup()
 
   var dates = List<Html>()
   for at, day in days {
-    dates.push(reel.during(day, days.get(at + 1), draw_date(sheet.empire, day)))
+    dates.push(reel.during(day, days.get(at + 1), draw_date(empire, day)))
   }
 
   "{dates}"
