@@ -1,5 +1,6 @@
 #!/usr/bin/env python3
 """Plays maps as a browser would, and compares each sheet on each day with the beliefs report."""
+import functools
 import os
 import random
 import re
@@ -37,6 +38,7 @@ decree Muster, from Port, on day 6
 decree Feast, from Aurel, on day 40
   bells: Bells shall ring.
 """
+STAGES = [["Tax", "Repeal"], ["Muster"], ["Feast"]]
 
 
 def visible(element, time):
@@ -53,6 +55,7 @@ def visible(element, time):
         yield from visible(child, time)
 
 
+@functools.cache
 def keyframes(animation):
     times = map(float, animation.get("keyTimes").split(";"))
     return list(zip(times, animation.get("values").split(";")))
@@ -69,6 +72,9 @@ def sheets_of(picture, matters):
     assert len(durations) <= 1, f"the parts drift apart: {durations}"
 
     sheets = picture.findall(SVG + "g[@transform]")
+    for sheet in sheets:
+        # A browser puts a copy of the date inside each sheet's `use`.
+        sheet.find(SVG + "use[@href='#date']").append(picture.find(".//*[@id='date']"))
     headings = [sheet[1].text for sheet in sheets]
     assert headings == [f"Who has heard what of {names[0]}" for names in matters], headings
     tops = [float(re.search(r",([\d.]+)\)", sheet.get("transform"))[1]) for sheet in sheets]
@@ -193,11 +199,11 @@ check(SALT, ["--about", "Salt Tax"], [TAX], range(2, 101))
 check(SALT, [], [TAX, MUSTER], range(2, 101))
 
 Path("staggered").write_text(STAGGERED)
-check(Path("staggered"), [], [["Tax", "Repeal"], ["Muster"], ["Feast"]], range(3, 50))
+check(Path("staggered"), [], STAGES, range(3, 50))
 
 # In a story of 3,000 days, Ford hears of the tax on day 4, which is the second.
 Path("long").write_text(STAGGERED + "decree Late, from Isle, on day 3002\n  word: Hello.\n")
-first_sheet = ElementTree.fromstring(run("map", "long")).find(SVG + "g[@transform]")
+first_sheet = sheets_of(ElementTree.fromstring(run("map", "long")), STAGES + [["Late"]])[0]
 frame = list(visible(first_sheet, 0.9 * 1.5 / 3000))
 assert shown_fills(frame, towns_of(Path("long")))["Ford"] == [PALETTE[0]]
 assert shown_day(frame) == 4, f"Ford knows of the tax on day {shown_day(frame)}"

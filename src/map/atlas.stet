@@ -30,7 +30,7 @@ pub fn draw(empire: Empire, timing: Timing) -> Text {
   reel = reel_for(stories, timing)
   dates = draw_dates(empire, stories, reel)
   for story in take stories {
-    (drawing, height) = draw_sheet(Sheet { empire, places, story, reel }, dates)
+    (drawing, height) = draw_sheet(Sheet { empire, places, story, reel })
     sheets.push(svg.placed(vec2(margin, page_height), 1.0, drawing))
     page_height += height
   }
@@ -45,7 +45,7 @@ pub fn draw(empire: Empire, timing: Timing) -> Text {
     <svg xmlns='http://www.w3.org/2000/svg' viewBox='0 0 {page_width} {svg.number(page_height)}'
     font-family='Georgia, Liberation Serif, serif'>
     <title>{empire.name}</title>
-    <defs>{scenery.definitions(empire, places)}</defs>
+    <defs>{scenery.definitions(empire, places)}<g id='date'>{dates}</g></defs>
     <g fill='{svg.paper}'>{svg.rectangle(0.0, 0.0, page_width, page_height)}</g>
     {sheets}</svg>
     """
@@ -66,7 +66,7 @@ fn reel_for(stories: [Story], timing: Timing) -> Reel {
 }
 
 // Returns the drawing and its height.
-fn draw_sheet(sheet: Sheet, dates: Html) -> (Html, F64) {
+fn draw_sheet(sheet: Sheet) -> (Html, F64) {
   origins = sheet.story.matter.decrees.map(decree => decree.origin)
   towns = draw_towns(sheet.empire, sheet.places, origins)
   moments = events.find(sheet.empire, sheet.story)
@@ -81,7 +81,7 @@ fn draw_sheet(sheet: Sheet, dates: Html) -> (Html, F64) {
   map_bottom = header_height + layout.height
   parts: List<Html> = [
     heading(sheet.empire, "Who has heard what of {sheet.story.matter.name()}"),
-    dates,
+    "<use href='#date'/>",
     framed("{layers}", colors: draw_beliefs(sheet)),
     svg.placed(vec2(0.0, map_bottom + 4.0), 1.0, events.draw_headlines(sheet, moments)),
     svg.placed(vec2(layout.width + margin, margin), 1.0, "{column.parts}"),

@@ -38,3 +38,9 @@ test "a lone town, or towns that are very close and very far, can be drawn" {
   picture = draw(empire, :animated(none))
   expect picture.contains(">Day 1<") and not picture.lower_ascii().contains("nan")
 }
+
+test "the sheets share one set of dates" {
+  empire = reader.read("{worlds.valley}\ndecree Muster, from Port, on day 2\n men: Send ten.")
+  picture = draw(empire, :animated(none))
+  expect picture.count(">Day 7<") == 1 and picture.count("<use href='#date'/>") == 2
+}
