@@ -16,11 +16,11 @@ test "without positions, a longer road is drawn longer" {
   expect (towns[2] - towns[1]).length() > 2.0 * (towns[1] - towns[0]).length()
 }
 
-fn expect_apart_and_on_the_map(text: Str) {
+fn expect_apart_and_on_the_map(text: Str, gap: F64 = 20.0) {
   towns = laid_out(text)
   for at, town in towns {
     expect 0.0 < town.x < width and 0.0 < town.y < height
-    expect towns[..at].all(other => (other - town).length() > 20.0)
+    expect towns[..at].all(other => (other - town).length() > gap)
   }
 }
 
@@ -30,4 +30,17 @@ test "towns are on the map, and apart" (seed: u32) {
 
 test "so are towns that have no roads" {
   expect_apart_and_on_the_map(each("town A", "town A\ntown B\ntown C", worlds.valley))
+}
+
+test "the villages of 21 cities each have a place of their own" {
+  var file = ""
+  for city in 0..21 {
+    file += "town C{city}\n"
+    if city > 0 { file += "road C{(city - 1) / 2} - C{city}, takes 9 days\n" }
+    for village in 0..4 {
+      file += "town V{city}x{village}\nroad C{city} - V{city}x{village}, takes 2 days\n"
+    }
+  }
+
+  expect_apart_and_on_the_map(file, gap: 10.0)
 }
