@@ -44,3 +44,19 @@ test "the villages of 21 cities each have a place of their own" {
 
   expect_apart_and_on_the_map(file, gap: 10.0)
 }
+
+test "whatever the roads, each town has room around it" {
+  count = each(30, 101, 220)
+  hubs = each(0, 1, 6, 1000)
+  longest_road = each(1, 1_000_000)
+  var rng = random.new(count + hubs), file = "town T0\n"
+  for town in 1..count {
+    file += "town T{town}\n"
+    if hubs == 0 { continue }
+    days = if rng.chance(0.1) { longest_road } else { 1 }
+    file += "road T{rng.below(min(hubs, town))} - T{town}, takes {days} days\n"
+  }
+
+  // Towns that were spread evenly over the map would be 25 times as far apart as this.
+  expect_apart_and_on_the_map(file, gap: (width * height / F64(count)).sqrt() / 25.0)
+}
