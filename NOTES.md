@@ -39,6 +39,7 @@
   the two towns. So unrelated edits to the file leave it as it was.
 - A letter is old news if a newer decree on its matter got there first, unless it's just another
   copy of one that the town still obeys.
+- Towns without positions are placed by their roads, and then moved apart if they'd overlap.
 - A viewer that can't animate shows the story's middle day. In a story of over 1,000 days, the
   map's date skips some days, but none on which a letter is issued, sets out or arrives.
 - All of a map's sheets show the same day. A sheet's timeline covers only its own matter's days, and

@@ -12,6 +12,7 @@ internal const height = 620.0
 // Every town is placed by its distance from this many others at most, which keeps the work linear.
 const max_landmarks = 100
 const rounds = 60
+const golden_angle = 2.4
 
 internal data Layout {
   towns: SideTable<TownId, Point>,
@@ -75,7 +76,47 @@ fn by_roads(empire: Empire) -> List<Point> {
     }
   }
 
-  points
+  // Towns can still coincide, since only landmarks have springs to all the others. They're kept
+  // half a short road apart, unless that's too little to see or too much to fit.
+  room = longest / F64(points.size).sqrt()
+  spread_out(points, (shortest / 2.0).clamp(0.1 * room, 0.3 * room))
+}
+
+// Moves each point along a spiral until it's at least `gap` from all those before it.
+fn spread_out(points: [Point], gap: F64) -> List<Point> {
+  var placed = List<Point>(), crowd = Crowd { gap }
+  for home in points {
+    var point = home, steps = 0.0
+    while not crowd.try_add(point) {
+      steps += 1.0
+      angle = steps * golden_angle
+      point = home + vec2(angle.cos(), angle.sin()).scale(steps * gap / 4.0)
+    }
+
+    placed.push(point)
+  }
+
+  placed
+}
+
+// Points that are at least `gap` apart, filed by squares of that size.
+type Crowd { gap: F64, squares: Map<(Int, Int), List<Point>> = Map() }
+
+fn Crowd.try_add(edit self, point: Point) -> Bool {
+  (column, row) = (@square(point.x), @square(point.y))
+  for x in column - 1..=column + 1 {
+    for y in row - 1..=row + 1 {
+      others = @squares.get((x, y)) else continue
+      if others.any(other => (other - point).length() < @gap) { return false }
+    }
+  }
+
+  @squares.get_or_insert((column, row), []).push(point)
+  true
+}
+
+fn Crowd.square(self, coordinate: F64) -> Int {
+  (coordinate / @gap).floor().to_int() else panic("a position is finite")
 }
 
 fn springs_between(empire: Empire) -> List<Spring> {
