@@ -68,3 +68,12 @@ test "the next journey is that of the first rider who hasn't left yet" {
       == journeys.first_where(journey => journey.leaves >= day)
   }
 }
+
+test "the longest road can be ridden at the lowest speed" {
+  var empire = mountain_post(daily, 1)
+  empire.roads[0].days = 1_000_000
+  empire.roads[0].closures = [Closure { reason: "Snow", first: 271, last: 360, repeats_after: 360 }]
+
+  // He rides for 270 days in each of 370,370 years, and then for 100 more.
+  expect next_journey(empire, CourierId(0), 0, 1081)?.arrives == 1081 + 370_370 * 360 + 100
+}
