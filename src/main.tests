@@ -253,6 +253,42 @@ test "each kind of failure has its message and exit code" with scenarios {
   })
 }
 
+test "a story of millions of days is told as readily as the same story in a few" with scenarios {
+  unit = each(2, 1000, 1_000_000)
+  speed = each(1, 50, 100)
+  with_tool(() => {
+    write_file(
+      "ages",
+      """
+        season Sun, lasts {unit} days
+        season Frost, lasts {unit} days
+        town Near, garbles 100%
+        town Far
+        road Near - Far, takes {unit} days
+        closure War, on Near - Far, from day 1, until day {unit}
+        closure Ice, on Near - Far, in Frost
+        courier Snail, rides Near - Far, every day, speed {speed}%
+        decree Greeting, from Near, on day {unit}
+          word: Hello.
+        """,
+    )
+
+    // The war takes the first summer, and he rides through as many more as he needs.
+    summers = 100 / speed
+    day = (2 * summers + 1) * unit + 1
+    expect run_command("news ages").stdout.contains("Last to hear: Far, on day {day}.")
+    expect run_command("garbles ages").stdout.contains("Reaches Far on day {day}.")
+    expect run_command("beliefs ages {day - 1}").stdout.contains("Far has heard nothing.")
+
+    entries = run_command("diary ages Far").stdout
+    delay = "Held up on the way for {((summers - 1) * unit).with_noun("day")}: Ice."
+    expect entries.contains("\nDay {day} ") and entries.contains(delay) == (summers > 1)
+
+    picture = run_command("map ages").stdout
+    expect picture.contains(">Day {day}<") and picture.count(">Ice<") == summers + 1
+  })
+}
+
 test "a damaged file is either refused by its line, or told in full" (
   seed: u8,
   position: u16,
