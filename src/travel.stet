@@ -45,13 +45,71 @@ fn covers(closure: Closure, day: Day) -> Bool {
   (day - closure.first) % period <= closure.last - closure.first
 }
 
-pub fn closure_on(road: Road, day: Day) -> read Closure? {
+fn closure_on(road: Road, day: Day) -> read Closure? {
   claim (result is not none) == is_closed(road, day)
 
   road.closures.first_where(closure => covers(closure, day))
 }
 
-pub fn is_open(road: Road, day: Day) -> Bool { closure_on(road, day) is none }
+fn is_open(road: Road, day: Day) -> Bool { closure_on(road, day) is none }
+
+spec fn is_steady(closure: Closure, from: Int, until: Int) -> Bool {
+  every later: Day {
+    if from <= later < until { falls_in(closure, later) == falls_in(closure, from) }
+  }
+}
+
+// Returns how long it is until a closure next begins or ends, or else the largest Int.
+fn days_until_change(closure: Closure, day: Day) -> Days {
+  claim is_steady(closure, day, day + result)
+
+  if day < closure.first { return closure.first - day }
+  period = closure.repeats_after
+    else return if day <= closure.last { closure.last - day + 1 } else { Int.max_value() }
+  length = closure.last - closure.first + 1
+  elapsed = (day - closure.first) % period
+  days = if elapsed < length { min(length, period) - elapsed } else { period - elapsed }
+  prove every later: Day {
+    if day <= later < day + days { falls_in(closure, later) == (elapsed < length) }
+  } by {
+    prove (later - closure.first) % period == elapsed + later - day
+    prove covers(closure, later) == (elapsed < length)
+  }
+
+  days
+}
+
+// The same for all of a road's closures. A story can last for many millions of days, so they have
+// to be taken in such runs, and not one at a time.
+fn steady_days(road: Road, day: Day) -> Days {
+  claim every closure in road.closures { is_steady(closure, day, day + result) }
+
+  var days: Days = Int.max_value()
+  for closure in road.closures { days = min(days, days_until_change(closure, day)) }
+  days
+}
+
+// A run of days on which a road is closed for one reason.
+pub data Halt { reason: Text, first: Day, last: Day }
+
+pub fn Halt.length(self) -> Int { @last - @first + 1 }
+
+// Returns a road's halts from `first` to `last`, including both, in order.
+pub fn halts(road: Road, first: Day, last: Day) -> List<Halt> {
+  var found = List<Halt>(), done = first - 1
+  while done < last {
+    day = done + 1
+    done += min(steady_days(road, day), last - done)
+    closure = closure_on(road, day) else continue
+    if edit found.last() is some(halt) and halt.last == day - 1 and halt.reason == closure.reason {
+      halt.last = done
+    } else {
+      found.push(Halt { reason: closure.reason, first: day, last: done })
+    }
+  }
+
+  found
+}
 
 fn riding_days(road: Road, speed: Speed) -> Days {
   claim is_just_enough(result, road, speed)
@@ -66,6 +124,16 @@ spec fn open_days(road: Road, from: Int, until: Int) -> Int {
   open_days(road, from, until - 1) + if is_closed(road, until - 1) { 0 } else { 1 }
 }
 
+proof fn steady_days_count_alike(road: Road, from: Int, day: Int, days: Int) {
+  require from <= day and days >= 0
+  require every later in day..day + days { is_closed(road, later) == is_closed(road, day) }
+  claim open_days(road, from, day + days)
+    == open_days(road, from, day) + if is_closed(road, day) { 0 } else { days }
+  decreases days
+
+  if days > 0 { steady_days_count_alike(road, from, day, days - 1) }
+}
+
 // Returns the days on which a rider leaves and arrives. He waits in town while the road is closed,
 // and shelters where he is if it closes under him. The road has to be open in some season.
 fn cross(road: Road, ready: Day, needed: Days) -> (Day, Day) {
@@ -76,12 +144,18 @@ fn cross(road: Road, ready: Day, needed: Days) -> (Day, Day) {
   claim open_days(road, result.0, result.1) == needed and not is_closed(road, result.1 - 1)
 
   var leaves = ready
-  while not is_open(road, leaves) { leaves += 1 }
+  while not is_open(road, leaves) { leaves += steady_days(road, leaves) }
 
   var day = leaves, ridden = 0
   while ridden < needed {
-    if is_open(road, day) { ridden += 1 }
-    day += 1
+    var days = steady_days(road, day)
+    if is_open(road, day) {
+      days = min(days, needed - ridden)
+      ridden += days
+    }
+
+    day += days
+    proof steady_days_count_alike(road, leaves, day - days, days)
   }
 
   (leaves, day)

@@ -77,3 +77,28 @@ test "the longest road can be ridden at the lowest speed" {
   // He rides for 270 days in each of 370,370 years, and then for 100 more.
   expect next_journey(empire, CourierId(0), 0, 1081)?.arrives == 1081 + 370_370 * 360 + 100
 }
+
+type Early = Int where 1 <= it <= 30
+
+test "halts are the longest runs of days that are closed for one reason" (
+  drawn: List<(Bool, Early, Early, Early?)>,
+  first: Early,
+) {
+  closures = drawn.first_items(4).map(((is_snow, from, length, repeats_after)) => {
+    reason: Text = if is_snow { "Snow" } else { "War" }
+    Closure { reason, first: from, last: from + length / 3, repeats_after }
+  })
+
+  road = Road { ends: (TownId(0), TownId(1)), days: 1, closures }
+  found = halts(road, first, 70)
+  for day in 1..=80 {
+    covering = found.filter(halt => halt.first <= day <= halt.last)
+    reason: Text? = if first <= day <= 70 { closure_on(road, day)?.reason } else { none }
+    expect covering.size <= 1 and covering.first()?.reason == reason
+  }
+
+  for at in 1..found.size {
+    gap = found[at].first - found[at - 1].last
+    expect gap > 1 or (gap == 1 and found[at].reason != found[at - 1].reason)
+  }
+}

@@ -1,10 +1,8 @@
 // What happens on the roads: letters on their way, and closures.
 import markup
 import vectors { vec2 }
-import /src/calendar { Day }
-import /src/empire { Road }
 import /src/letter { Letter }
-import /src/travel { Journey }
+import /src/travel { Journey, halts }
 import ./layout { Point }
 import ./sheet { Sheet }
 import ./symbols
@@ -43,31 +41,13 @@ fn stops(sheet: Sheet, journey: Journey) -> List<(Int, Point)> {
   for halt in halts(sheet.empire.roads[journey.leg.road], journey.leaves, journey.arrives - 1) {
     ridden = halt.first - journey.leaves - days_lost
     progress += [(halt.first, ridden), (halt.last + 1, ridden)]
-    days_lost += halt.last + 1 - halt.first
+    days_lost += halt.length()
   }
 
   total = journey.arrives - journey.leaves - days_lost
   progress.push((journey.arrives, total))
   (from, to) = (sheet.places.towns[journey.leg.from], sheet.places.towns[journey.leg.to])
   progress.map(((day, ridden)) => (day, from.mix(to, F64(ridden) / F64(total))))
-}
-
-// A run of days on which a road is closed for one reason.
-data Halt { reason: Text, first: Int, last: Int }
-
-fn halts(road: Road, first: Day, last: Day) -> List<Halt> {
-  var found = List<Halt>()
-  if road.closures.is_empty() { return found }
-  for day in first..=last {
-    closure = travel.closure_on(road, day) else continue
-    if edit found.last() is some(halt) and halt.last == day - 1 and halt.reason == closure.reason {
-      halt.last = day
-    } else {
-      found.push(Halt { reason: closure.reason, first: day, last: day })
-    }
-  }
-
-  found
 }
 
 internal fn draw_closures(sheet: Sheet) -> Html {

@@ -1,3 +1,4 @@
+import /src/calendar { Day }
 import /src/empire { CourierId }
 import /src/reader
 import /src/story { Story }

@@ -58,14 +58,10 @@ fn describe_arrival(empire: Empire, story: Story, arrival: Arrival) -> Text {
 }
 
 fn describe_delay(empire: Empire, journey: Journey) -> Text? {
-  var reasons = Set<Text>(), days = 0
-  for day in journey.leaves..journey.arrives {
-    closure = travel.closure_on(empire.roads[journey.leg.road], day) else continue
-    _ = reasons.add(closure.reason)
-    days += 1
-  }
-
-  if days == 0 { return none }
+  halts = travel.halts(empire.roads[journey.leg.road], journey.leaves, journey.arrives - 1)
+  if halts.is_empty() { return none }
+  days = halts.sum(halt => halt.length())
+  reasons = Set.of(halts.map(halt => halt.reason))
   "Held up on the way for {days.with_noun("day")}: {reasons.keys().join(", ")}."
 }
 
