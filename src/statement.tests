@@ -28,6 +28,10 @@ test "a count is from 1 to a million" {
   expect bad[0].count("every") fails Mistake { line: 1, .. }
 }
 
+test "a word processor's line break ends a comment" {
+  expect split("# The end\u{2028}decree Repeal").map(found => found.subject).join("") == "Repeal"
+}
+
 expect split("\n  town Kesh") fails Mistake { line: 2, .. }
 expect split("town K\u{1b}[31m") fails Mistake { line: 1, .. }
 expect dashed_list("Ash-on-Sea – Kesh - Orm").join("|") == "Ash-on-Sea|Kesh|Orm"
