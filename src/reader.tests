@@ -1,3 +1,5 @@
+import ./worlds
+
 const three_towns = """
   town A
   town B
@@ -71,6 +73,13 @@ test "corrections join their decree's matter, by day and then by their place in 
   expect tax.decrees[2].purpose == :cancels(0) and tax.strikes[2] == [0, 1]
   expect muster.decrees[0].clauses == [Clause { topic: "men", text: "Send ten: no fewer." }]
   expect empire.couriers[0].errands.join(" ") == "Repeal Muster"
+}
+
+test "a file means the same, with its mistakes on the same lines, however its lines end" {
+  file = worlds.tangled(each(0..5))
+  ending = each("\r\n", "\r", "\u{b}", "\u{c}", "\u{85}", "\u{2028}", "\u{2029}")
+  expect read(file.replace("\n", ending)) == read(file)
+  expect complaint("town D{ending}{ending}town") == "7: this town needs a name"
 }
 
 expect read("# Nothing yet") fails Mistake { line: 1, .. }
