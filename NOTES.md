@@ -18,6 +18,7 @@
 6. The same file and seed always tell the same story, and the map and the diaries agree on it.
 
 ## Other rules that a user would notice
+- Any of Unicode's line or page breaks ends a line of the file.
 - Of two decrees issued on one day, the one later in the file is newer.
 - A town may correct a decree that it hasn't heard. That doesn't teach it the decree's words.
 - A cancellation also strikes out the amendments of a decree that the town never heard.

@@ -299,7 +299,8 @@ test "a damaged file is either refused by its line, or told in full" (
   if new_byte is some(byte) { bytes[at] = byte } else { bytes.truncate(at) }
   text = bytes.utf8_lossy()
   empire = reader.read(text) catch mistake {
-    expect 1 <= mistake.line <= max(text.lines().size, 1)
+    new_lines = bytes.count(byte => byte is 0x0b..=0x0d)  // These bytes end a line too.
+    expect 1 <= mistake.line <= max(text.lines().size + new_lines, 1)
     return
   }
 

@@ -21,7 +21,7 @@ pub type Statement {
 
 pub fn split(text: Str) -> List<Statement> {
   var statements = List<Statement>()
-  for index, raw in text.trim_prefix("\u{feff}").lines() {
+  for index, raw in lines(text) {
     line = index + 1
     content = unicode.words(raw).join(" ")
     if content.is_empty() or content.starts_with("#") { continue }
@@ -39,6 +39,16 @@ pub fn split(text: Str) -> List<Statement> {
   }
 
   statements
+}
+
+// Text that's pasted from a word processor can end a line in any of these ways.
+fn lines(text: Str) -> List<Text> {
+  var plain: Text = text
+  for ending in ["\r\n", "\r", "\u{b}", "\u{c}", "\u{85}", "\u{2028}", "\u{2029}"] {
+    plain = plain.replace(ending, "\n")
+  }
+
+  plain.lines().map(line => "{line}")
 }
 
 fn read_statement(line: Int, content: Str) -> Statement {
