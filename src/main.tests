@@ -235,6 +235,14 @@ test "--about keeps one matter, by the name of any of its decrees" with scenario
   })
 }
 
+test "a town can be asked for by a name that's pasted from the file" with scenarios {
+  with_tool(() => {
+    write_file("pasted", "town St\u{a0}Orm")
+    expect run_command("diary pasted St\u{a0}Orm")
+      == CommandResult { stdout: "The diary of St Orm\n\nNo letter ever arrives.\n" }
+  })
+}
+
 test "each kind of failure has its message and exit code" with scenarios {
   with_tool(() => {
     write_file("bad", "town A\nroad A - B, takes 1 day")
