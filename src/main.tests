@@ -243,6 +243,26 @@ test "a town can be asked for by a name that's pasted from the file" with scenar
   })
 }
 
+test "the command line knows a name by just the spellings that the file does" {
+  spellings = [
+    "St Ås",
+    "ST A\u{30a}S",
+    "St  Ås",
+    "St\tÅs",
+    "St\u{a0}Ås",
+    " St Ås ",
+    "StÅs",
+    "St As",
+  ]
+  (given, asked) = (each(spellings), each(spellings))
+  var is_known = true
+  _ = reader.read("town {given}\ntown B\nroad B - {asked}, takes 1 day") catch _ {
+    is_known = false
+  }
+
+  expect is_same_name(reader.read("town {given}").towns[0].name, asked) == is_known
+}
+
 test "each kind of failure has its message and exit code" with scenarios {
   with_tool(() => {
     write_file("bad", "town A\nroad A - B, takes 1 day")
