@@ -23,7 +23,7 @@ pub fn split(text: Str) -> List<Statement> {
   var statements = List<Statement>()
   for index, raw in lines(text) {
     line = index + 1
-    content = unicode.words(raw).join(" ")
+    content = single_spaced(raw)
     if content.is_empty() or content.starts_with("#") { continue }
     if content.chars.any(c => c.is_unsafe_to_print()) {
       fail Mistake { line, message: "the line has a control character" }
@@ -50,6 +50,8 @@ fn lines(text: Str) -> List<Text> {
 
   plain.lines().map(line => "{line}")
 }
+
+pub fn single_spaced(text: Str) -> Text { unicode.words(text).join(" ") }
 
 fn read_statement(line: Int, content: Str) -> Statement {
   var phrases: List<Text> = content.split(',').map(part => "{part.trim()}")
