@@ -281,6 +281,16 @@ test "each kind of failure has its message and exit code" with scenarios {
   })
 }
 
+test "a file with a Windows-1252 apostrophe is refused by its line" with scenarios {
+  with_tool(() => {
+    write_file("old", concat(["town Aurel\ntown King", [0x92], "s Ford"]))
+    expect run_command("news old") == CommandResult {
+      exit_code: 1,
+      stderr: "orders: old, line 2: the line isn't UTF-8. Save the file as plain text in UTF-8\n",
+    }
+  })
+}
+
 test "a story of millions of days is told as readily as the same story in a few" with scenarios {
   unit = each(2, 1000, 1_000_000)
   speed = each(1, 50, 100)
