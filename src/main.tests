@@ -291,6 +291,19 @@ test "a file with a Windows-1252 apostrophe is refused by its line" with scenari
   })
 }
 
+test "a stray byte anywhere in a file is a mistake on its own line" (position: u16, high: u8)
+    with scenarios {
+  var bytes = copy worlds.valley.bytes
+  at = Int(position) % bytes.size
+  bytes[at] = high | 0x80
+  line = bytes[..at].count(byte => byte == '\n') + 1
+  with_tool(() => {
+    write_file("damaged", bytes)
+    result = run_command("news damaged")
+    expect result.exit_code == 1 and result.stderr.starts_with("orders: damaged, line {line}: ")
+  })
+}
+
 test "a story of millions of days is told as readily as the same story in a few" with scenarios {
   unit = each(2, 1000, 1_000_000)
   speed = each(1, 50, 100)
