@@ -66,7 +66,7 @@ fn run(options: Options) {
 }
 
 fn load(file: cli.File, options: Options) -> Empire {
-  text = io.read_text(file.path()) catch e { fail Failure.bad_request("{e}") }
+  bytes = io.read(file.path()) catch e { fail Failure.bad_request("{e}") }
   if options.out is some(out) {
     is_same = io.is_same_file(file.path(), out.path()) catch e { fail Failure.write_failed("{e}") }
     if is_same {
@@ -74,7 +74,7 @@ fn load(file: cli.File, options: Options) -> Empire {
     }
   }
 
-  var empire = reader.read(text) catch mistake {
+  var empire = reader.read(statement.decode(bytes)) catch mistake {
     fail Failure.bad_empire("{file.text()}, line {mistake.line}: {mistake.message}")
   }
 

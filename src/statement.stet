@@ -19,6 +19,13 @@ pub type Statement {
   body: List<IndentedLine> = [],
 }
 
+pub fn decode(file: [u8]) -> Text {
+  if file.utf8() is some(text) { return text }
+  at = file.find_invalid_utf8() else panic("the file isn't UTF-8")
+  line = lines(file[..at + 1].utf8_lossy()).size
+  fail Mistake { line, message: "the line isn't UTF-8. Save the file as plain text in UTF-8" }
+}
+
 pub fn split(text: Str) -> List<Statement> {
   var statements = List<Statement>()
   for index, raw in lines(text) {
