@@ -21,6 +21,11 @@ test "the novelist's own confusions take the place of the usual ones" {
     == "Send salt to Worm. | Send sand to Orm."
 }
 
+test "a confusion can have punctuation" {
+  empire = reader.read("town A\nconfuse St. - Mt.")
+  expect miscopies("Go to St. Orm.", empire.confusions) == "Go to Mt. Orm."
+}
+
 table Word | text: Str {
   negation | "not"
   verb     | "shall"
