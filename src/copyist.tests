@@ -26,6 +26,16 @@ test "a confusion can have punctuation" {
   expect miscopies("Go to St. Orm.", empire.confusions) == "Go to Mt. Orm."
 }
 
+test "any two words that the novelist confuses can each be written for the other" {
+  words = ["eel", "lb.", "oz.", "'em", "o'er", "10%", "£5", "&", "¿qué?", "塩"]
+  (one, other) = (each(words), each(words))
+  if one == other { return }
+  (opening, closing) = each(("", ""), ("", ","), ("“", "”."))
+  empire = reader.read("town A\nconfuse {one} - {other}")
+  written = miscopies("Send {opening}{one}{closing}", empire.confusions)
+  expect written.split_text(" | ").has("Send {opening}{other}{closing}")
+}
+
 table Word | text: Str {
   negation | "not"
   verb     | "shall"
