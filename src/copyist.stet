@@ -45,7 +45,8 @@ fn miscopy(text: Str, confusions: [List<Text>], edit rng: random.Rng) -> Text {
   var words: List<Text> = text.split(' ').map(word => "{word}")
   var choices = List<(Size, List<Text>)>()
   for at, word in words {
-    is_negated = words.get(at + 1) is some(next) and unicode.lower(bare(next)) is "not" | "never"
+    is_negated =
+      words.get(at + 1) is some(next) and unicode.lower(Parts.of(next).letters) is "not" | "never"
     others = misreadings(word, is_negated, confusions)
     if not others.is_empty() { choices.push((at, others)) }
     if at > 0 and word == "not" { choices.push((at, [""])) }
@@ -55,47 +56,72 @@ fn miscopy(text: Str, confusions: [List<Text>], edit rng: random.Rng) -> Text {
     words[at] = others[rng.below(others.size)]
   } else {
     at = rng.below(words.size)
-    words[at] = respell(words[at], "{unicode.first_graphemes(bare(words[at]), 1)}[blot]")
+    blotted = Parts.of(words[at])
+    words[at] = blotted.respell("{unicode.first_graphemes(blotted.letters, 1)}[blot]")
   }
 
   words.filter(word => not word.is_empty()).join(" ")
 }
 
 fn misreadings(word: Str, is_negated: Bool, confusions: [List<Text>]) -> List<Text> {
-  key = unicode.name_key(bare(word))
-  var others = lookalikes(key, confusions)
-  if others.is_empty() { others = lookalikes(key, usual_confusions) }
+  parts = Parts.of(word)
+  key = unicode.name_key(parts.letters)
+  var others = lookalikes(parts, confusions)
+  if others.is_empty() { others = lookalikes(parts, usual_confusions) }
   if key is "shall" | "must" | "may" | "will" | "is" | "are" and not is_negated {
-    others.push("{key} not")
+    others.push(parts.respell("{key} not"))
   }
 
   if not key.is_empty() and key.bytes.all(byte => byte.is_digit()) {
-    others.push("{key}0")
-    if key.size > 1 { others.push(key.first_bytes(key.size - 1)) }
+    others.push(parts.respell("{key}0"))
+    if key.size > 1 { others.push(parts.respell(key.first_bytes(key.size - 1))) }
   }
 
-  others.map(other => respell(word, other)).filter(other => other != word)
+  others.filter(other => other != word)
 }
 
-fn lookalikes(key: Str, confusions: [List<Text>]) -> List<Text> {
+fn lookalikes(word: Parts, confusions: [List<Text>]) -> List<Text> {
   var others = List<Text>()
   for group in confusions {
-    if group.any(word => unicode.name_key(word) == key) {
-      others += group.filter(word => unicode.name_key(word) != key)
+    matches = group.filter_map(listed => (listed, try word.around(listed)))
+    (longest, parts) = matches.max_by(found => found.0.size) else continue
+    for other in group {
+      if unicode.name_key(other) != unicode.name_key(longest) { others.push(parts.respell(other)) }
     }
   }
 
   others
 }
 
-fn bare(word: Str) -> Str { unicode.trim_where(word, unicode.is_punctuation_or_symbol) }
+// A word, and the punctuation on each side of it.
+data Parts { opening: Str, letters: Str, closing: Str }
 
-// Puts `other` in the place of a word, and keeps the word's capital and punctuation.
-fn respell(word: Str, other: Str) -> Text {
+fn Parts.of(word: Str) -> Parts {
   (opening, rest) = unicode.split_prefix_where(word, unicode.is_punctuation_or_symbol)
   (letters, closing) = unicode.split_suffix_where(rest, unicode.is_punctuation_or_symbol)
-  is_capital = unicode.first_graphemes(letters, 1).chars.any(unicode.is_upper)
+  Parts { opening, letters, closing }
+}
+
+// If this is the listed word, returns it without the punctuation that's the word's own, as in "St."
+fn Parts.around(self, listed: Str) -> Parts? {
+  own = Parts.of(listed)
+  if unicode.name_key(own.letters) != unicode.name_key(@letters) { return none }
+  if @letters.is_empty() {
+    (opening, closing) = @opening.cut_text(listed)
+    return Parts { opening, letters: @letters, closing: try closing }
+  }
+
+  Parts {
+    opening: try @opening.strip_suffix(own.opening),
+    letters: @letters,
+    closing: try @closing.strip_prefix(own.closing),
+  }
+}
+
+// Puts `other` in the place of the word, and keeps the word's capital and punctuation.
+fn Parts.respell(self, other: Str) -> Text {
+  is_capital = unicode.first_graphemes(@letters, 1).chars.any(unicode.is_upper)
   initial = unicode.first_graphemes(other, 1)
   cased = if is_capital { unicode.upper(initial) } else { "{initial}" }
-  "{opening}{cased}{other.trim_prefix(initial)}{closing}"
+  "{@opening}{cased}{other.trim_prefix(initial)}{@closing}"
 }
