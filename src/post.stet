@@ -34,7 +34,7 @@ pub spec fn is_delivered(letter: Letter, deliveries: Deliveries) -> Bool {
   deliveries.items.get(Int(letter.town)) is some(letters) and letters.has(letter)
 }
 
-spec fn is_original_of(letter: Letter, rank: Int) -> Bool {
+pub spec fn is_original_of(letter: Letter, rank: Int) -> Bool {
   letter.decree == rank and letter.journey is none
 }
 

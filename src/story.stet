@@ -4,7 +4,7 @@ import ./calendar { Day }
 import ./empire { Decree, Empire, Matter, Rank, TownId }
 import ./law { governs, is_standing, still_counts, what_counts_is_in_force }
 import ./letter { Copying, Letter }
-import ./post { Deliveries, is_accounted_for, is_in_order }
+import ./post { Deliveries, is_accounted_for, is_delivered, is_in_order, is_original_of }
 
 pub type Story { pub readonly matter: Matter, pub readonly deliveries: Deliveries }
   claim every town, letters in @deliveries.items {
@@ -15,6 +15,12 @@ pub fn Story.of(empire: Empire, matter: Matter) -> Story {
   claim identical(result.matter, matter) and result.deliveries.items.size == empire.towns.size
   claim every letters in result.deliveries.items {
     every letter in letters { is_accounted_for(letter, empire, matter, result.deliveries) }
+  }
+
+  claim every rank in 0..matter.decrees.size {
+    any letter: Letter {
+      is_original_of(letter, rank) and is_delivered(letter, result.deliveries)
+    }
   }
 
   Story { matter, deliveries: post.carry(empire, matter) }
