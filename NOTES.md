@@ -8,6 +8,18 @@
 - Which of two copies wins if they were copied equally often? Here, the one that came first.
 - What does canceling an amendment do? Here the wording that it replaced comes back. That's the
   newer decree's doing, so it doesn't count as an older decree displacing a newer one.
+- May a town correct a decree that it hasn't heard? Here it may, with no warning, though that could
+  be a hole in the plot. It doesn't learn the decree's words.
+- Should a courier carry a sealed letter to the end of his route? Here he leaves each stop with
+  fresh copies of only what that town believes is in force. So a letter is copied once for each
+  road, and some towns never hear a decree that was canceled or wholly replaced on its way.
+- Should a repeal also end the clauses of an earlier cancellation of one of the decree's
+  amendments? Here they stay in force until that cancellation is itself canceled or replaced.
+- Should a color stand for all that a town obeys? Here it stands for its newest decree, so a town
+  that has heard only an amendment looks like one that has heard the decree too.
+- How large can an empire be? Nothing is refused for its size. A map takes about 120 MB for 1,000
+  towns and 50 decrees, and 40 seconds for 10,000 towns. A ride takes time for each closure on its
+  way, so a million-day road at 1% speed that's closed every other day takes minutes.
 
 ## Rules that must always hold
 1. No town knows a decree before a courier brings it, unless the decree was issued there.
@@ -18,24 +30,24 @@
 6. The same file and seed always tell the same story, and the map and the diaries agree on it.
 
 ## Other rules that a user would notice
-- Any of Unicode's line or page breaks ends a line of the file.
+- Any of Unicode's line or page breaks ends a line of the file. Other control characters, and marks
+  of text direction, are refused.
+- A topic is compared and printed with its case folded, so "Maß" comes out as "mass".
 - Of two decrees issued on one day, the one later in the file is newer.
-- A town may correct a decree that it hasn't heard. That doesn't teach it the decree's words.
 - A cancellation also strikes out the amendments of a decree that the town never heard.
 - Letters are opened in the morning, oldest decree first, and can leave again that day.
 - Equally good copies that arrive together are opened in the order that they set out, and then in
   the file's order of couriers.
-- A courier leaves each stop with fresh copies, so a letter is copied once for each road. He rides
-  his route back again unless he's `one way`. Each scheduled day sends a new rider.
-- A town passes on only what it believes is in force. So some towns never hear a decree that was
-  canceled or wholly replaced before a courier could take it further.
+- A courier rides his route back again unless he's `one way`. Each scheduled day sends a new rider.
 - A courier takes a decree down a road once, and again only if the town gets a better copy. No copy
   goes back to a town that it came through.
 - A courier waits in town while the road is closed, and shelters on the road if it closes under him.
   A closure includes its last day. A road can't be closed in every season.
+- A diary's "held up" counts only the days spent sheltering on the last road, and no wait in a town.
 - A ride at another speed is rounded up to whole days.
 - The copy copied fewer times wins even if it's the garbled one.
 - A garble changes only a clause's words, and never a decree's date or what it amends or cancels.
+- A garble changes one word, as told by spaces. If a clause has none to confuse, one is blotted.
 - A garble depends on the seed, the day, the clause, and the names of the decree, the courier and
   the two towns. So unrelated edits to the file leave it as it was.
 - A letter is old news if a newer decree on its matter got there first, unless it's just another

@@ -65,8 +65,9 @@ And `tmp/orders diary examples/small.empire Kesh` prints:
       Kesh now believes:
         debtors: Those jailed for the tax are to be freed. [Repeal]
 
-Each line is a keyword, a name and some phrases, separated by commas. Lines and phrases can come in
-any order, and a line that starts with # is a comment. Phrases in bold are required.
+The file is UTF-8. Each line is a keyword, a name and some phrases, separated by commas, and a line
+that starts with # is a comment. List seasons, and decrees of one day, earliest first. Other lines
+and phrases can come in any order. Phrases in bold are required.
 
 | Line | Phrases |
 |-|-|
@@ -79,8 +80,9 @@ any order, and a line that starts with # is a comment. Phrases in bold are requi
 | decree NAME | **`from TOWN`**; **`on day 3`**; `amends DECREE` or `cancels DECREE`. Indent its clauses below it, as `topic: words` |
 | confuse salt - silt | None. Copyists may take these words for each other |
 
-A clause replaces the one on the same topic in the decree that it corrects. A cancellation strikes
-out a decree and its amendments so far. Numbers of days go up to 1,000,000.
+A correction's clause replaces any on the same topic in the first decree and its earlier
+corrections. A cancellation strikes out a decree and its amendments so far. Numbers of days go up to
+1,000,000.
 
 ## What's proved and what's tested
 
@@ -116,7 +118,8 @@ Only tested:
 - When couriers ride and what they take, so that news does get through and the story ends. This is
   compared with a model that moves every rider day by day, and works out cancellations for itself.
 - The words of a garble, how often one is made, and that a seed repeats it.
-- Putting the story into words, and who hears last. The reports are read back on random empires, and
-  compared with the story or with each other.
+- Putting the story into words, what held a letter up, and who hears last. The reports are read back
+  on random empires, and compared with the story or with each other.
 - Drawing the map. Three maps, of one to three sheets, are played and compared with `beliefs` on
-  every day. Couriers, closures and marks are tested on one small empire.
+  every day, and four long ones at each change of color. Couriers, closures and marks are tested on
+  one small empire, and the spacing of towns on maps of up to 220.
