@@ -72,7 +72,6 @@ fn days_until_change(closure: Closure, day: Day) -> Days {
   prove every later: Day {
     if day <= later < day + days { falls_in(closure, later) == (elapsed < length) }
   } by {
-    prove (later - closure.first) % period == elapsed + later - day
     prove covers(closure, later) == (elapsed < length)
   }
 
