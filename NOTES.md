@@ -1,26 +1,5 @@
 # Notes
 
-## Open questions about the spec
-- Does a correction carry the whole law, or only what it changes? Here it carries only its own
-  clauses, so a town that hears the correction first knows nothing else of the decree.
-- Can a clause be garbled twice? Then it would have two towns and days, so here it can't. Later
-  copyists pass a garbled clause on as they found it.
-- Which of two copies wins if they were copied equally often? Here, the one that came first.
-- What does canceling an amendment do? Here the wording that it replaced comes back. That's the
-  newer decree's doing, so it doesn't count as an older decree displacing a newer one.
-- May a town correct a decree that it hasn't heard? Here it may, with no warning, though that could
-  be a hole in the plot. It doesn't learn the decree's words.
-- Should a courier carry a sealed letter to the end of his route? Here he leaves each stop with
-  fresh copies of only what that town believes is in force. So a letter is copied once for each
-  road, and some towns never hear a decree that was canceled or wholly replaced on its way.
-- Should a repeal also end the clauses of an earlier cancellation of one of the decree's
-  amendments? Here they stay in force until that cancellation is itself canceled or replaced.
-- Should a color stand for all that a town obeys? Here it stands for its newest decree, so a town
-  that has heard only an amendment looks like one that has heard the decree too.
-- How large can an empire be? Nothing is refused for its size. A map takes about 120 MB for 1,000
-  towns and 50 decrees, and 40 seconds for 10,000 towns. A ride takes time for each closure on its
-  way, so a million-day road at 1% speed that's closed every other day takes minutes.
-
 ## Rules that must always hold
 1. No town knows a decree before a courier brings it, unless the decree was issued there.
 2. An older decree never displaces a newer one.
@@ -28,17 +7,27 @@
 4. Every garbled clause can be traced to one town and one day.
 5. No courier makes headway on a closed road.
 6. The same file and seed always tell the same story, and the map and the diaries agree on it.
+7. A correction is called too soon exactly when its town hasn't had the decree that it names by the
+   end of that day, and `news` and the diary agree.
 
 ## Other rules that a user would notice
 - Any of Unicode's line or page breaks ends a line of the file. Other control characters, and marks
   of text direction, are refused.
 - A topic is compared and printed with its case folded, so "Maß" comes out as "mass".
 - Of two decrees issued on one day, the one later in the file is newer.
+- A correction carries only its own clauses, so a town that hears it first knows nothing else of
+  the decree. Nor does a town that issues one too soon.
+- Canceling an amendment brings back the wording that it replaced. That's the newer decree's doing,
+  so it doesn't count as an older decree displacing a newer one.
 - A cancellation also strikes out the amendments of a decree that the town never heard.
 - Letters are opened in the morning, oldest decree first, and can leave again that day.
+- Of two copies that were copied equally often, the one that came first wins.
 - Equally good copies that arrive together are opened in the order that they set out, and then in
   the file's order of couriers.
 - A courier rides his route back again unless he's `one way`. Each scheduled day sends a new rider.
+- A courier leaves each stop with fresh copies of only what that town believes is in force. So a
+  letter is copied once for each road, and some towns never hear a decree that was canceled or
+  wholly replaced on its way.
 - A courier takes a decree down a road once, and again only if the town gets a better copy. No copy
   goes back to a town that it came through.
 - A courier waits in town while the road is closed, and shelters on the road if it closes under him.
@@ -46,6 +35,7 @@
 - A diary's "held up" counts only the days spent sheltering on the last road, and no wait in a town.
 - A ride at another speed is rounded up to whole days.
 - The copy copied fewer times wins even if it's the garbled one.
+- A clause is garbled at most once. Later copyists pass it on as they found it.
 - A garble changes only a clause's words, and never a decree's date or what it amends or cancels.
 - A garble changes one word, as told by spaces. If a clause has none to confuse, one is blotted.
 - A garble depends on the seed, the day, the clause, and the names of the decree, the courier and

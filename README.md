@@ -16,9 +16,14 @@ each province believes, or prints the diary of any town.
 `--about`, `--seed` and `-o` work with every command, and `map --seconds 60` sets the animation's
 length. The exit code is 1 for a mistake in the file, 2 for a bad request and 3 if writing failed.
 
-The map has a sheet for each decree and its corrections. A town's land takes the color of the newest
-of them that it has heard, and is hatched while it obeys a garbled clause. A red hourglass shows
-where old news arrived last. A timeline beside the map shows every town's beliefs at once.
+The map has a sheet for each decree and its corrections. A town's color shows only the newest of
+them that it has heard, and not which older ones it has missed, which `beliefs` lists. Its land is
+hatched while it obeys a garbled clause. A red hourglass shows where old news arrived last. A
+timeline beside the map shows every town's beliefs at once.
+
+No empire is refused for its size, but a map gets large or slow. It takes 100 to 200 MB for 1,000
+towns and 50 decrees, and about half a minute for 10,000 towns. A ride takes time for each closure
+on its way, so a million-day road at 1% speed that's closed every other day takes minutes.
 
 ## Describing an empire
 
