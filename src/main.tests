@@ -17,6 +17,14 @@ fn expect_output(arguments: Str, lines: Str) {
   })
 }
 
+// Runs a command on an empire of the test's own, which is in the file "e".
+fn expect_output_for(file: Str, arguments: Str, lines: Str) {
+  with_tool(() => {
+    write_file("e", file)
+    expect run_command(arguments) == CommandResult { stdout: "{lines}\n" }
+  })
+}
+
 test "a diary shows old news arriving last, and changing nothing" with scenarios {
   expect_output(
     "diary valley peak",
@@ -141,6 +149,99 @@ test "a decree is listed as unheard from the day that it's issued" with scenario
     expect run_command("beliefs crossroads 10").stdout
       .contains("Hill goes by Tax, and hasn't heard of Repeal.\n")
   })
+}
+
+const repealed_tax = """
+  empire E, garbles 0%
+  town Aurel
+  town Kesh
+  road Aurel - Kesh, takes 2 days
+  courier Post, rides Aurel - Kesh, every 1 days
+  decree Tax, from Aurel, on day 1
+    rate: Pay three measures.
+  decree Raise, from Aurel, on day 5, amends Tax
+    rate: Pay five measures.
+    due: Pay at once.
+  decree Relief, from Aurel, on day 10, cancels Raise
+    rate: Pay two measures.
+  decree Repeal, from Aurel, on day 15, cancels Tax
+  """
+
+test "a repeal ends the rate that was set by canceling an amendment" with scenarios {
+  expect_output_for(
+    repealed_tax,
+    "beliefs e 16",
+    """
+      E, at the end of day 16 (16 Spring)
+
+      On Tax
+        In no province
+          Aurel goes by Repeal (cancels Tax).
+          Kesh goes by Relief (cancels Raise), and hasn't heard of Repeal.
+            rate: Pay two measures. [Relief]
+      """,
+  )
+}
+
+test "canceling a repeal brings back what the town obeyed without it" with scenarios {
+  expect_output_for(
+    "{repealed_tax}\ndecree Restore, from Aurel, on day 20, cancels Repeal",
+    "beliefs e 21",
+    """
+      E, at the end of day 21 (21 Spring)
+
+      On Tax
+        In no province
+          Aurel goes by Restore (cancels Repeal).
+            rate: Pay two measures. [Relief]
+          Kesh goes by Repeal (cancels Tax), and hasn't heard of Restore.
+      """,
+  )
+}
+
+test "a tax can be repealed, restored at a new rate, and repealed again" with scenarios {
+  expect_output_for(
+    """
+      town Aurel
+      decree Tax, from Aurel, on day 1
+        rate: Pay three measures.
+      decree Repeal, from Aurel, on day 5, cancels Tax
+        debtors: Free the debtors.
+      decree Restore, from Aurel, on day 10, cancels Repeal
+        rate: Pay four measures.
+      decree Last Repeal, from Aurel, on day 15, cancels Tax
+      decree Arrears, from Aurel, on day 20, amends Tax
+        arrears: Old debts stand.
+      """,
+    "diary e Aurel",
+    """
+      The diary of Aurel
+
+      Day 1 (1 Spring)
+        Tax is issued here.
+        Aurel now believes:
+          rate: Pay three measures. [Tax]
+
+      Day 5 (5 Spring)
+        Repeal (cancels Tax) is issued here.
+        Aurel now believes:
+          debtors: Free the debtors. [Repeal]
+
+      Day 10 (10 Spring)
+        Restore (cancels Repeal) is issued here.
+        Aurel now believes:
+          rate: Pay four measures. [Restore]
+
+      Day 15 (15 Spring)
+        Last Repeal (cancels Tax) is issued here.
+        Aurel now obeys no clause of Tax.
+
+      Day 20 (20 Spring)
+        Arrears (amends Tax) is issued here.
+        Aurel now believes:
+          arrears: Old debts stand. [Arrears]
+      """,
+  )
 }
 
 test "the news says who hears last, too late or never" with scenarios {
