@@ -81,22 +81,22 @@ pub type Purpose = founds | amends(Rank) | cancels(Rank)
 // A clause replaces any on the same topic in its matter's older decrees.
 pub data Clause { topic: Text, text: Text }
 
-// A cancellation strikes out the decree that it names, and that decree's amendments so far.
+// A cancellation strikes out the decree that it names, and every older correction of that decree.
 pub spec fn cancels(decrees: [Decree], newer: Int, rank: Int) -> Bool {
   0 <= rank < newer < decrees.size
     and decrees[newer].purpose is :cancels(named)
     and leads_to(decrees, rank, named)
 }
 
-// Whether a decree is `target`, or amends it, directly or through other amendments.
-spec fn leads_to(decrees: [Decree], rank: Int, target: Int) -> Bool {
+// Whether a decree is `target`, or leads back to it by any mix of amendments and cancellations.
+pub spec fn leads_to(decrees: [Decree], rank: Int, target: Int) -> Bool {
   decreases rank
 
   if not 0 <= rank < decrees.size { return false }
   rank == target
-    or (decrees[rank].purpose is :amends(amended)
-      and amended < rank
-      and leads_to(decrees, amended, target))
+    or (decrees[rank].purpose is :amends(named) | :cancels(named)
+      and named < rank
+      and leads_to(decrees, named, target))
 }
 
 pub fn Matter.new(take decree: Decree) -> Matter {

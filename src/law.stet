@@ -1,6 +1,6 @@
 // What a town takes to be the law on one matter, given which of its decrees the town has heard.
 // The order in which it heard them makes no difference.
-import ./empire { Decree, Matter, Rank, cancels }
+import ./empire { Decree, Matter, Rank, cancels, leads_to }
 
 // One clause of one decree.
 pub data Provision { decree: Rank, clause: Size }
@@ -17,6 +17,13 @@ pub spec fn is_standing(decrees: [Decree], heard: [Bool], rank: Int) -> Bool {
   heard.get(rank) == true and every newer in rank + 1..decrees.size {
     not (cancels(decrees, newer, rank) and is_standing(decrees, heard, newer))
   }
+}
+
+// Once a decree is struck out, even a cancellation, all stands as if the town had never heard it.
+pub proof fn struck_is_as_unheard(decrees: [Decree], heard: [Bool], struck: Size, rank: Int) {
+  require struck < heard.size and not is_standing(decrees, heard, struck)
+  claim is_standing(decrees, heard, rank)
+    == is_standing(decrees, heard[..struck] + [false] + heard[struck + 1..], rank)
 }
 
 // Whether a decree is the newest of those that stand and speak of a topic.
@@ -58,6 +65,15 @@ pub fn Law.of(matter: Matter, heard: [Bool]) -> Law {
   claim if heard.find_last_where(is_heard => is_heard) is some(newest) {
     every clause in matter.decrees[newest].clauses {
       result.provisions.get(clause.topic)?.decree == newest
+    }
+  }
+
+  // While a cancellation stands, the town obeys nothing older that leads back to what it names.
+  claim every rank, decree in matter.decrees {
+    if result.stands[rank] and decree.purpose is :cancels(named) {
+      every _, provision in result.provisions {
+        provision.decree >= rank or not leads_to(matter.decrees, provision.decree, named)
+      }
     }
   }
 

@@ -34,3 +34,26 @@ expect after_hearing("Tax Mercy Rigor") == "three autumn / Tax Rigor"
 expect after_hearing("Tax Mercy Repeal") == " / Repeal"
 expect after_hearing("Tax Repeal Toll") == "four / Repeal Toll"
 expect after_hearing("Tax Relief Repeal Restoration") == "two autumn / Tax Relief Restoration"
+
+data Correction { names: u8, is_cancellation: Bool, is_heard: Bool }
+
+test "after any corrections, a repeal leaves only its own clauses, until it's canceled" (
+  corrections: List<Correction>,
+  is_first_heard: Bool,
+) {
+  var file = "town A\ndecree D0, from A, on day 1\n topic 0: Pay.\n"
+  for at, correction in corrections {
+    verb = if correction.is_cancellation { "cancels" } else { "amends" }
+    file += "decree D{at + 1}, from A, on day 1, {verb} D{Int(correction.names) % (at + 1)}\n"
+    file += " topic {at + 1}: Pay.\n"
+  }
+
+  heard = [is_first_heard] + corrections.map(correction => correction.is_heard)
+  before = Law.of(reader.read(file).matters[0], heard)
+
+  file += "decree Repeal, from A, on day 2, cancels D0\n debtors: Go free.\n"
+  file += "decree Restore, from A, on day 3, cancels Repeal\n"
+  empire = reader.read(file)
+  expect Law.of(empire.matters[0], heard + [true, false]).provisions.keys() == ["debtors"]
+  expect Law.of(empire.matters[0], heard + [true, true]).provisions == before.provisions
+}

@@ -88,11 +88,9 @@ fn founder(decrees: [Edict], number: Size) -> Size {
   founder(decrees, decrees[number].corrects else return number)
 }
 
-// Whether a decree is `target`, or amends it, directly or through other amendments.
+// Whether a decree is `target`, or corrects it, directly or through other corrections.
 fn leads_to(decrees: [Edict], number: Size, target: Size?) -> Bool {
-  if number == target { return true }
-  amended = decrees[number].corrects else return false
-  not decrees[number].is_cancellation and leads_to(decrees, amended, target)
+  number == target or leads_to(decrees, decrees[number].corrects else return false, target)
 }
 
 fn stands(decrees: [Edict], heard: [Size], number: Size) -> Bool {
