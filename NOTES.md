@@ -9,6 +9,8 @@
 6. The same file and seed always tell the same story, and the map and the diaries agree on it.
 7. A correction is called too soon exactly when its town hasn't had the decree that it names by the
    end of that day, and `news` and the diary agree.
+8. While a town takes a cancellation to stand, it obeys no clause of the decree canceled, nor of any
+   older correction that leads back to it.
 
 ## Other rules that a user would notice
 - Any of Unicode's line or page breaks ends a line of the file. Other control characters, and marks
@@ -19,7 +21,8 @@
   the decree. Nor does a town that issues one too soon.
 - Canceling an amendment brings back the wording that it replaced. That's the newer decree's doing,
   so it doesn't count as an older decree displacing a newer one.
-- A cancellation also strikes out the amendments of a decree that the town never heard.
+- A cancellation strikes out a decree's older corrections even if the town never heard the decree,
+  or the steps between.
 - Letters are opened in the morning, oldest decree first, and can leave again that day.
 - Of two copies that were copied equally often, the one that came first wins.
 - Equally good copies that arrive together are opened in the order that they set out, and then in

@@ -86,8 +86,10 @@ and phrases can come in any order. Phrases in bold are required.
 | confuse salt - silt | None. Copyists may take these words for each other |
 
 A correction's clause replaces any on the same topic in the first decree and its earlier
-corrections. A cancellation strikes out a decree and its amendments so far. Numbers of days go up to
-1,000,000.
+corrections. A cancellation strikes out the decree that it names, and every older correction that
+leads back to that decree through any mix of amendments and cancellations. That includes an older
+repeal. If the cancellation is itself canceled, a town obeys what it would without it. Numbers of
+days go up to 1,000,000.
 
 ## What's proved and what's tested
 
@@ -106,7 +108,8 @@ Proved of what a town believes on each day, given its letters:
 - It believes nothing before the first arrives. Then it goes by the newest decree that has arrived.
 - It obeys every topic of the decrees that it has heard and doesn't take to be canceled, each from
   the newest of them that speaks of it, and nothing else. A cancellation covers the decree that it
-  names and that decree's amendments so far, unless it's canceled itself.
+  names and every older correction that leads back to it. Once a cancellation is itself canceled,
+  the same decrees stand as if the town had never heard it.
 - The words are those of the least copied letter, or the first such to come. If they're garbled,
   the belief has that garble's town and day.
 - The runs of days that `map`, `diary` and `garbles` use have no gaps or overlaps, and on each day

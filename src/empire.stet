@@ -78,6 +78,14 @@ pub data Decree {
 
 pub type Purpose = founds | amends(Rank) | cancels(Rank)
 
+// Returns the decree that a correction names.
+pub fn Purpose.corrects(self) -> Rank? {
+  match self {
+    :founds => none
+    :amends(named) | :cancels(named) => named
+  }
+}
+
 // A clause replaces any on the same topic in its matter's older decrees.
 pub data Clause { topic: Text, text: Text }
 
@@ -110,7 +118,7 @@ pub fn Matter.add(edit self, take decree: Decree) {
   claim @decrees == old @decrees + [old decree]
 
   proof newer_decree_changes_no_link(@decrees, decree)
-  struck = if decree.purpose is :cancels(named) { with_amendments(@decrees, named) } else { [] }
+  struck = if decree.purpose is :cancels(named) { with_corrections(@decrees, named) } else { [] }
   @strikes.push(struck)
   @decrees.push(decree)
 }
@@ -123,17 +131,17 @@ proof fn newer_decree_changes_no_link(decrees: [Decree], newer: Decree) {
   }
 }
 
-fn with_amendments(decrees: [Decree], target: Rank) -> List<Rank> {
+fn with_corrections(decrees: [Decree], target: Rank) -> List<Rank> {
   claim every rank: Rank { result.has(rank) == leads_to(decrees, rank, target) }
 
   var family = List<Rank>()
   for rank, decree in decrees {
-    // One pass is enough, since a decree only amends an older one.
+    // One pass is enough, since a decree only corrects an older one.
     invariant every other: Rank {
       family.has(other) == (other < rank and leads_to(decrees, other, target))
     }
 
-    if rank == target or (decree.purpose is :amends(amended) and family.has(amended)) {
+    if rank == target or (decree.purpose.corrects() is some(named) and family.has(named)) {
       family.push(rank)
     }
   }
