@@ -16,6 +16,10 @@ each province believes, or prints the diary of any town.
 `--about`, `--seed` and `-o` work with every command, and `map --seconds 60` sets the animation's
 length. The exit code is 1 for a mistake in the file, 2 for a bad request and 3 if writing failed.
 
+If a town issues a correction, and hasn't had the decree that it names by the end of that day, `news`
+and that town's diary say "Too soon", and when the decree comes, if ever. You may mean it, so the
+story and the exit code stay as they are.
+
 The map has a sheet for each decree and its corrections. A town's color shows only the newest of
 them that it has heard, and not which older ones it has missed, which `beliefs` lists. Its land is
 hatched while it obeys a garbled clause. A red hourglass shows where old news arrived last. A
@@ -117,6 +121,8 @@ Proved of what a town believes on each day, given its letters:
 - The verdict on each letter is true: that it's the first copy, replaces one or is set aside, how
   often its rival was copied, and whether it's old news. So is the day on which a town first hears
   a decree.
+- A correction is found to be too soon exactly when its town has had no copy of the decree that it
+  names by the end of that day. That `news` and the diary both print it is only tested.
 
 Checked on every run: a matter's decrees are added oldest first, with one clause on each topic.
 

@@ -266,6 +266,71 @@ test "the news says who hears last, too late or never" with scenarios {
   )
 }
 
+const hasty_relief = """
+  empire E, garbles 0%
+  town Aurel
+  town Kesh
+  town Isle
+  road Aurel - Kesh, takes 6 days
+  courier Post, rides Aurel - Kesh, every 7 days
+  decree Tax, from Aurel, on day 1
+    rate: Pay three measures.
+    due: Pay by winter.
+  decree Relief, from Kesh, on day 6, amends Tax
+    rate: Pay two measures.
+  """
+
+test "the news says that a correction is too soon, if its decree comes later or never"
+    with scenarios {
+  expect_output_for(
+    "{hasty_relief}\ndecree Defiance, from Isle, on day 8, cancels Tax",
+    "news e",
+    """
+      Tax, issued at Aurel on day 1 (1 Spring)
+        Kesh  day 7  6 days old
+        Last to hear: Kesh, on day 7.
+        Never heard in: Isle.
+        Old news at Kesh on day 7: Relief got there first.
+
+      Relief (amends Tax), issued at Kesh on day 6 (6 Spring)
+        Too soon: Kesh doesn't hear of Tax until day 7.
+        Aurel  day 13  7 days old
+        Last to hear: Aurel, on day 13.
+        Never heard in: Isle.
+
+      Defiance (cancels Tax), issued at Isle on day 8 (8 Spring)
+        Too soon: Isle never hears of Tax.
+        Never heard in: Aurel, Kesh.
+      """,
+  )
+}
+
+test "a diary says that a correction is too soon, but not on the day that its decree comes"
+    with scenarios {
+  expect_output_for(
+    "{hasty_relief}\ndecree Delay, from Kesh, on day 7, amends Tax\n  due: Pay by spring.",
+    "diary e Kesh",
+    """
+      The diary of Kesh
+
+      Day 6 (6 Spring)
+        Relief (amends Tax) is issued here.
+          Too soon: Kesh doesn't hear of Tax until day 7.
+        Kesh now believes:
+          rate: Pay two measures. [Relief]
+
+      Day 7 (7 Spring)
+        Post brings Tax from Aurel, 6 days old.
+          Copied once: at Aurel on day 1.
+          Old news: Relief got here first.
+        Delay (amends Tax) is issued here.
+        Kesh now believes:
+          rate: Pay two measures. [Relief]
+          due: Pay by spring. [Delay]
+      """,
+  )
+}
+
 test "a garble is traced to its town and day" with scenarios {
   expect_output(
     "garbles valley",

@@ -1,5 +1,5 @@
 // What happened on one matter, town by town. The map and all the reports are made from this.
-import ./archive { Archive, Verdict, best_copies, best_copy, heard, is_verdict }
+import ./archive { Archive, Verdict, best_copies, best_copy, heard, is_copy_by, is_verdict }
 import ./calendar { Day }
 import ./empire { Decree, Empire, Matter, Rank, TownId }
 import ./law { governs, is_standing, still_counts, what_counts_is_in_force }
@@ -306,6 +306,32 @@ pub fn Story.first_heard(self, town: TownId, rank: Rank) -> Day? {
   }
 
   @deliveries[town].first_where(letter => letter.decree == rank)?.day
+}
+
+// A correction's town hadn't had the decree that it names. `arrives` is none if it never does.
+pub data TooSoon { named: Rank, arrives: Day? }
+
+pub fn Story.too_soon(self, rank: Rank) -> TooSoon? {
+  spec issued = @matter.decrees[rank]
+  spec letters = @deliveries[issued.origin]
+  claim match issued.purpose {
+    :founds => result is none
+    :amends(named) | :cancels(named) => if any letter in letters {
+      is_copy_by(letter, named, issued.day)
+    } {
+      result is none
+    } else {
+      result?.named == named
+    }
+  }
+
+  claim if result is some(found) { found.arrives == @first_heard(issued.origin, found.named) }
+
+  decree = @matter.decrees[rank]
+  named = try decree.purpose.corrects()
+  arrives = @first_heard(decree.origin, named)
+  if arrives is some(day) and day <= decree.day { return none }
+  TooSoon { named, arrives }
 }
 
 // How one decree spread. `heard` is in order of day, and so begins with the town that issued it.

@@ -3,7 +3,7 @@
 import /src/empire { Empire, TownId }
 import /src/reader
 import /src/story { Story }
-import /src/worlds
+import /src/worlds { Tangle }
 import ./beliefs
 import ./diary
 import ./garbles
@@ -185,4 +185,48 @@ test "the news and the diaries agree on who first hears each decree when, and on
 
   expect listed == heard
   expect listed_late == late
+}
+
+// Returns each "Too soon" line, by the decree that the line above it names.
+fn warnings(report: Str, indent: Str) -> Map<Text, Text> {
+  lines = report.lines()
+  var found = Map<Text, Text>()
+  for at, line in lines {
+    warning = line.strip_prefix("{indent}Too soon: ") else continue
+    found[first_word(lines[at - 1])] = warning
+  }
+
+  expect found.size == report.count("Too soon")
+  found
+}
+
+test "the news and the diaries warn of just the corrections that come before their decrees" (
+  seed: u32,
+) {
+  Tangle { file, edicts } = Tangle.draw(seed)
+  empire = reader.read(file)
+  var in_any_town = Map<Text, Text>()
+  for town: TownId, _ in empire.towns {
+    lines = diary_lines(empire, town)
+    name = empire.towns[town].name
+    var expected = Map<Text, Text>()
+    for edict in edicts.filter(edict => edict.origin == Int(town)) {
+      named = edicts[edict.corrects else continue].name
+      first = lines.first_where(((_, line)) => {
+        first_word(line) == named or line.contains(" brings {named} ")
+      })
+
+      match first?.0 {
+        none => expected[edict.name] = "{name} never hears of {named}."
+        some(day) if day > edict.day =>
+          expected[edict.name] = "{name} doesn't hear of {named} until day {day}."
+        else => {}
+      }
+    }
+
+    expect warnings(diary.write(empire, town), "    ") == expected
+    for decree, warning in expected { in_any_town[decree] = warning }
+  }
+
+  expect warnings(news.write(empire), "  ") == in_any_town
 }

@@ -1,6 +1,6 @@
 // The diary of one town: each letter that reached it, and what it believed as a result.
 import /src/calendar { Day }
-import /src/empire { Empire, TownId }
+import /src/empire { Empire, Rank, TownId }
 import /src/letter { Letter }
 import /src/story { Arrival, Belief, Story }
 import /src/travel { Journey }
@@ -37,8 +37,8 @@ fn entries_on(empire: Empire, story: Story, town: TownId) -> List<Entry> {
 
 fn describe_arrival(empire: Empire, story: Story, arrival: Arrival) -> Text {
   letter = arrival.letter
+  journey = letter.journey else return describe_issue(empire, story, letter.decree)
   title = story.title(letter.decree)
-  journey = letter.journey else return "  {title} is issued here.\n"
   decree = story.matter.decrees[letter.decree]
   age = (letter.day - decree.day).with_noun("day")
   var text = "  {journey.courier.name} brings {title} from {journey.leg.from.name}, {age} old.\n"
@@ -55,6 +55,12 @@ fn describe_arrival(empire: Empire, story: Story, arrival: Arrival) -> Text {
   }
 
   text + describe_rivalry(arrival)
+}
+
+fn describe_issue(empire: Empire, story: Story, rank: Rank) -> Text {
+  var text = "  {story.title(rank)} is issued here.\n"
+  if wording.too_soon(empire, story, rank) is some(warning) { text += "    {warning}\n" }
+  text
 }
 
 fn describe_delay(empire: Empire, journey: Journey) -> Text? {

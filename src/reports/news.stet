@@ -24,6 +24,7 @@ fn describe(empire: Empire, story: Story, rank: Rank) -> Text {
 
   var text = "{story.title(rank)}, issued at {decree.origin.name} "
   text += "on day {wording.dated(empire, decree.day)}\n"
+  if wording.too_soon(empire, story, rank) is some(warning) { text += "  {warning}\n" }
   if not rows.is_empty() {
     (last_towns, last_day) = reach.last_to_hear()
     text += unicode.format_table(rows, [:left, :left, :right])
