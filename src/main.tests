@@ -409,6 +409,48 @@ test "a town can be asked for by a name that's pasted from the file" with scenar
   })
 }
 
+test "either apostrophe finds a town, a decree or a topic" with scenarios {
+  expect_output_for(
+    """
+      empire E, garbles 0%
+      town King’s Ford
+      town Kesh
+      road King's Ford - Kesh, takes 2 days
+      courier Post, rides Kesh - King’s Ford, every 1 days
+      decree Queen’s Tax, from Kesh, on day 1
+        widow’s share: Pay three measures.
+      decree Relief, from Kesh, on day 3, amends Queen's Tax
+        widow's share: Pay a day’s bread.
+      """,
+    `diary e "King's Ford" --about "Queen's Tax"`,
+    """
+      The diary of King’s Ford
+
+      Day 3 (3 Spring)
+        Post brings Queen’s Tax from Kesh, 2 days old.
+          Copied once: at Kesh on day 1.
+        King’s Ford now believes:
+          widow's share: Pay three measures. [Queen’s Tax]
+
+      Day 5 (5 Spring)
+        Post brings Relief (amends Queen’s Tax) from Kesh, 2 days old.
+          Copied once: at Kesh on day 3.
+        King’s Ford now believes:
+          widow's share: Pay a day’s bread. [Relief]
+      """,
+  )
+}
+
+test "two towns can't differ only by an apostrophe" with scenarios {
+  with_tool(() => {
+    write_file("e", "town King’s Ford\ntown King's Ford\n")
+    expect run_command("news e") == CommandResult {
+      exit_code: 1,
+      stderr: "orders: e, line 2: there's already a town named \"King's Ford\"\n",
+    }
+  })
+}
+
 test "the command line knows a name by just the spellings that the file does" {
   spellings = [
     "St Ås",
