@@ -1,4 +1,5 @@
 // These tests run the real main on a simulated machine.
+import random
 import server/scenarios { CommandResult, read_file, run_command, write_file }
 import ./worlds
 
@@ -451,6 +452,60 @@ test "two towns can't differ only by an apostrophe" with scenarios {
   })
 }
 
+// Every kind of name has an apostrophe, in each place where one is given or referred to.
+const possessives = """
+  empire Queen's Land, garbles 0%
+  season Wolf's Moon, lasts 3 days
+  season Lamb's Moon, lasts 9 days
+  town King's Ford, in Earl's March
+  town Will-o'-th'-Wisp, in Earl's March
+  road King's Ford - Will-o'-th'-Wisp, takes 2 days
+  closure Snow, on King's Ford - Will-o'-th'-Wisp, in Wolf's Moon
+  courier Abbot's Mule, rides King's Ford - Will-o'-th'-Wisp, every day, carries Queen's Tax
+  decree Queen's Tax, from King's Ford, on day 1
+    widow's share: Pay three.
+  decree Queen's Relief, from King's Ford, on day 5, amends Queen's Tax
+    widow's share: Pay two.
+  decree Queen's Rigor, from King's Ford, on day 9, cancels Queen's Relief
+  """
+
+fn retyped(text: Str, edit rng: random.Rng) -> Text {
+  var typed = ""
+  for c in text.chars {
+    typed.push_char(if c == '\'' and rng.chance(0.5) { '’' } else { c })
+  }
+
+  typed
+}
+
+test "any mix of apostrophes gives the same report, or the same mistake" (seed: u32)
+    with scenarios {
+  cases = [
+    ("", `diary e "King's Ford" --about "Queen's Relief"`, 0),
+    ("", "beliefs e 7", 0),
+    ("", "news e", 0),
+    ("season Wolf's Moon, lasts 1 day", "news e", 1),
+    ("town King's Ford", "news e", 1),
+    ("courier Abbot's Mule, rides King's Ford - Will-o'-th'-Wisp, on day 1", "news e", 1),
+    ("decree Queen's Tax, from King's Ford, on day 2\n rate: Pay.", "news e", 1),
+    (" widow's share: Pay.\n widow's share: Pay again.", "news e", 1),
+  ]
+
+  var rng = random.new(seed)
+  with_tool(() => {
+    for (last_lines, arguments, exit_code) in cases {
+      file = "{possessives}\n{last_lines}"
+      write_file("e", file)
+      straight = run_command(arguments)
+      write_file("e", retyped(file, edit rng))
+      mixed = run_command(retyped(arguments, edit rng))
+      expect straight.exit_code == exit_code and mixed.exit_code == exit_code
+      expect mixed.stdout.replace("’", "'") == straight.stdout
+      expect mixed.stderr.replace("’", "'") == straight.stderr
+    }
+  })
+}
+
 test "the command line knows a name by just the spellings that the file does" {
   spellings = [
     "St Ås",
@@ -461,6 +516,8 @@ test "the command line knows a name by just the spellings that the file does" {
     " St Ås ",
     "StÅs",
     "St As",
+    "St Å's",
+    "St Å’s",
   ]
   (given, asked) = (each(spellings), each(spellings))
   var is_known = true
