@@ -11,11 +11,14 @@
    end of that day, and `news` and the diary agree.
 8. While a town takes a cancellation to stand, it obeys no clause of the decree canceled, nor of any
    older correction that leads back to it.
+9. Which apostrophe is typed in a name or a topic, ’ or ', never changes what it refers to.
 
 ## Other rules that a user would notice
 - Any of Unicode's line or page breaks ends a line of the file. Other control characters, and marks
   of text direction, are refused.
 - A topic is compared and printed with its case folded, so "Maß" comes out as "mass".
+- A topic prints with ', a name as it was declared, and a clause's words as they were written.
+- The words of a `confuse` line aren't names, so they match only with the clause's own apostrophe.
 - Of two decrees issued on one day, the one later in the file is newer.
 - A correction carries only its own clauses, so a town that hears it first knows nothing else of
   the decree. Nor does a town that issues one too soon.
@@ -42,7 +45,8 @@
 - A garble changes only a clause's words, and never a decree's date or what it amends or cancels.
 - A garble changes one word, as told by spaces. If a clause has none to confuse, one is blotted.
 - A garble depends on the seed, the day, the clause, and the names of the decree, the courier and
-  the two towns. So unrelated edits to the file leave it as it was.
+  the two towns. So unrelated edits to the file leave it as it was, though retyping an apostrophe
+  in one of those names, or in the topic, can change it.
 - A letter is old news if a newer decree on its matter got there first, unless it's just another
   copy of one that the town still obeys.
 - Towns without positions are placed by their roads, and then moved apart if they'd overlap.

@@ -76,7 +76,8 @@ And `tmp/orders diary examples/small.empire Kesh` prints:
 
 The file is UTF-8. Each line is a keyword, a name and some phrases, separated by commas, and a line
 that starts with # is a comment. List seasons, and decrees of one day, earliest first. Other lines
-and phrases can come in any order. Phrases in bold are required.
+and phrases can come in any order. In names and topics, capitals don't matter, and ’ is the same
+as '. Phrases in bold are required.
 
 | Line | Phrases |
 |-|-|

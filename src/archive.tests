@@ -4,7 +4,7 @@ import ./travel { Journey }
 
 // Passes a decree of one clause from town 0 to town 1 and so on, a day at a time, with these slips.
 fn relayed(rank: Rank, slips: List<Text?>) -> Letter {
-  clause = Clause { topic: "rate", text: "three" }
+  clause = Clause { topic: "rate", text: "three", garble_key: "rate" }
   decree = Decree { name: "Tax", origin: TownId(0), day: 1, clauses: [clause] }
   var letter = Letter.original([decree, decree], rank)
   for at, slip in slips {

@@ -33,7 +33,7 @@ pub fn slips(empire: Empire, decree: Decree, journey: Journey) -> List<Text?> {
   occasion =
     "{decree.name},{town.name},{journey.leaves},{journey.courier.name},{journey.leg.to.name}"
   decree.clauses.map(clause => {
-    draw = fnv.hash_64("{empire.seed},{occasion},{clause.topic}")
+    draw = fnv.hash_64("{empire.seed},{occasion},{clause.garble_key}")
     var rng = random.new(draw)
     if rng.below(100) >= town.garble_chance { return none }
     miscopy(clause.text, empire.confusions, edit rng)

@@ -126,3 +126,9 @@ test "a slip doesn't depend on where anything is in the file" {
   longer = errand.replace("  rate:", "  due: Pay at dawn.\n  rate:")
   expect slips_by_seed("{above}\n{longer}") == slips_by_seed(errand)
 }
+
+test "a seed's slips stay as the novel has them, in a file with curly apostrophes" {
+  file = errand.replace("Aurel", "King’s Ford").replace("rate", "Widow’s share")
+  expected: List<Text?> = [none, "Pay twenty.", none, none, none, "Pay twelve.", none, none]
+  expect slips_by_seed(file)[..8] == expected
+}

@@ -87,7 +87,13 @@ pub fn Purpose.corrects(self) -> Rank? {
 }
 
 // A clause replaces any on the same topic in its matter's older decrees.
-pub data Clause { topic: Text, text: Text }
+pub data Clause {
+  topic: Text,
+  text: Text,
+  // The topic with its apostrophes as typed. Drawing garbles by `topic` would reshuffle some that
+  // are already in the novel.
+  garble_key: Text,
+}
 
 // A cancellation strikes out the decree that it names, and every older correction of that decree.
 pub spec fn cancels(decrees: [Decree], newer: Int, rank: Int) -> Bool {

@@ -2,7 +2,6 @@
 import cli
 import io
 import system
-import unicode
 import ./calendar { Day }
 import ./empire { Empire, TownId }
 import ./map/atlas
@@ -11,7 +10,7 @@ import ./reports/beliefs
 import ./reports/diary
 import ./reports/garbles
 import ./reports/news
-import ./statement { single_spaced }
+import ./statement { name_key, single_spaced }
 
 // Carries an empire's decrees by courier, and shows who has heard what.
 data Options {
@@ -95,9 +94,7 @@ fn find_town(empire: Empire, name: Str) -> TownId {
   TownId(at)
 }
 
-fn is_same_name(a: Str, b: Str) -> Bool {
-  unicode.name_key(single_spaced(a)) == unicode.name_key(single_spaced(b))
-}
+fn is_same_name(a: Str, b: Str) -> Bool { name_key(single_spaced(a)) == name_key(single_spaced(b)) }
 
 // Prints the message on standard error, with any control characters escaped, and returns the code.
 fn report_error(exit_code: u8, message: Str) -> u8 {

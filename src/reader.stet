@@ -5,7 +5,7 @@ import ./empire {
   Clause, Closure, Courier, Decree, Empire, Leg, Matter, Percent, Rank, Road, RoadId, Schedule,
   Town, TownId,
 }
-import ./statement { Mistake, Statement, dashed_list, max_number }
+import ./statement { Mistake, Statement, dashed_list, max_number, name_key }
 
 const usual_garble_chance = 5
 const clause_example = "An example: rate: Each house shall pay three measures of salt."
@@ -23,11 +23,11 @@ table Kind | example: Str {
   courier  | "courier West Post, rides Aurel - Kesh, every 7 days, from day 2, speed 150%, one way"
 }
 
-// The positions of the things of one kind, by their names in any case.
+// The positions of the things of one kind, by the keys of their names.
 type Names { noun: Text, positions: Map<Text, Size> = Map() }
 
 fn Names.add(edit self, entry: Statement) {
-  key = unicode.name_key(entry.subject)
+  key = name_key(entry.subject)
   if @positions.has(key) {
     fail entry.mistake("there's already a {@noun} named \"{entry.subject}\"")
   }
@@ -36,8 +36,7 @@ fn Names.add(edit self, entry: Statement) {
 }
 
 fn Names.find(self, name: Str, entry: Statement) -> Size {
-  @positions.get(unicode.name_key(name))
-    else fail entry.mistake("there's no {@noun} named \"{name}\"")
+  @positions.get(name_key(name)) else fail entry.mistake("there's no {@noun} named \"{name}\"")
 }
 
 type Reader {
@@ -127,7 +126,7 @@ fn Reader.add_town(edit self, edit entry: Statement) {
   @towns.add(entry)
   var town = Town { name: entry.subject, garble_chance: @garble_chance }
   if entry.phrase("in") is some(province) {
-    town.province = @province_spellings.get_or_insert(unicode.name_key(province), province)
+    town.province = @province_spellings.get_or_insert(name_key(province), province)
   }
 
   if entry.phrase("garbles") is some(chance) { town.garble_chance = entry.percent(chance, 0, 100) }
@@ -209,7 +208,7 @@ fn Reader.seasonal_closure(self, name: Str, entry: Statement) -> Closure {
   var first = 1
   for season in @empire.calendar.seasons {
     last = first + season.length - 1
-    if unicode.name_key(season.name) == unicode.name_key(name) {
+    if name_key(season.name) == name_key(name) {
       year = @empire.calendar.year_length()
       return Closure { reason: entry.subject, first, last, repeats_after: year }
     }
@@ -275,7 +274,12 @@ fn read_clauses(edit entry: Statement) -> List<Clause> {
   for indented in entry.indented_lines() {
     line = indented.line
     (label, rest) = indented.text.cut(':')
-    clause = Clause { topic: unicode.name_key(label), text: (rest else "").trim() }
+    clause = Clause {
+      topic: name_key(label),
+      text: (rest else "").trim(),
+      garble_key: unicode.name_key(label),
+    }
+
     if clause.topic.is_empty() or clause.text.is_empty() {
       fail Mistake { line, message: "a clause needs a topic, a colon and words. {clause_example}" }
     }

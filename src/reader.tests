@@ -71,7 +71,8 @@ test "corrections join their decree's matter, by day and then by their place in 
   [tax, muster] = empire.matters else panic("expected two matters")
   expect tax.decrees.map(decree => decree.name).join(" ") == "Tax Relief Repeal Revival"
   expect tax.decrees[2].purpose == :cancels(0) and tax.strikes[2] == [0, 1]
-  expect muster.decrees[0].clauses == [Clause { topic: "men", text: "Send ten: no fewer." }]
+  expect muster.decrees[0].clauses
+    == [Clause { topic: "men", text: "Send ten: no fewer.", garble_key: "men" }]
   expect empire.couriers[0].errands.join(" ") == "Repeal Muster"
 }
 

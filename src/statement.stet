@@ -60,6 +60,9 @@ fn lines(text: Str) -> List<Text> {
 
 pub fn single_spaced(text: Str) -> Text { unicode.words(text).join(" ") }
 
+// Two names or topics are the same if their keys are. A word processor types ’ for '.
+pub fn name_key(name: Str) -> Text { unicode.name_key(name).replace("’", "'") }
+
 fn read_statement(line: Int, content: Str) -> Statement {
   var phrases: List<Text> = content.split(',').map(part => "{part.trim()}")
   head = phrases.remove(0)
