@@ -132,7 +132,7 @@ Only tested:
   days a season covers.
 - When couriers ride and what they take, so that news does get through and the story ends. This is
   compared with a model that moves every rider day by day, and works out cancellations for itself.
-- The words of a garble, how often one is made, and that a seed repeats it.
+- The words of a garble, how often one is made, how long that takes, and that a seed repeats it.
 - Putting the story into words, what held a letter up, and who hears last. The reports are read back
   on random empires, and compared with the story or with each other.
 - Drawing the map. Three maps, of one to three sheets, are played and compared with `beliefs` on

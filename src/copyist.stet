@@ -7,7 +7,22 @@ import ./empire { Decree, Empire }
 import ./travel { Journey }
 
 // A copyist may write any word of a group for another.
-const usual_confusions: List<List<Text>> = groups("""
+pub type Confusions {
+  groups: List<List<Text>> = [],
+  by_letters: Map<Text, List<Size>> = Map(),  // The groups that have a word, by its `Parts.key`.
+}
+
+pub fn Confusions.new() -> Confusions { Confusions {} }
+
+pub fn Confusions.add(edit self, take group: List<Text>) {
+  for word in group {
+    @by_letters.get_or_insert(Parts.of(word).key(), []).push_unique(@groups.size)
+  }
+
+  @groups.push(group)
+}
+
+const usual_confusions: Confusions = Confusions.of("""
   one nine, two ten twelve twenty, three thirteen thirty, four fourteen forty, five fifteen fifty
   six sixteen sixty, seven eleven seventeen seventy, eight eighteen eighty, nine nineteen ninety
   hundred thousand, half double, first last, second seventh, third thirtieth, fifth tenth
@@ -20,8 +35,13 @@ const usual_confusions: List<List<Text>> = groups("""
   salt silt malt, corn coin, wool wood, wine twine, gold silver copper, walls wells, monks monkeys
   """)
 
-fn groups(text: Str) -> List<List<Text>> {
-  text.replace("\n", ",").split(',').map(group => group.words().map(word => "{word}"))
+fn Confusions.of(text: Str) -> Confusions {
+  var confusions = Confusions.new()
+  for group in text.replace("\n", ",").split(',') {
+    confusions.add(group.words().map(word => "{word}"))
+  }
+
+  confusions
 }
 
 // Returns, for each clause, what the copyist writes in its place, or none if he gets it right.
@@ -41,7 +61,7 @@ pub fn slips(empire: Empire, decree: Decree, journey: Journey) -> List<Text?> {
 }
 
 // Changes one word of a clause.
-fn miscopy(text: Str, confusions: [List<Text>], edit rng: random.Rng) -> Text {
+fn miscopy(text: Str, confusions: Confusions, edit rng: random.Rng) -> Text {
   var words: List<Text> = text.split(' ').map(word => "{word}")
   var choices = List<(Size, List<Text>)>()
   for at, word in words {
@@ -63,9 +83,9 @@ fn miscopy(text: Str, confusions: [List<Text>], edit rng: random.Rng) -> Text {
   words.filter(word => not word.is_empty()).join(" ")
 }
 
-fn misreadings(word: Str, is_negated: Bool, confusions: [List<Text>]) -> List<Text> {
+fn misreadings(word: Str, is_negated: Bool, confusions: Confusions) -> List<Text> {
   parts = Parts.of(word)
-  key = unicode.name_key(parts.letters)
+  key = parts.key()
   var others = lookalikes(parts, confusions)
   if others.is_empty() { others = lookalikes(parts, usual_confusions) }
   if key is "shall" | "must" | "may" | "will" | "is" | "are" and not is_negated {
@@ -80,9 +100,11 @@ fn misreadings(word: Str, is_negated: Bool, confusions: [List<Text>]) -> List<Te
   others.filter(other => other != word)
 }
 
-fn lookalikes(word: Parts, confusions: [List<Text>]) -> List<Text> {
+fn lookalikes(word: Parts, confusions: Confusions) -> List<Text> {
+  candidates = confusions.by_letters.get(word.key()) else return []
   var others = List<Text>()
-  for group in confusions {
+  for at in candidates {
+    group = confusions.groups[at]
     matches = group.filter_map(listed => (listed, try word.around(listed)))
     (longest, parts) = matches.max_by(found => found.0.size) else continue
     for other in group {
@@ -102,10 +124,12 @@ fn Parts.of(word: Str) -> Parts {
   Parts { opening, letters, closing }
 }
 
+fn Parts.key(self) -> Text { unicode.name_key(@letters) }
+
 // If this is the listed word, returns it without the punctuation that's the word's own, as in "St."
 fn Parts.around(self, listed: Str) -> Parts? {
   own = Parts.of(listed)
-  if unicode.name_key(own.letters) != unicode.name_key(@letters) { return none }
+  if own.key() != @key() { return none }
   if @letters.is_empty() {
     (opening, closing) = @opening.cut_text(listed)
     return Parts { opening, letters: @letters, closing: try closing }

@@ -3,13 +3,14 @@ import ./reader
 import ./travel
 
 // Returns every way that a clause gets miscopied.
-fn miscopies(text: Str, confusions: List<List<Text>> = []) -> Text {
+fn miscopies(text: Str, confusions: Confusions = Confusions.new()) -> Text {
   var rng = random.new(1), seen = Set<Text>()
   for _ in 0..60 { _ = seen.add(miscopy(text, confusions, edit rng)) }
   seen.keys().sorted().join(" | ")
 }
 
 expect miscopies("(Three) eels.") == "(Thirteen) eels. | (Thirty) eels."
+expect miscopies("Nine eels.") == "Nineteen eels. | Ninety eels. | One eels."
 expect miscopies("Send 25.") == "Send 2. | Send 250."
 expect miscopies("Bells shall ring.") == "Bells shall not ring."
 expect miscopies("Bells shall not ring.") == "Bells shall ring."
@@ -53,7 +54,7 @@ test "a slip always changes the clause, and leaves some of it" (
 ) {
   text = ([first] + rest).map(word => word.text).join(" ")
   var rng = random.new(seed)
-  garbled = miscopy(text, [], edit rng)
+  garbled = miscopy(text, Confusions.new(), edit rng)
   expect garbled != text and not garbled.is_empty()
 }
 

@@ -1,5 +1,6 @@
 // The empire as the novelist describes it. Nothing here changes while the story runs.
 import ./calendar { Calendar, Day, Days }
+import ./copyist { Confusions }
 
 pub data Empire {
   name: Text,
@@ -9,7 +10,7 @@ pub data Empire {
   roads: List<Road> = [],
   couriers: List<Courier> = [],
   matters: List<Matter> = [],
-  confusions: List<List<Text>> = [],  // Groups of words that copyists take for each other.
+  confusions: Confusions = Confusions.new(),  // Groups of words that copyists take for each other.
 }
 
 pub type TownId = index of Empire.towns

@@ -300,7 +300,7 @@ fn Reader.add_confusion(edit self, entry: Statement) {
     fail entry.mistake("expected single words between dashes. An example: {Kind.confuse.example}")
   }
 
-  @empire.confusions.push(words)
+  @empire.confusions.add(words)
 }
 
 fn Reader.add_courier(edit self, edit entry: Statement) {
