@@ -313,16 +313,10 @@ pub data TooSoon { named: Rank, arrives: Day? }
 
 pub fn Story.too_soon(self, rank: Rank) -> TooSoon? {
   spec issued = @matter.decrees[rank]
-  spec letters = @deliveries[issued.origin]
-  claim match issued.purpose {
-    :founds => result is none
-    :amends(named) | :cancels(named) => if any letter in letters {
-      is_copy_by(letter, named, issued.day)
-    } {
-      result is none
-    } else {
-      result?.named == named
-    }
+  claim if issued.purpose is :founds { result is none }
+  claim if issued.purpose is :amends(named) | :cancels(named) {
+    has_come = any letter in @deliveries[issued.origin] { is_copy_by(letter, named, issued.day) }
+    if has_come { result is none } else { result?.named == named }
   }
 
   claim if result is some(found) { found.arrives == @first_heard(issued.origin, found.named) }
