@@ -1,5 +1,11 @@
 # Notes
 
+## Open questions
+- Should the animation begin before the first decree, if a journey or a scene does? The ticket only
+  says when it ends. For now it does, so that no journey is left out.
+- Is it a mistake for a scene to name a character or a decree twice? For now it counts once, where
+  it's first named.
+
 ## Rules that must always hold
 1. No town knows a decree before a courier brings it, unless the decree was issued there.
 2. An older decree never displaces a newer one.
@@ -12,12 +18,18 @@
 8. While a town takes a cancellation to stand, it obeys no clause of the decree canceled, nor of any
    older correction that leads back to it.
 9. Which apostrophe is typed in a name or a topic, ’ or ', never changes what it refers to.
+10. A character knows a decree exactly when she has been in a town that already had it, or present
+    at its mention with someone who knew it.
+11. Characters and scenes never change what any town hears or believes.
+12. Rules 2 to 5 and 8 hold for characters too. Neither reading nor hearing adds a copying or a
+    garble.
 
 ## Other rules that a user would notice
 - Any of Unicode's line or page breaks ends a line of the file. Other control characters, and marks
   of text direction, are refused.
 - A topic is compared and printed with its case folded, so "Maß" comes out as "mass".
 - A topic prints with ', a name as it was declared, and a clause's words as they were written.
+- The opening quote ‘ isn't an apostrophe.
 - The words of a `confuse` line aren't names, so they match only with the clause's own apostrophe.
 - Of two decrees issued on one day, the one later in the file is newer.
 - A correction carries only its own clauses, so a town that hears it first knows nothing else of
@@ -49,8 +61,16 @@
   in one of those names, or in the topic, can change it.
 - A letter is old news if a newer decree on its matter got there first, unless it's just another
   copy of one that the town still obeys.
+- A character who waits for a road to open is still in town, so she reads there and can be in its
+  scenes. She "leaves" on the day that she really sets out.
+- A character keeps her own copy when she reads or hears one that was copied as often.
+- A mention passes on only the decree that it names, even one that's no longer in force. A decree
+  can be mentioned before it's issued, which is too soon.
 - Towns without positions are placed by their roads, and then moved apart if they'd overlap.
 - A viewer that can't animate shows the story's middle day. In a story of over 1,000 days, the
-  map's date skips some days, but none on which a letter is issued, sets out or arrives.
+  map's date skips some days, but none on which a letter is issued, sets out or arrives, a
+  character leaves or arrives, or a scene is set.
 - All of a map's sheets show the same day. A sheet's timeline covers only its own matter's days, and
   its cursor waits at either end.
+- A character's marker has the color and hatching of her belief at the day's end. It stays in town
+  until midday on the day that she leaves, so a still picture of that day shows her there.
