@@ -1,5 +1,6 @@
 // The empire as the novelist describes it. Nothing here changes while the story runs.
 import ./calendar { Calendar, Day, Days }
+import ./character { Character }
 import ./copyist { Confusions }
 
 pub data Empire {
@@ -10,12 +11,14 @@ pub data Empire {
   roads: List<Road> = [],
   couriers: List<Courier> = [],
   matters: List<Matter> = [],
+  characters: List<Character> = [],
   confusions: Confusions = Confusions.new(),  // Groups of words that copyists take for each other.
 }
 
 pub type TownId = index of Empire.towns
 pub type RoadId = index of Empire.roads
 pub type CourierId = index of Empire.couriers
+pub type CharacterId = index of Empire.characters
 pub type Percent = Int where 0 <= it <= 100
 
 pub data Town {

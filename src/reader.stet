@@ -1,9 +1,10 @@
 // Reads an empire from the novelist's file. README.md describes the format.
 import unicode
 import ./calendar { Calendar, Day, Season }
+import ./character { Character }
 import ./empire {
-  Clause, Closure, Courier, Decree, Empire, Leg, Matter, Percent, Rank, Road, RoadId, Schedule,
-  Town, TownId,
+  CharacterId, Clause, Closure, Courier, Decree, Empire, Leg, Matter, Percent, Rank, Road, RoadId,
+  Schedule, Speed, Town, TownId,
 }
 import ./statement { Mistake, Statement, dashed_list, max_number, name_key }
 
@@ -12,15 +13,17 @@ const clause_example = "An example: rate: Each house shall pay three measures of
 
 // Statements are read in this order, wherever they are in the file, so each kind can name those
 // above it.
-table Kind | example: Str {
-  empire   | "empire The Salt Dominion, seed 7, garbles 5%"
-  season   | "season Winter, lasts 90 days"
-  town     | "town Kesh, in Westmarch, at 120 340, garbles 20%"
-  road     | "road Aurel - Kesh, takes 4 days, by sea"
-  closure  | "closure Snow, on Aurel - Kesh, in Winter"
-  decree   | "decree Salt Relief, from Aurel, on day 20, amends Salt Tax"
-  confuse  | "confuse salt - silt"
-  courier  | "courier West Post, rides Aurel - Kesh, every 7 days, from day 2, speed 150%, one way"
+table Kind  | example: Str {
+  empire    | "empire The Salt Dominion, seed 7, garbles 5%"
+  season    | "season Winter, lasts 90 days"
+  town      | "town Kesh, in Westmarch, at 120 340, garbles 20%"
+  road      | "road Aurel - Kesh, takes 4 days, by sea"
+  closure   | "closure Snow, on Aurel - Kesh, in Winter"
+  decree    | "decree Salt Relief, from Aurel, on day 20, amends Salt Tax"
+  confuse   | "confuse salt - silt"
+  courier   | "courier West Post, rides Aurel - Kesh, every 7 days, from day 2, speed 150%, one way"
+  character | "character Mira, in Aurel"
+  journey   | "journey Mira, rides Aurel - Orm - Kesh, on day 3, speed 50%"
 }
 
 // The positions of the things of one kind, by the keys of their names.
@@ -48,11 +51,12 @@ type Reader {
   decrees: Names = Names { noun: "decree" },
   decree_places: List<(Size, Rank)> = [],  // The matter and rank of each of `decrees`.
   couriers: Names = Names { noun: "courier" },
+  characters: Names = Names { noun: "character" },
   province_spellings: Map<Text, Text> = Map(),
   roads: Map<(TownId, TownId), RoadId> = Map(),  // Each road is here in both directions.
 }
 
-// `day` puts the decrees in order, oldest first. For other kinds it's 1.
+// `day` puts the decrees and the journeys in order, earliest first. For other kinds it's 1.
 data Classified { kind: Kind, day: Day, statement: Statement }
 
 fn classify(take entry: Statement) -> Classified {
@@ -61,7 +65,7 @@ fn classify(take entry: Statement) -> Classified {
     fail entry.mistake("a line can't begin with \"{entry.keyword}\". Use one of: {known}")
   }
 
-  if kind is not :decree { return Classified { kind, day: 1, statement: entry } }
+  if kind is not (:decree | :journey) { return Classified { kind, day: 1, statement: entry } }
   day = entry.count("on day") else fail lacks(entry, kind, "a day")
   Classified { kind, day, statement: entry }
 }
@@ -89,6 +93,8 @@ fn Reader.add(edit self, kind: Kind, day: Day, edit entry: Statement) {
     :decree => @add_decree(day, edit entry)
     :confuse => @add_confusion(entry)
     :courier => @add_courier(edit entry)
+    :character => @add_character(edit entry)
+    :journey => @add_journey(day, edit entry)
   }
 
   entry.finish(kind.example)
@@ -305,22 +311,30 @@ fn Reader.add_confusion(edit self, entry: Statement) {
 
 fn Reader.add_courier(edit self, edit entry: Statement) {
   @couriers.add(entry)
-  route =
-    entry.phrase("rides") else entry.phrase("sails") else fail lacks(entry, :courier, "a route")
-  var legs = @legs(route, entry)
+  var legs = @read_route(:courier, edit entry)
   if not entry.has_flag("one way") {
     legs += legs.reversed().map(leg => Leg { road: leg.road, from: leg.to, to: leg.from })
   }
 
   schedule = read_schedule(edit entry)
-  var courier = Courier { name: entry.subject, legs, schedule }
-  if entry.phrase("speed") is some(speed) { courier.speed = entry.percent(speed, 1, max_number) }
+  speed = read_speed(edit entry)
+  var courier = Courier { name: entry.subject, legs, schedule, speed }
   while entry.phrase("carries") is some(name) {
     (matter, rank) = @find_decree(name, entry)
     courier.errands.push(@empire.matters[matter].decrees[rank].name)
   }
 
   @empire.couriers.push(courier)
+}
+
+fn Reader.read_route(self, kind: Kind, edit entry: Statement) -> List<Leg> {
+  route = entry.phrase("rides") else entry.phrase("sails") else fail lacks(entry, kind, "a route")
+  @legs(route, entry)
+}
+
+fn read_speed(edit entry: Statement) -> Speed {
+  speed = entry.phrase("speed") else return 100
+  entry.percent(speed, 1, max_number)
 }
 
 fn read_schedule(edit entry: Statement) -> Schedule {
@@ -335,4 +349,20 @@ fn read_schedule(edit entry: Statement) -> Schedule {
   last = entry.count("until day") else return Schedule { first, interval }
   if last < first { fail entry.mistake("the schedule ends before it begins") }
   Schedule { first, interval, last }
+}
+
+fn Reader.add_character(edit self, edit entry: Statement) {
+  @characters.add(entry)
+  home = entry.phrase("in") else fail lacks(entry, :character, "a town")
+  @empire.characters.push(Character.new(entry.subject, TownId(@towns.find(home, entry))))
+}
+
+fn Reader.add_journey(edit self, day: Day, edit entry: Statement) {
+  who = CharacterId(@characters.find(entry.subject, entry))
+  legs = @read_route(:journey, edit entry)
+  speed = read_speed(edit entry)
+  @empire.characters[who].add_journey(@empire.roads, legs, day, speed) catch stop {
+    start = "in {stop.town.name}, on day {stop.since} or later"
+    fail entry.mistake("this journey must start where {who.name} last stopped: {start}")
+  }
 }

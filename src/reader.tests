@@ -123,3 +123,26 @@ expect complaint("decree X, from A, on day 2\n a: b\ndecree Y, from A, on day 1,
   == `7: no decree named "X" was issued before this one`
 
 expect complaint("confuse sea salt - silt") == "5: expected single words between dashes"
+
+expect complaint("character M") == "5: this character needs a town"
+expect complaint("character M, in D") == `5: there's no town named "D"`
+expect complaint("journey M, rides A - B, on day 1") == `5: there's no character named "M"`
+
+expect complaint("character D'Arcy, in A\ncharacter d’arcy, in B")
+  == `6: there's already a character named "d’arcy"`
+
+fn journey_complaint(phrases: Str) -> Text { complaint("character M, in A\njourney M, {phrases}") }
+
+expect journey_complaint("rides A - B") == "6: this journey needs a day"
+expect journey_complaint("on day 1") == "6: this journey needs a route"
+expect journey_complaint("rides A - C, on day 1") == "6: there's no road between A and C"
+expect journey_complaint("rides A - B, on day 1, every day") == `6: didn't expect "every day" here`
+
+test "a journey starts where she last stopped, and no sooner" {
+  must_start = "6: this journey must start where M last stopped"
+  expect journey_complaint("rides B - A, on day 9") == "{must_start}: in A, on day 1 or later"
+
+  second = each("rides B - A, on day 4", "rides A - B, on day 9")
+  expect journey_complaint("{second}\njourney M, rides A - B, on day 3")
+    == "{must_start}: in B, on day 5 or later"
+}

@@ -1,9 +1,12 @@
-// When the couriers leave each town and reach the next, given their schedules and the closures.
+// When riders leave each town and reach the next, given their schedules and the closures.
 import ./calendar { Day, Days }
 import ./empire { Closure, CourierId, Empire, Leg, Road, Speed }
 
 // One rider's crossing of one road. He's on the road from `leaves` until the day before `arrives`.
 pub data Journey { courier: CourierId, leg: Leg, leaves: Day, arrives: Day } where leaves < arrives
+
+// The same for any rider, whether a courier or a character.
+pub data Crossing { leg: Leg, leaves: Day, arrives: Day } where leaves < arrives
 
 // Whether a journey is over one of its courier's legs, and takes him just as many days of open road
 // as he needs at his speed.
@@ -158,6 +161,11 @@ fn cross(road: Road, ready: Day, needed: Days) -> (Day, Day) {
   }
 
   (leaves, day)
+}
+
+pub fn Crossing.of(road: Road, leg: Leg, ready: Day, speed: Speed) -> Crossing {
+  (leaves, arrives) = cross(road, ready, riding_days(road, speed))
+  Crossing { leg, leaves, arrives }
 }
 
 // Follows the rider who starts on `start` as far as one leg of his ride.
