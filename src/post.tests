@@ -1,4 +1,3 @@
-import ./empire { Road }
 import ./reader
 import ./worlds { Edict, Tangle }
 
@@ -39,18 +38,11 @@ fn model(empire: Empire, decrees: [Edict], last_day: Int) -> SideTable<TownId, L
   world.received
 }
 
-fn is_closed(road: Road, day: Int) -> Bool {
-  road.closures.any(closure => {
-    in_year = if closure.repeats_after is some(year) { (day - 1) % year + 1 } else { day }
-    closure.first <= in_year <= closure.last
-  })
-}
-
 fn Model.advance(edit self, take rider: Rider, day: Int) {
   courier = @empire.couriers[rider.courier]
   leg = courier.legs.get(rider.leg) else return
   road = @empire.roads[leg.road]
-  if not is_closed(road, day) {
+  if not worlds.is_closed(road, day) {
     if rider.progress == 0 { rider.bag = @fill_bag(rider.courier, leg, day) }
     rider.progress += courier.speed
   }

@@ -63,7 +63,7 @@ pub spec fn Story.is_right(self, belief: Belief, town: TownId, day: Int) -> Bool
   follows_from(belief, @matter.decrees, best_copies(letters, day, @matter.decrees.size))
 }
 
-spec fn follows_from(belief: Belief, decrees: [Decree], copies: [Letter?]) -> Bool {
+pub spec fn follows_from(belief: Belief, decrees: [Decree], copies: [Letter?]) -> Bool {
   opaque
 
   // The town goes by the newest decree that it has.
@@ -112,7 +112,7 @@ pub fn Story.belief_on(self, town: TownId, day: Day) -> Belief? {
   @belief(Archive.on(day, @deliveries[town], @matter.decrees.size))
 }
 
-fn Story.belief(self, archive: Archive) -> Belief? {
+pub fn Story.belief(self, archive: Archive) -> Belief? {
   claim (result is none) == every kept in archive.copies { kept is none }
   claim if result is some(belief) { follows_from(belief, @matter.decrees, archive.copies) }
 
@@ -134,7 +134,7 @@ pub spec fn Spell.covers(self, day: Int) -> Bool {
 }
 
 // Each spell ends where the next begins, with another belief, and the last one never ends.
-spec fn is_unbroken(spells: [Spell]) -> Bool {
+pub spec fn is_unbroken(spells: [Spell]) -> Bool {
   every at, spell in spells {
     match spells.get(at + 1) {
       some(next) =>
@@ -198,8 +198,8 @@ pub fn Story.spells(self, town: TownId) -> List<Spell> {
   spells
 }
 
-// Records what a town believes from `day` on.
-fn add_belief(edit spells: List<Spell>, belief: Belief, day: Day) {
+// Records what a town or a character believes from `day` on.
+pub fn add_belief(edit spells: List<Spell>, belief: Belief, day: Day) {
   proved require is_unbroken(spells) and every spell in spells { spell.from < day }
   claim is_unbroken(spells) and every spell in spells { spell.from <= day }
   claim spells.first()?.from == ((old spells).first()?.from else day)

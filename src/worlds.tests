@@ -1,5 +1,7 @@
 // Small, busy empires for tests, in which roads close often and decrees cross each other.
 import random
+import ./empire { Road }
+import ./reader
 
 // A decree as it was drawn, so that a model needn't take the reader's word for it.
 pub data Edict {
@@ -87,6 +89,46 @@ fn courier(number: Int, decree_count: Int, edit rng: random.Rng) -> Text {
   if rng.chance(0.3) { text += ", one way" }
   if rng.chance(0.2) { text += ", carries D{rng.below(decree_count)}" }
   text + "\n"
+}
+
+// The models' own rule for closures.
+pub fn is_closed(road: Road, day: Int) -> Bool {
+  road.closures.any(closure => {
+    in_year = if closure.repeats_after is some(year) { (day - 1) % year + 1 } else { day }
+    closure.first <= in_year <= closure.last
+  })
+}
+
+pub data Trip { day: Int, stops: List<Size>, speed: Int }
+pub data Wanderer { home: Size, trips: List<Trip> = [] }
+
+// A tangled empire with four characters, W0 to W3.
+pub data Novel { file: Text, wanderers: List<Wanderer> = [] }
+
+pub fn Novel.draw(seed: Int) -> Novel {
+  var rng = random.new(seed + 1), novel = Novel { file: tangled(seed) }
+  for _ in 0..4 { novel.add_wanderer(edit rng) }
+  novel
+}
+
+fn Novel.add_wanderer(edit self, edit rng: random.Rng) {
+  who = @wanderers.size
+  var wanderer = Wanderer { home: rng.below(5) }
+  @file += "character W{who}, in T{wanderer.home}\n"
+  for _ in 0..rng.below(4) {
+    // The reader says how soon she can go on, and the model tests that she has arrived by then.
+    empire = reader.read(@file) catch _ { panic("a novel is well formed") }
+    stop = empire.characters[who].stay(empire.characters[who].crossings.size)
+    var stops: List<Size> = [Int(stop.town)]
+    for at in 0..rng.between(1, 3) { stops.push((stops[at] + rng.between(1, 4)) % 5) }
+
+    trip = Trip { day: stop.first + 3 * rng.below(4), stops, speed: rng.between(50, 400) }
+    route = trip.stops.map(town => "T{town}").join(" - ")
+    @file = "journey W{who}, rides {route}, on day {trip.day}, speed {trip.speed}%\n{@file}"
+    wanderer.trips.push(trip)
+  }
+
+  @wanderers.push(wanderer)
 }
 
 // The tax is snowed in on its way to Peak, and its repeal gets there first. Port gets a garbled
