@@ -3,11 +3,12 @@ import cli
 import io
 import system
 import ./calendar { Day }
-import ./empire { Empire, TownId }
+import ./empire { CharacterId, Empire, TownId }
 import ./map/atlas
 import ./reader
 import ./reports/beliefs
 import ./reports/diary
+import ./reports/follow
 import ./reports/garbles
 import ./reports/news
 import ./statement { name_key, single_spaced }
@@ -21,11 +22,12 @@ data Options {
 }
 
 type Command =
-  | map(file: cli.File, MapOptions)    // draw an animated SVG map, colored by belief
+  | map(file: cli.File, MapOptions)  // draw an animated SVG map, colored by belief
   | diary(file: cli.File, town: Text)  // list the letters that reach a town
   | beliefs(file: cli.File, day: Day)  // say what each town believes at the end of a day
-  | news(file: cli.File)               // say who hears each decree first, last, too late or never
-  | garbles(file: cli.File)            // trace each garbled clause to its town and day
+  | news(file: cli.File)  // say who hears a decree first, last, too late or never
+  | garbles(file: cli.File)  // trace each garbled clause to its town and day
+  | follow(file: cli.File, character: Text)  // say where a character goes, and what she learns
 
 data MapOptions {
   day: Day?,          // draw a still picture of this day
@@ -57,6 +59,10 @@ fn run(options: Options) {
     :beliefs(file, day) => beliefs.write(load(file, options), day)
     :news(file) => news.write(load(file, options))
     :garbles(file) => garbles.write(load(file, options))
+    :follow(file, character) => {
+      empire = load(file, options)
+      follow.write(empire, find_character(empire, character))
+    }
   }
 
   io.save_or_print(options.out?.path(), add => add(output)) catch e {
@@ -92,6 +98,12 @@ fn find_town(empire: Empire, name: Str) -> TownId {
   at = empire.towns.find_where(town => is_same_name(town.name, name))
     else fail Failure.bad_request("there's no town named \"{name}\"")
   TownId(at)
+}
+
+fn find_character(empire: Empire, name: Str) -> CharacterId {
+  at = empire.characters.find_where(character => is_same_name(character.name, name))
+    else fail Failure.bad_request("there's no character named \"{name}\"")
+  CharacterId(at)
 }
 
 fn is_same_name(a: Str, b: Str) -> Bool { name_key(single_spaced(a)) == name_key(single_spaced(b)) }

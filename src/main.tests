@@ -628,3 +628,145 @@ test "a damaged file is either refused by its line, or told in full" (
   ]
   expect reports.all(report => report.ends_with("\n"))
 }
+
+const floods = """
+  empire E, garbles 0%
+  town Aurel
+  town Orm, garbles 100%
+  town Kesh
+  road Aurel - Orm, takes 3 days
+  road Orm - Kesh, takes 4 days
+  road Aurel - Kesh, takes 6 days
+  closure Floods, on Aurel - Kesh, from day 4, until day 30
+  courier The Post, rides Aurel - Kesh, every 7 days
+  courier The Herald, rides Aurel - Orm - Kesh, on day 10
+  decree Salt Tax, from Aurel, on day 1
+    rate: Every house shall pay three measures of salt.
+  decree Repeal, from Aurel, on day 10, cancels Salt Tax
+    debtors: Those jailed for the tax are to be freed.
+  character Mira, in Aurel
+  journey Mira, rides Aurel - Orm - Kesh, on day 3
+  """
+
+test "a character reads a town's letters, and later a better copy" with scenarios {
+  expect_output_for(
+    floods,
+    "follow e Mira",
+    """
+      The travels of Mira
+
+      Day 1 (1 Spring)
+        Starts in Aurel.
+        Reads Salt Tax in Aurel.
+        Mira now believes:
+          rate: Every house shall pay three measures of salt. [Salt Tax]
+
+      Day 3 (3 Spring)
+        Leaves Aurel for Orm.
+
+      Day 6 (6 Spring)
+        Reaches Orm.
+        Leaves Orm for Kesh.
+
+      Day 10 (10 Spring)
+        Reaches Kesh.
+
+      Day 17 (17 Spring)
+        Reads Repeal in Kesh.
+        Mira now believes:
+          debtors: Those jailed for the tax are to be fined. [Repeal, garbled at Orm on day 13]
+
+      Day 37 (37 Spring)
+        Reads a better copy of Repeal in Kesh.
+        Mira now believes:
+          debtors: Those jailed for the tax are to be freed. [Repeal]
+      """,
+  )
+}
+
+test "a character waits for a road, is held up, and isn't swayed by old news" with scenarios {
+  expect_output_for(
+    """
+      empire E, garbles 0%
+      town Aurel
+      town Orm
+      town Kesh
+      road Aurel - Orm, takes 3 days
+      road Orm - Kesh, takes 4 days, by sea
+      closure Gales, on Orm - Kesh, from day 2, until day 5
+      closure Snow, on Aurel - Orm, from day 11, until day 15
+      decree Tax, from Aurel, on day 1
+        rate: Pay three measures.
+      decree Relief, from Kesh, on day 6, amends Tax
+        rate: Pay two measures.
+      decree Repeal, from Orm, on day 10, cancels Tax
+      character Tam, in Kesh
+      journey Tam, rides Orm - Aurel - Orm, on day 9, speed 50%
+      journey Tam, sails Kesh - Orm, on day 2, speed 150%
+      """,
+    "follow e tam",
+    """
+      The travels of Tam
+
+      Day 1 (1 Spring)
+        Starts in Kesh.
+
+      Day 6 (6 Spring)
+        Reads Relief in Kesh.
+        Tam now believes:
+          rate: Pay two measures. [Relief]
+        Leaves Kesh for Orm.
+
+      Day 9 (9 Spring)
+        Reaches Orm.
+        Leaves Orm for Aurel.
+
+      Day 20 (20 Spring)
+        Reaches Aurel.
+          Held up on the way for 5 days: Snow.
+        Reads Tax in Aurel.
+        Leaves Aurel for Orm.
+
+      Day 26 (26 Spring)
+        Reaches Orm.
+        Reads Repeal in Orm.
+        Tam now obeys no clause of Tax.
+      """,
+  )
+}
+
+test "a latecomer reads just the copies that a town has kept, in force or not" with scenarios {
+  expect_output_for(
+    "{worlds.valley}\ncharacter Una, in Peak\njourney Una, rides Peak - Port, on day 11",
+    "follow e Una",
+    """
+      The travels of Una
+
+      Day 1 (1 Spring)
+        Starts in Peak.
+
+      Day 11 (11 Spring)
+        Leaves Peak for Port.
+
+      Day 13 (13 Spring)
+        Reaches Port.
+        Reads Tax in Port.
+        Reads Repeal in Port.
+        Una now obeys no clause of Tax.
+      """,
+  )
+}
+
+test "a journey that starts too soon is a mistake, and an unknown character a bad request"
+    with scenarios {
+  with_tool(() => {
+    write_file("e", floods)
+    expect run_command("follow e Nobody")
+      == CommandResult { exit_code: 2, stderr: "orders: there's no character named \"Nobody\"\n" }
+
+    write_file("e", "{floods}\njourney Mira, rides Kesh - Orm, on day 9")
+    mistake = "this journey must start where Mira last stopped: in Kesh, on day 10 or later"
+    expect run_command("follow e Mira")
+      == CommandResult { exit_code: 1, stderr: "orders: e, line 17: {mistake}\n" }
+  })
+}

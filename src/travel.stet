@@ -8,6 +8,10 @@ pub data Journey { courier: CourierId, leg: Leg, leaves: Day, arrives: Day } whe
 // The same for any rider, whether a courier or a character.
 pub data Crossing { leg: Leg, leaves: Day, arrives: Day } where leaves < arrives
 
+pub fn Journey.crossing(self) -> Crossing {
+  Crossing { leg: @leg, leaves: @leaves, arrives: @arrives }
+}
+
 // Whether a journey is over one of its courier's legs, and takes him just as many days of open road
 // as he needs at his speed.
 pub spec fn is_ridden(empire: Empire, journey: Journey) -> Bool {

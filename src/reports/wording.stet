@@ -2,7 +2,8 @@
 import /src/calendar { Day }
 import /src/empire { Empire, Rank }
 import /src/letter { Copying }
-import /src/story { Reading, Story }
+import /src/story { Belief, Reading, Story }
+import /src/travel { Crossing }
 
 internal fn dated(empire: Empire, day: Day) -> Text { "{day} ({empire.calendar.describe(day)})" }
 
@@ -23,4 +24,35 @@ internal fn too_soon(empire: Empire, story: Story, rank: Rank) -> Text? {
     some(day) => "Too soon: {town.name} doesn't hear of {story.name(found.named)} until day {day}."
     none => "Too soon: {town.name} never hears of {story.name(found.named)}."
   }
+}
+
+internal fn delay(empire: Empire, crossing: Crossing) -> Text? {
+  halts = travel.halts(empire.roads[crossing.leg.road], crossing.leaves, crossing.arrives - 1)
+  if halts.is_empty() { return none }
+  days = halts.sum(halt => halt.length())
+  reasons = Set.of(halts.map(halt => halt.reason))
+  "Held up on the way for {days.with_noun("day")}: {reasons.keys().join(", ")}."
+}
+
+internal fn new_belief(empire: Empire, story: Story, name: Str, belief: Belief) -> Text {
+  if belief.readings.is_empty() {
+    return "  {name} now obeys no clause of {story.matter.name()}.\n"
+  }
+
+  lines = belief.readings.map(clause => "    {reading(empire, story, clause)}\n")
+  "  {name} now believes:\n{lines.join("")}"
+}
+
+internal data Entry { day: Day, text: Text }
+
+// Lays out a diary. The entries of one day stay in the order given.
+internal fn day_by_day(empire: Empire, take entries: List<Entry>) -> Text {
+  entries.sort_by(entry => entry.day)
+  var text = ""
+  for day in entries.chunks_by(entry => entry.day) {
+    text += "\nDay {dated(empire, day[0].day)}\n"
+    for entry in day { text += entry.text }
+  }
+
+  text
 }
