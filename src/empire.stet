@@ -12,6 +12,7 @@ pub data Empire {
   couriers: List<Courier> = [],
   matters: List<Matter> = [],
   characters: List<Character> = [],
+  scenes: List<Scene> = [],                   // By day, and then as in the file.
   confusions: Confusions = Confusions.new(),  // Groups of words that copyists take for each other.
 }
 
@@ -19,6 +20,7 @@ pub type TownId = index of Empire.towns
 pub type RoadId = index of Empire.roads
 pub type CourierId = index of Empire.couriers
 pub type CharacterId = index of Empire.characters
+pub type SceneId = index of Empire.scenes
 pub type Percent = Int where 0 <= it <= 100
 
 pub data Town {
@@ -52,6 +54,14 @@ pub data Courier {
 
 pub data Leg { road: RoadId, from: TownId, to: TownId }
 pub data Schedule { first: Day, interval: Days, last: Day? = none }
+
+pub data Scene {
+  name: Text,
+  town: TownId,
+  day: Day,
+  cast: List<CharacterId> = [],  // All who are named, whether or not they're there.
+  mentions: List<Text> = [],     // Decrees, by name, since --about takes matters away.
+}
 
 // A decree and all its corrections, oldest first. Different matters never affect each other.
 pub type Matter {
@@ -168,4 +178,9 @@ pub fn Empire.provinces(self) -> List<Province> {
   var members = Map<Text?, List<TownId>>()
   for id: TownId, town in @towns { members.get_or_insert(town.province, []).push(id) }
   members.map((name, towns) => Province { name, towns })
+}
+
+// Returns those of a scene's cast who are in its town, in the order named.
+pub fn Empire.present_at(self, scene: Scene) -> List<CharacterId> {
+  scene.cast.filter(who => @characters[who].place_on(scene.day) == :town(scene.town))
 }

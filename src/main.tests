@@ -770,3 +770,84 @@ test "a journey that starts too soon is a mistake, and an unknown character a ba
       == CommandResult { exit_code: 1, stderr: "orders: e, line 17: {mistake}\n" }
   })
 }
+
+const trial = """
+  empire E, garbles 0%
+  town Aurel
+  town Orm, garbles 100%
+  town Kesh
+  road Aurel - Orm, takes 3 days
+  road Orm - Kesh, takes 4 days
+  courier Post, rides Aurel - Orm - Kesh, on day 1, one way
+  decree Tax, from Aurel, on day 1
+    rate: Pay three measures.
+  decree Muster, from Aurel, on day 2
+    levy: Send forty men.
+  decree Repeal, from Aurel, on day 5, cancels Tax
+  character Mira, in Aurel
+  character Tam, in Kesh
+  character Ivo, in Orm
+  character Una, in Aurel
+  journey Mira, rides Aurel - Orm - Kesh, on day 2
+  journey Ivo, rides Orm - Kesh, on day 7
+  scene The Trial, in Kesh, on day 11, with Tam, with Ivo, with Mira, mentions Muster, mentions Tax
+  scene The Inn, in Kesh, on day 9, with Una, with Tam, with Ivo, with Mira, mentions Repeal, mentions Muster
+  """
+
+test "a character hears the best copy in the room, from the first named who has it" with scenarios {
+  expect_output_for(
+    trial,
+    "follow e Ivo",
+    """
+      The travels of Ivo
+
+      Day 1 (1 Spring)
+        Starts in Orm.
+
+      Day 4 (4 Spring)
+        Reads Tax in Orm.
+        Ivo now believes:
+          rate: Pay three measures. [Tax]
+
+      Day 7 (7 Spring)
+        Leaves Orm for Kesh.
+
+      Day 11 (11 Spring)
+        Reaches Kesh.
+        Hears a better copy of Tax from Mira, in The Trial.
+        Hears Muster from Tam, in The Trial.
+        Ivo now believes:
+          levy: Send forty men. [Muster]
+      """,
+  )
+}
+
+test "a town doesn't hear what's said in its inn" with scenarios {
+  expect_output_for(
+    "{floods}\nscene The Inn, in Kesh, on day 10, with Mira, mentions Salt Tax",
+    "diary e Kesh",
+    """
+      The diary of Kesh
+
+      Day 17 (17 Spring)
+        The Herald brings Repeal (cancels Salt Tax) from Orm, 7 days old.
+          Copied twice: at Aurel on day 10, at Orm on day 13.
+          Garbled at Orm on day 13, in "debtors": Those jailed for the tax are to be fined.
+        Kesh now believes:
+          debtors: Those jailed for the tax are to be fined. [Repeal, garbled at Orm on day 13]
+
+      Day 34 (34 Spring)
+        The Post brings Salt Tax from Aurel, 33 days old.
+          Held up on the way for 27 days: Floods.
+          Copied once: at Aurel on day 1.
+          Old news: Repeal got here first.
+
+      Day 37 (37 Spring)
+        The Post brings Repeal (cancels Salt Tax) from Aurel, 27 days old.
+          Copied once: at Aurel on day 31.
+          It replaces the town's copy, which was copied twice.
+        Kesh now believes:
+          debtors: Those jailed for the tax are to be freed. [Repeal]
+      """,
+  )
+}

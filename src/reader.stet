@@ -4,7 +4,7 @@ import ./calendar { Calendar, Day, Season }
 import ./character { Character }
 import ./empire {
   CharacterId, Clause, Closure, Courier, Decree, Empire, Leg, Matter, Percent, Rank, Road, RoadId,
-  Schedule, Speed, Town, TownId,
+  Scene, Schedule, Speed, Town, TownId,
 }
 import ./statement { Mistake, Statement, dashed_list, max_number, name_key }
 
@@ -24,6 +24,7 @@ table Kind  | example: Str {
   courier   | "courier West Post, rides Aurel - Kesh, every 7 days, from day 2, speed 150%, one way"
   character | "character Mira, in Aurel"
   journey   | "journey Mira, rides Aurel - Orm - Kesh, on day 3, speed 50%"
+  scene     | "scene The Inn, in Kesh, on day 20, with Mira, with Tam, mentions Tax"
 }
 
 // The positions of the things of one kind, by the keys of their names.
@@ -52,11 +53,12 @@ type Reader {
   decree_places: List<(Size, Rank)> = [],  // The matter and rank of each of `decrees`.
   couriers: Names = Names { noun: "courier" },
   characters: Names = Names { noun: "character" },
+  scenes: Names = Names { noun: "scene" },
   province_spellings: Map<Text, Text> = Map(),
   roads: Map<(TownId, TownId), RoadId> = Map(),  // Each road is here in both directions.
 }
 
-// `day` puts the decrees and the journeys in order, earliest first. For other kinds it's 1.
+// `day` puts the decrees, journeys and scenes in order, earliest first. For other kinds it's 1.
 data Classified { kind: Kind, day: Day, statement: Statement }
 
 fn classify(take entry: Statement) -> Classified {
@@ -65,7 +67,10 @@ fn classify(take entry: Statement) -> Classified {
     fail entry.mistake("a line can't begin with \"{entry.keyword}\". Use one of: {known}")
   }
 
-  if kind is not (:decree | :journey) { return Classified { kind, day: 1, statement: entry } }
+  if kind is not (:decree | :journey | :scene) {
+    return Classified { kind, day: 1, statement: entry }
+  }
+
   day = entry.count("on day") else fail lacks(entry, kind, "a day")
   Classified { kind, day, statement: entry }
 }
@@ -95,6 +100,7 @@ fn Reader.add(edit self, kind: Kind, day: Day, edit entry: Statement) {
     :courier => @add_courier(edit entry)
     :character => @add_character(edit entry)
     :journey => @add_journey(day, edit entry)
+    :scene => @add_scene(day, edit entry)
   }
 
   entry.finish(kind.example)
@@ -269,6 +275,12 @@ fn Reader.find_decree(self, name: Str, entry: Statement) -> (Size, Rank) {
   @decree_places[@decrees.find(name, entry)]
 }
 
+// Returns a decree's name as it was declared.
+fn Reader.decree_name(self, name: Str, entry: Statement) -> Text {
+  (matter, rank) = @find_decree(name, entry)
+  @empire.matters[matter].decrees[rank].name
+}
+
 fn Reader.find_earlier_decree(self, name: Str, entry: Statement) -> (Size, Rank) {
   @find_decree(name, entry) catch _ {
     fail entry.mistake("no decree named \"{name}\" was issued before this one")
@@ -319,10 +331,7 @@ fn Reader.add_courier(edit self, edit entry: Statement) {
   schedule = read_schedule(edit entry)
   speed = read_speed(edit entry)
   var courier = Courier { name: entry.subject, legs, schedule, speed }
-  while entry.phrase("carries") is some(name) {
-    (matter, rank) = @find_decree(name, entry)
-    courier.errands.push(@empire.matters[matter].decrees[rank].name)
-  }
+  while entry.phrase("carries") is some(name) { courier.errands.push(@decree_name(name, entry)) }
 
   @empire.couriers.push(courier)
 }
@@ -365,4 +374,19 @@ fn Reader.add_journey(edit self, day: Day, edit entry: Statement) {
     start = "in {stop.town.name}, on day {stop.since} or later"
     fail entry.mistake("this journey must start where {who.name} last stopped: {start}")
   }
+}
+
+fn Reader.add_scene(edit self, day: Day, edit entry: Statement) {
+  @scenes.add(entry)
+  town = entry.phrase("in") else fail lacks(entry, :scene, "a town")
+  var scene = Scene { name: entry.subject, town: TownId(@towns.find(town, entry)), day }
+  while entry.phrase("with") is some(name) {
+    _ = scene.cast.push_unique(CharacterId(@characters.find(name, entry)))
+  }
+
+  while entry.phrase("mentions") is some(name) {
+    _ = scene.mentions.push_unique(@decree_name(name, entry))
+  }
+
+  @empire.scenes.push(scene)
 }

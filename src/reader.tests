@@ -146,3 +146,25 @@ test "a journey starts where she last stopped, and no sooner" {
   expect journey_complaint("{second}\njourney M, rides A - B, on day 3")
     == "{must_start}: in B, on day 5 or later"
 }
+
+expect complaint("scene S, in A") == "5: this scene needs a day"
+expect complaint("scene S, on day 1") == "5: this scene needs a town"
+expect complaint("scene S, in A, on day 1, with M") == `5: there's no character named "M"`
+expect complaint("scene S, in A, on day 1, mentions X") == `5: there's no decree named "X"`
+
+expect complaint("scene S, in A, on day 1\nscene s, in B, on day 1")
+  == `6: there's already a scene named "s"`
+
+test "a character or a decree that a scene names twice counts once, however it's spelled" {
+  empire = read("""
+    scene Inn, with d’arcy, mentions king’s tax, in A, with M, with D'Arcy, mentions King's Tax, on day 1
+    {three_towns}
+    character M, in A
+    character D'Arcy, in B
+    decree King's Tax, from A, on day 9
+      rate: Pay.
+    """)
+
+  expect empire.scenes[0].cast == [CharacterId(1), CharacterId(0)]
+  expect empire.scenes[0].mentions == ["King's Tax"]
+}

@@ -1,6 +1,6 @@
 // Small, busy empires for tests, in which roads close often and decrees cross each other.
 import random
-import ./empire { Road }
+import ./empire { Empire, Road }
 import ./reader
 
 // A decree as it was drawn, so that a model needn't take the reader's word for it.
@@ -101,14 +101,38 @@ pub fn is_closed(road: Road, day: Int) -> Bool {
 
 pub data Trip { day: Int, stops: List<Size>, speed: Int }
 pub data Wanderer { home: Size, trips: List<Trip> = [] }
+pub data Meeting { name: Text, town: Size, day: Int, named: List<Size>, mentions: List<Text> }
 
-// A tangled empire with four characters, W0 to W3.
-pub data Novel { file: Text, wanderers: List<Wanderer> = [] }
+// A tangled empire with four characters, W0 to W3, and their scenes in the file's order.
+pub data Novel { file: Text, wanderers: List<Wanderer> = [], meetings: List<Meeting> = [] }
 
 pub fn Novel.draw(seed: Int) -> Novel {
   var rng = random.new(seed + 1), novel = Novel { file: tangled(seed) }
   for _ in 0..4 { novel.add_wanderer(edit rng) }
+  empire = reader.read(novel.file) catch _ { panic("a novel is well formed") }
+  for _ in 0..20 { novel.add_meeting(empire, edit rng) }
   novel
+}
+
+// A scene is set where one of its cast is, often on the day that she arrives or leaves.
+fn Novel.add_meeting(edit self, empire: Empire, edit rng: random.Rng) {
+  var named: List<Size> = [0, 1, 2, 3]
+  var mentions: List<Text> =
+    empire.matters.flat_map(matter => matter.decrees).map(decree => decree.name)
+  rng.shuffle(edit named)
+  rng.shuffle(edit mentions)
+  host = empire.characters[named[0]]
+  stay = host.stay(rng.below(host.crossings.size + 1))
+  day = if rng.chance(0.5) { stay.first } else { stay.last else (stay.first + rng.below(40)) }
+  named.truncate(rng.below(9))
+  mentions.truncate(rng.below(6))
+
+  name = "S{@meetings.size}"
+  @file += "scene {name}, in T{Int(stay.town)}, on day {day}"
+  for who in named { @file += ", with W{who}" }
+  for decree in mentions { @file += ", mentions {decree}" }
+  @file += "\n"
+  @meetings.push(Meeting { name, town: Int(stay.town), day, named, mentions })
 }
 
 fn Novel.add_wanderer(edit self, edit rng: random.Rng) {

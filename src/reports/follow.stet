@@ -42,5 +42,9 @@ fn entries_on(empire: Empire, story: Story, who: CharacterId) -> List<Entry> {
 fn describe_news(empire: Empire, story: Story, news: News) -> Text {
   letter = news.lesson.letter
   better = if news.verdict is :replaces(_) { "a better copy of " } else { "" }
-  "  Reads {better}{story.name(letter.decree)} in {letter.town.name}.\n"
+  what = "{better}{story.name(letter.decree)}"
+  match news.lesson.source {
+    :reading => "  Reads {what} in {letter.town.name}.\n"
+    :hearing(scene, teller) => "  Hears {what} from {teller.name}, in {scene.name}.\n"
+  }
 }
