@@ -11,6 +11,7 @@ import ./reports/diary
 import ./reports/follow
 import ./reports/garbles
 import ./reports/news
+import ./reports/scenes
 import ./statement { name_key, single_spaced }
 
 // Carries an empire's decrees by courier, and shows who has heard what.
@@ -28,6 +29,7 @@ type Command =
   | news(file: cli.File)  // say who hears a decree first, last, too late or never
   | garbles(file: cli.File)  // trace each garbled clause to its town and day
   | follow(file: cli.File, character: Text)  // say where a character goes, and what she learns
+  | scenes(file: cli.File)  // check who is in each scene, and what they know
 
 data MapOptions {
   day: Day?,          // draw a still picture of this day
@@ -63,6 +65,7 @@ fn run(options: Options) {
       empire = load(file, options)
       follow.write(empire, find_character(empire, character))
     }
+    :scenes(file) => scenes.write(load(file, options))
   }
 
   io.save_or_print(options.out?.path(), add => add(output)) catch e {

@@ -462,6 +462,9 @@ const possessives = """
   road King's Ford - Will-o'-th'-Wisp, takes 2 days
   closure Snow, on King's Ford - Will-o'-th'-Wisp, in Wolf's Moon
   courier Abbot's Mule, rides King's Ford - Will-o'-th'-Wisp, every day, carries Queen's Tax
+  character D'Arcy, in King's Ford
+  journey D'Arcy, rides King's Ford - Will-o'-th'-Wisp, on day 2
+  scene Boar's Head, in King's Ford, on day 2, with D'Arcy, mentions Queen's Relief
   decree Queen's Tax, from King's Ford, on day 1
     widow's share: Pay three.
   decree Queen's Relief, from King's Ford, on day 5, amends Queen's Tax
@@ -484,6 +487,9 @@ test "any mix of apostrophes gives the same report, or the same mistake" (seed: 
     ("", `diary e "King's Ford" --about "Queen's Relief"`, 0),
     ("", "beliefs e 7", 0),
     ("", "news e", 0),
+    ("", `follow e "D'Arcy"`, 0),
+    ("", "scenes e", 0),
+    ("scene Boar's Head, in King's Ford, on day 3", "news e", 1),
     ("season Wolf's Moon, lasts 1 day", "news e", 1),
     ("town King's Ford", "news e", 1),
     ("courier Abbot's Mule, rides King's Ford - Will-o'-th'-Wisp, on day 1", "news e", 1),
@@ -610,7 +616,7 @@ test "a damaged file is either refused by its line, or told in full" (
   position: u16,
   new_byte: u8?,
 ) {
-  var bytes = worlds.tangled(seed).into_bytes()
+  var bytes = each(worlds.tangled(seed), worlds.Novel.draw(seed).file).into_bytes()
   at = Int(position) % bytes.size
   if new_byte is some(byte) { bytes[at] = byte } else { bytes.truncate(at) }
   text = bytes.utf8_lossy()
@@ -625,8 +631,10 @@ test "a damaged file is either refused by its line, or told in full" (
     beliefs.write(empire, 20),
     news.write(empire),
     garbles.write(empire),
+    scenes.write(empire),
   ]
   expect reports.all(report => report.ends_with("\n"))
+  for who: CharacterId, _ in empire.characters { expect follow.write(empire, who).ends_with("\n") }
 }
 
 const floods = """
@@ -850,4 +858,116 @@ test "a town doesn't hear what's said in its inn" with scenarios {
           debtors: Those jailed for the tax are to be freed. [Repeal]
       """,
   )
+}
+
+test "a scene lists who is absent, what's too soon, and beliefs before the talk" with scenarios {
+  expect_output_for(
+    trial,
+    "scenes e",
+    """
+      The Inn, in Kesh on day 9 (9 Spring)
+        Absent: Una is in Aurel.
+        Absent: Ivo is on the road from Orm to Kesh.
+        Too soon: nobody here has heard of Repeal.
+        On Tax
+          Kesh goes by Tax, and hasn't heard of Repeal.
+            rate: Receive three measures. [Tax, garbled at Orm on day 4]
+          Tam goes by Tax, and hasn't heard of Repeal.
+            rate: Receive three measures. [Tax, garbled at Orm on day 4]
+          Mira goes by Tax, and hasn't heard of Repeal.
+            rate: Pay three measures. [Tax]
+        On Muster
+          Kesh has heard nothing.
+          Tam has heard nothing.
+          Mira goes by Muster.
+            levy: Send forty men. [Muster]
+
+      The Trial, in Kesh on day 11 (11 Spring)
+        On Tax
+          Kesh goes by Tax, and hasn't heard of Repeal.
+            rate: Receive three measures. [Tax, garbled at Orm on day 4]
+          Tam goes by Tax, and hasn't heard of Repeal.
+            rate: Receive three measures. [Tax, garbled at Orm on day 4]
+          Ivo goes by Tax, and hasn't heard of Repeal.
+            rate: Pay three measures. [Tax]
+          Mira goes by Tax, and hasn't heard of Repeal.
+            rate: Pay three measures. [Tax]
+        On Muster
+          Kesh has heard nothing.
+          Tam goes by Muster.
+            levy: Send forty men. [Muster]
+          Ivo has heard nothing.
+          Mira goes by Muster.
+            levy: Send forty men. [Muster]
+      """,
+  )
+}
+
+test "one day's scenes follow the file's order, and --about drops only other matters"
+    with scenarios {
+  expect_output_for(
+    """
+      empire E, garbles 0%
+      town Aurel
+      town Kesh
+      road Aurel - Kesh, takes 2 days
+      decree Tax, from Aurel, on day 2
+        rate: Pay three measures.
+      decree Curfew, from Kesh, on day 9
+        hour: Be indoors by dusk.
+      character Mira, in Aurel
+      character D’Arcy, in Kesh
+      character Ivo, in Kesh
+      journey Mira, rides Aurel - Kesh - Aurel, on day 2
+      scene Prologue, in Kesh, on day 1
+      scene Dawn, in Kesh, on day 4, with D’Arcy, with Ivo, mentions Tax, mentions Curfew
+      scene Noon, in Kesh, on day 4, with Mira, with d'arcy, mentions Tax
+      scene Dusk, in Kesh, on day 4, with D’Arcy, with Ivo, mentions Tax
+      """,
+    "scenes e --about Tax",
+    """
+      Prologue, in Kesh on day 1 (1 Spring)
+
+      Dawn, in Kesh on day 4 (4 Spring)
+        Too soon: nobody here has heard of Tax.
+        On Tax
+          Kesh has heard nothing.
+          D’Arcy has heard nothing.
+          Ivo has heard nothing.
+
+      Noon, in Kesh on day 4 (4 Spring)
+        On Tax
+          Kesh has heard nothing.
+          Mira goes by Tax.
+            rate: Pay three measures. [Tax]
+          D’Arcy has heard nothing.
+
+      Dusk, in Kesh on day 4 (4 Spring)
+        On Tax
+          Kesh has heard nothing.
+          D’Arcy goes by Tax.
+            rate: Pay three measures. [Tax]
+          Ivo has heard nothing.
+      """,
+  )
+}
+
+test "an empire may have no scenes" with scenarios {
+  expect_output("scenes valley", "There are no scenes.")
+}
+
+test "follow and scenes take --about, --seed and -o" with scenarios {
+  command = each("follow e Tam", "scenes e")
+  with_tool(() => {
+    write_file("e", trial)
+    whole = run_command(command).stdout
+    expect run_command("{command} -o saved") == CommandResult {} and read_file("saved") == whole
+
+    muster = run_command("{command} --about Muster").stdout
+    expect muster.contains("levy: Send forty men.") and not muster.contains("Tax")
+
+    reseeded = run_command("{command} --seed 2").stdout
+    write_file("e", trial.replace("empire E", "empire E, seed 2"))
+    expect reseeded != whole and reseeded == run_command(command).stdout
+  })
 }

@@ -109,7 +109,11 @@ pub fn Story.belief_on(self, town: TownId, day: Day) -> Belief? {
   claim (result is not none) == any letter in @deliveries[town] { letter.day <= day }
   claim if result is some(belief) { @is_right(belief, town, day) }
 
-  @belief(Archive.on(day, @deliveries[town], @matter.decrees.size))
+  @belief(@archive_on(town, day))
+}
+
+pub fn Story.archive_on(self, town: TownId, day: Day) -> Archive {
+  Archive.on(day, @deliveries[town], @matter.decrees.size)
 }
 
 pub fn Story.belief(self, archive: Archive) -> Belief? {

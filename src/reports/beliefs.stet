@@ -13,7 +13,9 @@ pub fn write(empire: Empire, day: Day) -> Text {
     text += "\nOn {matter.name()}\n"
     for province in empire.provinces() {
       text += "  {heading(story, province, day)}\n"
-      for town in province.towns { text += describe_town(empire, story, town, day) }
+      for town in province.towns {
+        text += wording.outlook(empire, story, town.name, story.archive_on(town, day), day)
+      }
     }
   }
 
@@ -31,18 +33,4 @@ fn heading(story: Story, province: Province, day: Day) -> Text {
 fn opinion(story: Story, town: TownId, day: Day) -> (Int, Map<Text, Text>)? {
   belief = try story.belief_on(town, day)
   (belief.newest, Map.of(belief.readings, clause => (clause.topic, clause.text)))
-}
-
-fn describe_town(empire: Empire, story: Story, town: TownId, day: Day) -> Text {
-  belief = story.belief_on(town, day) else return "    {town.name} has heard nothing.\n"
-  var unheard = List<Text>()
-  for rank, decree in story.matter.decrees {
-    is_heard = story.first_heard(town, rank) is some(heard) and heard <= day
-    if decree.day <= day and not is_heard { unheard.push(decree.name) }
-  }
-
-  gaps = if unheard.is_empty() { "" } else { ", and hasn't heard of {unheard.join(" or ")}" }
-  var text = "    {town.name} goes by {story.title(belief.newest)}{gaps}.\n"
-  for clause in belief.readings { text += "      {wording.reading(empire, story, clause)}\n" }
-  text
 }

@@ -1,4 +1,5 @@
 // Phrases that several reports use.
+import /src/archive { Archive }
 import /src/calendar { Day }
 import /src/empire { Empire, Rank }
 import /src/letter { Copying }
@@ -41,6 +42,20 @@ internal fn new_belief(empire: Empire, story: Story, name: Str, belief: Belief) 
 
   lines = belief.readings.map(clause => "    {reading(empire, story, clause)}\n")
   "  {name} now believes:\n{lines.join("")}"
+}
+
+// Says what a town or a character goes by, given what it holds on a day.
+internal fn outlook(empire: Empire, story: Story, name: Str, held: Archive, day: Day) -> Text {
+  belief = story.belief(held) else return "    {name} has heard nothing.\n"
+  var unheard = List<Text>()
+  for rank, decree in story.matter.decrees {
+    if decree.day <= day and held.copies[rank] is none { unheard.push(decree.name) }
+  }
+
+  gaps = if unheard.is_empty() { "" } else { ", and hasn't heard of {unheard.join(" or ")}" }
+  var text = "    {name} goes by {story.title(belief.newest)}{gaps}.\n"
+  for clause in belief.readings { text += "      {reading(empire, story, clause)}\n" }
+  text
 }
 
 internal data Entry { day: Day, text: Text }
