@@ -1,13 +1,15 @@
 // Reads each report back, as the novelist would, and compares it with the story. What the story
 // says is proved, but putting it into words isn't.
-import /src/empire { Empire, TownId }
+import /src/empire { CharacterId, Empire, TownId }
 import /src/reader
 import /src/story { Story }
-import /src/worlds { Tangle }
+import /src/worlds { Meeting, Novel, Tangle }
 import ./beliefs
 import ./diary
+import ./follow
 import ./garbles
 import ./news
+import ./scenes
 
 type BusyDay = Int where 1 <= it <= 60
 
@@ -68,10 +70,14 @@ test "the beliefs report has each town's decree, and every clause that it obeys"
   expect newest == expected
 }
 
-// Returns each line of a town's diary, with its day.
 fn diary_lines(empire: Empire, town: TownId) -> List<(Int, Text)> {
+  dated_lines(diary.write(empire, town))
+}
+
+// Returns each line of a diary, or of a character's travels, with its day.
+fn dated_lines(report: Str) -> List<(Int, Text)> {
   var lines = List<(Int, Text)>(), today = 0
-  for line in diary.write(empire, town).lines() {
+  for line in report.lines() {
     if line.starts_with("Day ") {
       day = number(between(line, "Day ", " "))
       expect day > today
@@ -229,4 +235,76 @@ test "the news and the diaries warn of just the corrections that come before the
   }
 
   expect warnings(news.write(empire), "  ") == in_any_town
+}
+
+// Returns where a character's travels say that she is on a day, as a scene would put it.
+fn whereabouts(travels: [(Int, Text)], day: Int) -> Text {
+  var place = ""
+  for (today, line) in travels {
+    town = line.strip_prefix("Starts in ") else line.strip_prefix("Reaches ")
+    if today <= day and town is some(name) { place = "in {name}" }
+    if today < day and line.strip_prefix("Leaves ") is some(ends) {
+      place = "on the road from {ends.replace(" for ", " to ")}"
+    }
+  }
+
+  place
+}
+
+// Whether her travels say that she has learned a decree before the first of the scenes to come.
+fn has_learned(travels: [(Int, Text)], decree: Str, to_come: [Meeting]) -> Bool {
+  travels.any(((day, line)) => {
+    day <= to_come[0].day
+      and (line.starts_with("Reads {decree} ") or line.starts_with("Hears {decree} "))
+      and not to_come.any(meeting => line.ends_with(", in {meeting.name}."))
+  })
+}
+
+test "each scene's warnings are those that the travels and the diaries call for" (seed: u32) {
+  novel = Novel.draw(seed)
+  empire = reader.read(novel.file)
+  travels = List.filled_by(4, who => dated_lines(follow.write(empire, CharacterId(who))))
+  diaries = List.filled_by(5, town => diary_lines(empire, TownId(town)))
+  meetings = novel.meetings.sorted_by(meeting => meeting.day)
+  var expected = List<Text>()
+  for at, meeting in meetings {
+    expected.push("{meeting.name}, in T{meeting.town} on day {meeting.day}")
+    var present = List<Size>()
+    for who in meeting.named {
+      place = whereabouts(travels[who], meeting.day)
+      if place == "in T{meeting.town}." {
+        present.push(who)
+      } else {
+        expected.push("  Absent: W{who} is {place}")
+      }
+    }
+
+    for decree in meeting.mentions {
+      is_in_town = diaries[meeting.town].any(((day, line)) => {
+        day <= meeting.day and (first_word(line) == decree or line.contains(" brings {decree} "))
+      })
+
+      if not is_in_town
+          and not present.any(who => has_learned(travels[who], decree, meetings[at..])) {
+        expected.push("  Too soon: nobody here has heard of {decree}.")
+      }
+    }
+  }
+
+  report = scenes.write(empire)
+  lines = report.lines().filter(line => {
+    not line.is_empty() and not line.starts_with("    ") and not line.starts_with("  On ")
+  })
+
+  expect lines.map(line => "{line.cut_text(" (").0}") == expected
+}
+
+test "a character who stays at home believes just what her town does" (seed: u32) {
+  empire = reader.read("{worlds.tangled(seed)}character T3, in T3")
+  reports = [follow.write(empire, CharacterId(0)), diary.write(empire, TownId(3))]
+  changes = reports.map(report => {
+    dated_lines(report).filter(((_, line)) => line.starts_with("T3 now ") or line.ends_with("]"))
+  })
+
+  expect changes[0] == changes[1]
 }
