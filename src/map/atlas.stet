@@ -27,7 +27,7 @@ pub fn draw(empire: Empire, timing: Timing) -> Text {
   places = Layout.of(empire)
   var sheets = List<Html>(), page_height = 0.0
   stories = empire.matters.map(matter => Story.of(empire, matter))
-  reel = reel_for(stories, timing)
+  reel = reel_for(empire, stories, timing)
   dates = draw_dates(empire, stories, reel)
   for story in take stories {
     (drawing, height) = draw_sheet(Sheet { empire, places, story, reel })
@@ -53,16 +53,28 @@ pub fn draw(empire: Empire, timing: Timing) -> Text {
 }
 
 // All the sheets share one reel, so that they always show the same day.
-fn reel_for(stories: [Story], timing: Timing) -> Reel {
+fn reel_for(empire: Empire, stories: [Story], timing: Timing) -> Reel {
   match timing {
     :still(day) => Reel { first: day, last: day, still_day: day, seconds: none }
     :animated(seconds) => {
-      first = stories.map(story => story.first_day()).min() else 1
-      last = stories.map(story => story.last_day()).max() else first
+      var days = plot_days(empire)
+      for story in stories { days += [story.first_day(), story.last_day()] }
+      first = days.min() else 1
+      last = days.max() else first
       usual = ((last - first) / 3).clamp(10, 90)  // Three days a second is easy to follow.
       Reel { first, last, still_day: (first + last) / 2, seconds: seconds else usual }
     }
   }
+}
+
+// Returns the days on which a character leaves or arrives, or a scene is set.
+fn plot_days(empire: Empire) -> List<Day> {
+  var days: List<Day> = empire.scenes.map(scene => scene.day)
+  for character in empire.characters {
+    for crossing in character.crossings { days += [crossing.leaves, crossing.arrives] }
+  }
+
+  days
 }
 
 // Returns the drawing and its height.
@@ -135,7 +147,8 @@ fn draw_dates(empire: Empire, stories: [Story], reel: Reel) -> Html {
   var days: List<Day> = [reel.still_day, reel.last]
   for day in reel.first..reel.last by reel.day_count().ceil_div(max_quiet_dates) { days.push(day) }
 
-  // Skipping a day on which a letter leaves or arrives would show it under an earlier date.
+  // Skipping a day on which something happens would show it under an earlier date.
+  days += plot_days(empire)
   for story in stories {
     for letters in story.deliveries.items {
       for letter in letters {

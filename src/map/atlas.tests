@@ -44,3 +44,21 @@ test "the sheets share one set of dates" {
   picture = draw(empire, :animated(none))
   expect picture.count(">Day 7<") == 1 and picture.count("<use href='#date'/>") == 2
 }
+
+test "the animation has the day of each departure, arrival and scene, and no day beyond them" {
+  decree = each("", "decree D, from A, on day 20\n a: b")
+  scene_day = each(30, 9002)
+  empire = reader.read("""
+    town A
+    town B
+    road A - B, takes 5001 days
+    character Mira, in A
+    journey Mira, rides A - B, on day 7
+    scene Inn, in A, on day {scene_day}
+    {decree}
+    """)
+
+  picture = draw(empire, :animated(none))
+  for day in [7, 5008, scene_day] { expect picture.contains(">Day {day}<") }
+  for day in [6, max(5008, scene_day) + 1] { expect not picture.contains(">Day {day}<") }
+}
