@@ -3,9 +3,11 @@ import markup
 import vectors { vec2 }
 import /src/calendar { Day }
 import /src/empire { Empire, TownId }
+import /src/learning
 import /src/story { Story }
 import ./events
 import ./layout { Layout }
+import ./markers { Pose }
 import ./reel { Reel }
 import ./scenery
 import ./sheet { Sheet }
@@ -29,14 +31,17 @@ pub fn draw(empire: Empire, timing: Timing) -> Text {
   stories = empire.matters.map(matter => Story.of(empire, matter))
   reel = reel_for(empire, stories, timing)
   dates = draw_dates(empire, stories, reel)
+  poses = markers.poses(empire, places, reel)
   for story in take stories {
-    (drawing, height) = draw_sheet(Sheet { empire, places, story, reel })
+    (drawing, height) = draw_sheet(Sheet { empire, places, story, reel }, poses)
     sheets.push(svg.placed(vec2(margin, page_height), 1.0, drawing))
     page_height += height
   }
 
   if empire.matters.is_empty() {
-    quiet: Html = "{heading(empire, "No decree is issued")}{framed(draw_towns(empire, places, []))}"
+    characters = markers.draw(empire, places, reel, poses, _ => [])
+    marks: Html = "{characters}{draw_towns(empire, places, [])}"
+    quiet: Html = "{heading(empire, "No decree is issued")}{framed(marks)}"
     sheets.push(svg.placed(vec2(margin, 0.0), 1.0, quiet))
     page_height = header_height + layout.height + margin
   }
@@ -78,13 +83,19 @@ fn plot_days(empire: Empire) -> List<Day> {
 }
 
 // Returns the drawing and its height.
-fn draw_sheet(sheet: Sheet) -> (Html, F64) {
+fn draw_sheet(sheet: Sheet, poses: [List<Pose>]) -> (Html, F64) {
   origins = sheet.story.matter.decrees.map(decree => decree.origin)
   towns = draw_towns(sheet.empire, sheet.places, origins)
   moments = events.find(sheet.empire, sheet.story)
+  memories = learning.memories_of(sheet.empire, sheet.story)
+  characters = markers.draw(sheet.empire, sheet.places, sheet.reel, poses, who => {
+    memories[who].spells(sheet.story)
+  })
+
   layers: List<Html> = [
     traffic.draw_closures(sheet),
     events.draw_marks(sheet, moments),
+    characters,  // They go under the towns, so that one who glides past a name doesn't hide it.
     towns,
     traffic.draw_couriers(sheet),
   ]

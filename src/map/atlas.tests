@@ -62,3 +62,12 @@ test "the animation has the day of each departure, arrival and scene, and no day
   for day in [7, 5008, scene_day] { expect picture.contains(">Day {day}<") }
   for day in [6, max(5008, scene_day) + 1] { expect not picture.contains(">Day {day}<") }
 }
+
+test "a character is on every sheet, under the towns' names, even if no decree is issued" {
+  decrees = each(0, 1, 2)
+  timing: Timing = each(:animated(none), :still(1), :still(Int.max_value()))
+  var file = "town A\ncharacter <Mira>, in A\n"
+  for number in 0..decrees { file += "decree D{number}, from A, on day 5\n a: b\n" }
+  sheets = draw(reader.read(file), timing).split_text("<use href='#names'/>").list()
+  expect sheets.map(sheet => sheet.count(">&lt;Mira&gt;<")) == List.filled(max(decrees, 1), 1) + [0]
+}

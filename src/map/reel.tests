@@ -15,7 +15,7 @@ expect stopped.during(12, 14, "x").text() == ""
 expect stopped.during(15, none, "x").text() == ""
 
 test "a moving symbol waits at both ends, and a still picture catches it at midday" {
-  stops = [(13, vec2(0.0, 0.0)), (15, vec2(40.0, 8.0))]
+  stops = [(13.0, vec2(0.0, 0.0)), (15.0, vec2(40.0, 8.0))]
   expect playing.moving(stops, "x").text().contains("'0,0;0,0;40,8;40,8' keyTimes='0;0.2;0.4;1'")
   expect stopped.moving(stops, "x").text() == "<g transform='translate(30,6)'>x</g>"
 }

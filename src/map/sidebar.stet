@@ -22,7 +22,7 @@ internal fn draw(sheet: Sheet, moments: [Event]) -> Column {
   var column = Column {}
   for rank in 0..sheet.story.matter.decrees.size { column.add_decree(sheet, rank) }
   column.add_timeline(sheet, moments)
-  column.add_key()
+  column.add_key(has_characters: not sheet.empire.characters.is_empty())
   column
 }
 
@@ -57,7 +57,7 @@ fn Column.add_timeline(edit self, sheet: Sheet, moments: [Event]) {
     for town in province.towns { @add_row(sheet, town, moments) }
   }
 
-  (first, end) = (sheet.story.first_day(), sheet.story.last_day() + 1)
+  (first, end) = (F64(sheet.story.first_day()), F64(sheet.story.last_day() + 1))
   cursor: Html = """
     <path d='M0,{svg.number(@height - top)}V5l-4,-5h8l-4,5' stroke='{svg.ink}' fill='{svg.ink}'/>
     """
@@ -115,9 +115,9 @@ fn Column.add_row(edit self, sheet: Sheet, town: TownId, moments: [Event]) {
   @height += row_height
 }
 
-fn Column.add_key(edit self) {
+fn Column.add_key(edit self, has_characters: Bool) {
   swatch = svg.rectangle(-10.0, -6.0, 20.0, 12.0)
-  entries: List<(Html, Str)> = [
+  var entries: List<(Html, Str)> = [
     (
       "<g fill='{symbols.unheard_color}' stroke='{svg.faded_ink}'>{swatch}</g>",
       "has heard nothing",
@@ -128,6 +128,10 @@ fn Column.add_key(edit self) {
     (symbols.closed_road(vec2(-10.0, 0.0), vec2(10.0, 0.0), 1.0), "road closed"),
     (symbols.town(issues_decrees: true), "issues a decree"),
   ]
+
+  if has_characters {
+    entries.push((symbols.tag("A", ""), "a character, and her belief"))
+  }
 
   @height += 4.0
   for row in entries.chunks(2) {

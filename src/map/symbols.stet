@@ -89,3 +89,30 @@ internal fn label(words: Str, y: F64, size: Int, ink: Str = svg.ink) -> Html {
     stroke-linejoin='round' paint-order='stroke'>{svg.text(0.0, y, size, words, ink)}</g>
     """
 }
+
+internal const tag_height = 15.0
+const tag_letters = 11
+
+internal fn tag_width(name: Str) -> F64 { svg.text_width(name, tag_letters) + 14.0 }
+
+internal fn tag_shape(name: Str) -> Html {
+  width = tag_width(name)
+  """
+    <rect x='{svg.number(-width / 2.0)}' y='{-tag_height / 2.0}' width='{svg.number(width)}'
+    height='{tag_height}' rx='{tag_height / 2.0}'/>
+    """
+}
+
+// A character's marker. `colors` paints its shape while she believes anything.
+internal fn tag(name: Str, colors: Html) -> Html {
+  shape = tag_shape(name)
+  """
+    <g fill='{unheard_color}' stroke='#fffdf6' stroke-width='3'>{shape}</g>{colors}
+    <g fill='none' stroke='{svg.ink}'>{shape}</g>
+    <g font-style='italic'>{label(name, 3.7, tag_letters)}</g>
+    """
+}
+
+internal fn pin(line: Html, scale: F64) -> Html {
+  "<g stroke='{svg.ink}' stroke-width='{svg.number(1.2 * scale)}'>{line}</g>\n"
+}

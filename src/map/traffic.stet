@@ -1,9 +1,11 @@
 // What happens on the roads: letters on their way, and closures.
 import markup
 import vectors { vec2 }
+import /src/empire { Empire }
 import /src/letter { Letter }
-import /src/travel { Journey, halts }
-import ./layout { Point }
+import /src/travel { Crossing, Journey, halts }
+import ./layout { Layout, Point }
+import ./reel { Time }
 import ./sheet { Sheet }
 import ./symbols
 
@@ -16,7 +18,8 @@ internal fn draw_couriers(sheet: Sheet) -> Html {
   }
 
   couriers = bags.map((journey, bag) => {
-    moving = sheet.reel.moving(stops(sheet, journey), draw_bag(sheet, journey, bag))
+    route = stops(sheet.empire, sheet.places, journey.crossing())
+    moving = sheet.reel.moving(route, draw_bag(sheet, journey, bag))
     sheet.reel.during(journey.leaves, journey.arrives, moving)
   })
 
@@ -34,20 +37,20 @@ fn draw_bag(sheet: Sheet, journey: Journey, bag: [Letter]) -> Html {
   "<title>{sheet.empire.couriers[journey.courier].name}: {contents}</title>{envelopes}"
 }
 
-// Returns where a courier is on each day that he starts or stops moving.
-fn stops(sheet: Sheet, journey: Journey) -> List<(Int, Point)> {
-  var progress: List<(Int, Int)> = [(journey.leaves, 0)]
+// Returns where a rider is whenever he starts or stops moving.
+internal fn stops(empire: Empire, places: Layout, crossing: Crossing) -> List<(Time, Point)> {
+  var progress: List<(Int, Int)> = [(crossing.leaves, 0)]
   var days_lost = 0
-  for halt in halts(sheet.empire.roads[journey.leg.road], journey.leaves, journey.arrives - 1) {
-    ridden = halt.first - journey.leaves - days_lost
+  for halt in halts(empire.roads[crossing.leg.road], crossing.leaves, crossing.arrives - 1) {
+    ridden = halt.first - crossing.leaves - days_lost
     progress += [(halt.first, ridden), (halt.last + 1, ridden)]
     days_lost += halt.length()
   }
 
-  total = journey.arrives - journey.leaves - days_lost
-  progress.push((journey.arrives, total))
-  (from, to) = (sheet.places.towns[journey.leg.from], sheet.places.towns[journey.leg.to])
-  progress.map(((day, ridden)) => (day, from.mix(to, F64(ridden) / F64(total))))
+  total = crossing.arrives - crossing.leaves - days_lost
+  progress.push((crossing.arrives, total))
+  (from, to) = (places.towns[crossing.leg.from], places.towns[crossing.leg.to])
+  progress.map(((day, ridden)) => (F64(day), from.mix(to, F64(ridden) / F64(total))))
 }
 
 internal fn draw_closures(sheet: Sheet) -> Html {

@@ -3,7 +3,6 @@ import /src/empire { CourierId }
 import /src/reader
 import /src/story { Story }
 import /src/worlds
-import ./layout { Layout }
 import ./reel { Reel }
 
 fn with_valley_on(day: Day, look: fn(Sheet)) {
@@ -18,7 +17,8 @@ test "a courier who is snowed in stays where the snow caught him" {
     mule = travel.next_journey(sheet.empire, CourierId(2), 0, 1) else panic("it leaves on day 1")
     (aurel, peak) = (sheet.places.towns.items[0], sheet.places.towns.items[4])
     expected = [(1, 0.0), (2, 1.0), (21, 1.0), (23, 3.0)]
-    expect stops(sheet, mule) == expected.map(((day, part)) => (day, aurel.mix(peak, part / 3.0)))
+    expect stops(sheet.empire, sheet.places, mule.crossing())
+      == expected.map(((day, part)) => (F64(day), aurel.mix(peak, part / 3.0)))
   })
 }
 

@@ -1,0 +1,104 @@
+// The characters. Each has a tag with her name and the color of her belief, pinned to where she is.
+import markup
+import vectors { vec2 }
+import /src/character { Character }
+import /src/empire { CharacterId, Empire }
+import /src/story { Spell }
+import /src/travel { Crossing }
+import ./layout { Layout, Point }
+import ./reel { Reel, Time, midday, position_at }
+import ./svg
+import ./symbols
+import ./traffic
+
+// A tag finds a new place on up to this many days of a ride, and glides between them.
+const max_poses_on_a_road = 8
+
+// She's at `point` from one time until another, including both.
+data Pause { from: Time, until: Time, point: Point }
+
+// The same, with the middle of her tag.
+internal type Pose { pause: Pause, tag: Point }
+
+// Returns each character's poses in order of time. They're the same on every sheet.
+internal fn poses(empire: Empire, places: Layout, reel: Reel) -> List<List<Pose>> {
+  above = vec2(0.0, -24.0).scale(places.symbol_scale())
+  empire.characters.map(character => {
+    pauses(empire, places, reel, character).map(pause => Pose { pause, tag: pause.point + above })
+  })
+}
+
+fn pauses(empire: Empire, places: Layout, reel: Reel, character: Character) -> List<Pause> {
+  var found = character.crossings.flat_map(crossing => road_pauses(empire, places, reel, crossing))
+  for crossed in 0..=character.crossings.size {
+    // She's still in town at midday on her last day, which is what a still picture shows.
+    stay = character.stay(crossed)
+    until = if stay.last is some(day) { midday(day) } else { F64(reel.last) + 1.0 }
+    from = F64(max(stay.first, reel.first))
+    found.push(Pause { from, until, point: places.towns[stay.town] })
+  }
+
+  if reel.seconds is none {
+    found.retain(pause => pause.from <= midday(reel.still_day) <= pause.until)
+  }
+
+  found.sorted_by(pause => pause.from)
+}
+
+// Returns where she shelters, and where she is at some of the middays on which she rides.
+fn road_pauses(empire: Empire, places: Layout, reel: Reel, crossing: Crossing) -> List<Pause> {
+  stops = traffic.stops(empire, places, crossing)
+  var found = stops[1..stops.size - 1].chunks(2).map(halt => {
+    Pause { from: halt[0].0, until: halt[1].0, point: halt[0].1 }
+  })
+
+  var days: List<Int> = [reel.still_day]
+  step = (crossing.arrives - crossing.leaves).ceil_div(max_poses_on_a_road)
+  for day in crossing.leaves + 1..crossing.arrives by step { days.push(day) }
+  for day in days {
+    time = midday(day)
+    is_covered = found.any(pause => pause.from <= time <= pause.until)
+    if crossing.leaves < day < crossing.arrives and not is_covered {
+      found.push(Pause { from: time, until: time, point: position_at(stops, time) })
+    }
+  }
+
+  found
+}
+
+// `spells_of` gives what a character believes on the sheet's matter.
+internal fn draw(
+  empire: Empire,
+  places: Layout,
+  reel: Reel,
+  all_poses: [List<Pose>],
+  spells_of: fn(CharacterId) -> List<Spell>,
+) -> Html {
+  scale = places.symbol_scale()
+  var pins = List<Html>(), tags = List<Html>()
+  for who: CharacterId, character in empire.characters {
+    points = track(all_poses[Int(who)], pose => pose.pause.point)
+    middles = track(all_poses[Int(who)], pose => pose.tag)
+    pins.push(symbols.pin(reel.joining(points, middles), scale))
+
+    shape = symbols.tag_shape(character.name)
+    colors = spells_of(who).map(spell => {
+      reel.during(spell.from, spell.until, symbols.painted(shape, spell.belief))
+    })
+
+    tag = svg.placed(vec2(0.0, 0.0), scale, symbols.tag(character.name, "{colors}"))
+    tags.push(reel.moving(middles, tag))
+  }
+
+  "{pins}{tags}"
+}
+
+fn track(own_poses: [Pose], part: fn(Pose) -> Point) -> List<(Time, Point)> {
+  var stops = List<(Time, Point)>()
+  for pose in own_poses {
+    stops.push((pose.pause.from, part(pose)))
+    if pose.pause.from < pose.pause.until { stops.push((pose.pause.until, part(pose))) }
+  }
+
+  stops
+}
