@@ -7,6 +7,7 @@ import /src/story { Spell }
 import /src/travel { Crossing }
 import ./layout { Layout, Point }
 import ./reel { Reel, Time, midday, position_at }
+import ./room { Area, Room }
 import ./svg
 import ./symbols
 import ./traffic
@@ -17,15 +18,31 @@ const max_poses_on_a_road = 8
 // She's at `point` from one time until another, including both.
 data Pause { from: Time, until: Time, point: Point }
 
-// The same, with the middle of her tag.
-internal type Pose { pause: Pause, tag: Point }
+// The same, with the place of her tag.
+internal type Pose { pause: Pause, tag: Area }
 
 // Returns each character's poses in order of time. They're the same on every sheet.
 internal fn poses(empire: Empire, places: Layout, reel: Reel) -> List<List<Pose>> {
-  above = vec2(0.0, -24.0).scale(places.symbol_scale())
-  empire.characters.map(character => {
-    pauses(empire, places, reel, character).map(pause => Pose { pause, tag: pause.point + above })
-  })
+  var in_turn = List<(Size, Pause)>()
+  for who, character in empire.characters {
+    for pause in pauses(empire, places, reel, character) { in_turn.push((who, pause)) }
+  }
+
+  in_turn.sort_by(((_, pause)) => pause.from)
+  space = Room.of(empire, places)
+  var found = empire.characters.map(_ => List<Pose>())
+  for (who, pause) in in_turn {
+    var other_tags = List<Area>()
+    for other, earlier in found {
+      latest = earlier.last() else continue
+      if other != who and pause.from <= latest.pause.until { other_tags.push(latest.tag) }
+    }
+
+    tag = space.find(empire.characters[who].name, pause.point, other_tags)
+    found[who].push(Pose { pause, tag })
+  }
+
+  found
 }
 
 fn pauses(empire: Empire, places: Layout, reel: Reel, character: Character) -> List<Pause> {
@@ -42,7 +59,7 @@ fn pauses(empire: Empire, places: Layout, reel: Reel, character: Character) -> L
     found.retain(pause => pause.from <= midday(reel.still_day) <= pause.until)
   }
 
-  found.sorted_by(pause => pause.from)
+  found
 }
 
 // Returns where she shelters, and where she is at some of the middays on which she rides.
@@ -78,7 +95,7 @@ internal fn draw(
   var pins = List<Html>(), tags = List<Html>()
   for who: CharacterId, character in empire.characters {
     points = track(all_poses[Int(who)], pose => pose.pause.point)
-    middles = track(all_poses[Int(who)], pose => pose.tag)
+    middles = track(all_poses[Int(who)], pose => pose.tag.middle)
     pins.push(symbols.pin(reel.joining(points, middles), scale))
 
     shape = symbols.tag_shape(character.name)

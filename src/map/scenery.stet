@@ -19,9 +19,7 @@ internal fn definitions(empire: Empire, places: Layout) -> Html {
   provinces = empire.provinces().filter_map(province => name_province(places, province, in_the_way))
   var towns = List<Html>()
   for id: TownId, town in empire.towns {
-    towns.push(
-      svg.placed(places.towns[id], places.symbol_scale(), symbols.label(town.name, 19.0, 13))
-    )
+    towns.push(svg.placed(places.towns[id], places.symbol_scale(), symbols.town_name(town.name)))
   }
 
   """

@@ -41,6 +41,11 @@ internal fn town(issues_decrees: Bool) -> Html {
     """
 }
 
+internal const town_baseline = 19.0
+internal const town_letters = 13
+
+internal fn town_name(name: Str) -> Html { label(name, town_baseline, town_letters) }
+
 internal fn envelope(rank: Rank, is_garbled: Bool) -> Html {
   stain: Html = if is_garbled {
     "<g transform='translate(5,3) scale(.75)'>{blot()}</g>"
