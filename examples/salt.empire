@@ -86,3 +86,17 @@ decree The Stand-Down, from Aurel, on day 30, cancels The Muster
   marshal: The Marshal who called the muster is exiled.
 
 confuse taxed - waxed
+
+character Mira, in Aurel
+character Tam, in Skarn
+character Brother Ivo, in Kesh
+character Una, in Aurel
+
+journey Mira, rides Aurel - Corve - Skarn, on day 18
+journey Brother Ivo, rides Kesh - Orm - Dunmere - Sedge - Mirefoot - Aurel, on day 20, speed 50%
+journey Una, rides Aurel - Vellin - Pell - Gullhaven, on day 44
+journey Tam, rides Skarn - Corve - Aurel, on day 70
+
+scene The Leave-Taking, in Aurel, on day 18, with Mira, with Una, mentions Salt Tax
+scene The Inn, in Skarn, on day 66, with Tam, with Mira, mentions Salt Tax, mentions Salt Relief
+scene The Audience, in Aurel, on day 82, with Brother Ivo, with Tam, with Una, mentions The Muster

@@ -1,6 +1,7 @@
 #!/usr/bin/env python3
-"""Plays maps as a browser would, and compares each sheet on each day with the beliefs report."""
+"""Plays maps as a browser would, and compares each sheet on each day with the reports."""
 import functools
+import math
 import os
 import random
 import re
@@ -195,11 +196,88 @@ def check_each_change(empire, matters):
             assert shown_fills(frame, towns) == expected, f"{empire} is wrong on day {day}"
 
 
+def numbers_at(element, attribute, time):
+    """Returns the numbers in an attribute, which the element's first child may animate."""
+    def numbers(value):
+        return [float(number) for number in re.findall(r"-?[\d.]+", value)]
+
+    if time is None:
+        return numbers(element.get(attribute))
+    frames = keyframes(element[0])
+    (start, one), (end, other) = next(pair for pair in zip(frames, frames[1:]) if time < pair[1][0])
+    part = (time - start) / (end - start)
+    return [a + (b - a) * part for a, b in zip(numbers(one), numbers(other))]
+
+
+def shown_characters(sheet, time):
+    """Returns where each character's pin is, and the fills of her tag."""
+    layers = sheet.find(".//*[@clip-path='url(#frame)']")
+    tags = [g for g in layers if g.find("*/*[@font-style='italic']") is not None]
+    first = list(layers).index(tags[0])
+    shown = {}
+    for pin, tag in zip(layers[first - len(tags):first], tags):
+        ends = numbers_at(pin[0], "d", time)
+        assert math.dist(ends[2:], numbers_at(tag, "transform", time)) < 0.1, "a tag has come loose"
+        fills = [g.get("fill") for g in visible(tag, time) if g.find(SVG + "rect") is not None]
+        assert fills[0] == UNHEARD and fills[-1] == "none"
+        shown[tag.find(f".//{SVG}text").text] = (ends[:2], fills[1:-1])
+    return shown
+
+
+def check_characters(empire, matters, days):
+    """Asks where everyone is and what she believes, by a silent scene in each town on each day."""
+    towns = towns_of(empire)
+    cast = re.findall(r"^character ([^,]+)", empire.read_text(), re.MULTILINE)
+    everyone = "".join(f", with {name}" for name in cast)
+    Path("probed").write_text(empire.read_text() + "".join(
+        f"scene {day} {town}, in {town}, on day {day}{everyone}\n" for day in days for town in towns))
+    scenes = {scene.split(",")[0]: scene + "\n" for scene in run("scenes", "probed").split("\n\n")}
+
+    picture = ElementTree.fromstring(run("map", empire))
+    points = [numbers_at(name, "transform", None)[:2] for name in picture.find(".//*[@id='names']")]
+    stills = {day: ElementTree.fromstring(run("map", empire, "--day", str(day))) for day in days[::2]}
+    for at, (sheet, names) in enumerate(zip(sheets_of(picture, matters), matters)):
+        believed = {}
+        for day in days:
+            places = {name: [] for name in cast}
+            for town in towns:
+                scene = scenes[f"{day} {town}"]
+                for name in cast:
+                    if f"Absent: {name} is" not in scene:
+                        places[name].append(town)
+                        believed[name] = reported_fills(scene, names, cast)[name]
+
+            frames = [(sheet, 0.9 * (day + 0.5 - days[0]) / len(days))]
+            if day == (days[0] + days[-1]) // 2:
+                frames.append((sheet, None))
+            if day in stills:
+                frames.append((sheets_of(stills[day], matters)[at], None))
+            for frame in frames:
+                shown = shown_characters(*frame)
+                assert list(shown) == cast
+                for name, (pin, fills) in shown.items():
+                    near = [town for town, point in zip(towns, points) if math.dist(pin, point) < 0.2]
+                    assert (near, fills) == (places[name], believed[name]), f"{name}, day {day}"
+
+
 check(SALT, ["--about", "Salt Tax"], [TAX], range(2, 101))
 check(SALT, [], [TAX, MUSTER], range(2, 101))
+check_characters(SALT, [TAX, MUSTER], range(2, 101))
 
 Path("staggered").write_text(STAGGERED)
 check(Path("staggered"), [], STAGES, range(3, 50))
+
+# Mira sets out before the first decree, and tells Tam of the last one after the post has ended.
+Path("peopled").write_text(STAGGERED + """\
+road Port - Isle, takes 4 days
+character Mira, in Ford
+character Tam, in Isle
+journey Mira, rides Ford - Port, on day 1
+journey Mira, sails Port - Isle, on day 50
+scene Landfall, in Isle, on day 60, with Tam, with Mira, mentions Feast
+""")
+check(Path("peopled"), [], STAGES, range(1, 61))
+check_characters(Path("peopled"), STAGES, range(1, 61))
 
 # In a story of 3,000 days, Ford hears of the tax on day 4, which is the second.
 Path("long").write_text(STAGGERED + "decree Late, from Isle, on day 3002\n  word: Hello.\n")
