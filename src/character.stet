@@ -8,9 +8,20 @@ pub type Character {
   pub readonly home: TownId,
   pub readonly crossings: List<Crossing>,  // Every road of every journey, in order.
 }
+  // She always sets out from where she last stopped, and no sooner.
+  claim every at, crossing in @crossings {
+    crossing.leg.from == if at == 0 { @home } else { @crossings[at - 1].leg.to }
+  }
+  claim every later, crossing in @crossings {
+    every earlier in 0..later { @crossings[earlier].arrives <= crossing.leaves }
+  }
 
 // She's in a town from `first` to `last`, including both. Her last stay never ends.
 pub data Stay { town: TownId, first: Day, last: Day? }
+
+pub spec fn Stay.covers(self, day: Int) -> Bool {
+  @first <= day and (@last is none or (@last is some(last) and day <= last))
+}
 
 pub type Place = town(TownId) | road(Leg)
 
@@ -37,6 +48,17 @@ pub fn Character.add_journey(edit self, roads: [Road], legs: [Leg], day: Day, sp
 
 // Returns the day on which she arrives.
 fn Character.cross(edit self, road: Road, leg: Leg, ready: Day, speed: Speed) -> Day {
+  claim succeeds
+    == ((old self).is_in(leg.from, ready)
+      and every earlier in old @crossings { earlier.arrives <= ready })
+  claim if succeeds {
+    @crossings.last() is some(added)
+      and @crossings == old @crossings + [added]
+      and added.leg == leg
+      and added.arrives == result
+      and added.is_timed(road, ready, speed)
+  }
+
   stop = @stay(@crossings.size)
   if leg.from != stop.town or ready < stop.first {
     fail Stranded { town: stop.town, since: stop.first }
@@ -47,7 +69,21 @@ fn Character.cross(edit self, road: Road, leg: Leg, ready: Day, speed: Speed) ->
   crossing.arrives
 }
 
+pub spec fn Character.is_in(self, town: TownId, day: Int) -> Bool {
+  any crossed in 0..@crossings.size + 1 {
+    @stay(crossed).town == town and @stay(crossed).covers(day)
+  }
+}
+
 pub fn Character.place_on(self, day: Day) -> Place {
+  // So she's never in two towns at once.
+  claim every town: TownId { (result == :town(town)) == @is_in(town, day) }
+  claim if result is :road(leg) {
+    any crossing in @crossings {
+      crossing.leg == leg and crossing.leaves < day < crossing.arrives
+    }
+  }
+
   next = @crossings.first_where(crossing => day < crossing.arrives)
     else return :town(@stay(@crossings.size).town)
   if day <= next.leaves { :town(next.leg.from) } else { :road(next.leg) }

@@ -167,7 +167,20 @@ fn cross(road: Road, ready: Day, needed: Days) -> (Day, Day) {
   (leaves, day)
 }
 
+// Whether a rider leaves on the first open day, and takes just the days of open road that she
+// needs.
+pub spec fn Crossing.is_timed(self, road: Road, ready: Day, speed: Speed) -> Bool {
+  opaque
+  ready <= @leaves
+    and (every day in ready..@leaves { is_closed(road, day) })
+    and not is_closed(road, @leaves)
+    and not is_closed(road, @arrives - 1)
+    and is_just_enough(open_days(road, @leaves, @arrives), road, speed)
+}
+
 pub fn Crossing.of(road: Road, leg: Leg, ready: Day, speed: Speed) -> Crossing {
+  claim result.leg == leg and result.is_timed(road, ready, speed)
+
   (leaves, arrives) = cross(road, ready, riding_days(road, speed))
   Crossing { leg, leaves, arrives }
 }
