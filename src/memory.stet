@@ -3,7 +3,7 @@ import ./archive { Archive, Verdict }
 import ./calendar { Day }
 import ./empire { CharacterId, SceneId }
 import ./letter { Letter }
-import ./story { Spell, Story, add_belief }
+import ./story { Belief, Spell, Story, add_belief, follows_from, is_unbroken }
 
 // The letter is a town's own, so learning it adds no copying and no garble.
 pub data Lesson { day: Day, letter: Letter, source: Source }
@@ -24,12 +24,46 @@ fn Lesson.order(self) -> (Int, Int, Int, Int) {
 }
 
 pub type Memory { pub readonly decree_count: Size, pub readonly lessons: List<Lesson> }
+  claim every later, lesson in @lessons {
+    every earlier in 0..later { @lessons[earlier].day <= lesson.day }
+  }
 
 pub fn Memory.new(decree_count: Size) -> Memory { Memory { decree_count, lessons: [] } }
 
 pub fn Memory.add(edit self, take lesson: Lesson) {
+  claim @decree_count == old @decree_count
+  claim every other: Lesson {
+    @lessons.has(other) == ((old @lessons).has(other) or other == old lesson)
+  }
+
   previous = @lessons.find_last_where(other => other.order() <= lesson.order())
   @lessons.insert(if previous is some(at) { at + 1 } else { 0 }, lesson)
+}
+
+pub spec fn Lesson.is_by(self, day: Int, turns: Int) -> Bool { @day <= day and @turn() <= turns }
+
+// The copy of a decree that she should have: the least copied so far, and the first of those.
+pub spec fn best_learned(lessons: [Lesson], rank: Int, day: Int, turns: Int) -> Letter? {
+  claim if result is some(best) {
+    best.decree == rank
+      and any lesson in lessons { lesson.letter == best and lesson.is_by(day, turns) }
+  }
+
+  claim every lesson in lessons {
+    if lesson.letter.decree == rank and lesson.is_by(day, turns) {
+      result is some(best) and best.copyings.size <= lesson.letter.copyings.size
+    }
+  }
+
+  last = lessons.last() else return none
+  earlier = best_learned(lessons[..lessons.size - 1], rank, day, turns)
+  if last.letter.decree != rank or not last.is_by(day, turns) { return earlier }
+  if earlier is some(rival) and rival.copyings.size <= last.letter.copyings.size { return earlier }
+  last.letter
+}
+
+pub spec fn Memory.best_copies(self, day: Int, turns: Int) -> [Letter?] {
+  range_list(0, @decree_count).map(rank => best_learned(@lessons, rank, day, turns))
 }
 
 // Returns what she has at the end of a day.
@@ -37,8 +71,15 @@ pub fn Memory.archive_on(self, day: Day) -> Archive { @archive_after(day, Int.ma
 
 // Returns what she has on a day, once she has read and that many of the novel's scenes are over.
 pub fn Memory.archive_after(self, day: Day, turns: Int) -> Archive {
+  claim result.copies == @best_copies(day, turns)
+
   var archive = Archive.new(@decree_count)
-  for lesson in @lessons {
+  for at, lesson in @lessons {
+    invariant archive.copies.size == @decree_count
+    invariant every rank, kept in archive.copies {
+      kept == best_learned(@lessons[..at], rank, day, turns)
+    }
+
     if lesson.day <= day and lesson.turn() <= turns { _ = archive.receive(lesson.letter) }
   }
 
@@ -58,13 +99,59 @@ pub fn Memory.news(self) -> List<News> {
   found
 }
 
+// Whether `belief` is what a town would believe, if it had her copies at the end of a day.
+pub spec fn Memory.is_right(self, belief: Belief, story: Story, day: Int) -> Bool {
+  follows_from(belief, story.matter.decrees, @best_copies(day, Int.max_value()))
+}
+
 pub fn Memory.spells(self, story: Story) -> List<Spell> {
+  claim is_unbroken(result)
+  claim every spell in result {
+    every day: Day {
+      if spell.covers(day) { @is_right(spell.belief, story, day) }
+    }
+  }
+
   var spells = List<Spell>()
   for at, lesson in @lessons {
+    invariant is_unbroken(spells)
+    invariant if at < @lessons.size {
+      every spell in spells { spell.from < @lessons[at].day }
+    }
+
+    invariant every spell in spells {
+      every day: Day {
+        if spell.covers(day) and (at == @lessons.size or day < @lessons[at].day) {
+          @is_right(spell.belief, story, day)
+        }
+      }
+    }
+
     if @lessons.get(at + 1)?.day == lesson.day { continue }
     belief = story.belief(@archive_on(lesson.day)) else panic("she has learned something")
+    prove every day: Day {
+      if lesson.day <= day and (at + 1 == @lessons.size or day < @lessons[at + 1].day) {
+        @is_right(belief, story, day)
+      }
+    } by {
+      quiet_days_change_nothing(@lessons, lesson.day, day)
+      prove @best_copies(day, Int.max_value()) == @best_copies(lesson.day, Int.max_value())
+    }
+
     add_belief(edit spells, belief, lesson.day)
   }
 
   spells
+}
+
+proof fn quiet_days_change_nothing(lessons: [Lesson], one: Int, other: Int) {
+  require every lesson in lessons { (lesson.day <= one) == (lesson.day <= other) }
+  claim every rank: Size {
+    best_learned(lessons, rank, one, Int.max_value())
+      == best_learned(lessons, rank, other, Int.max_value())
+  }
+
+  if lessons.size > 0 {
+    quiet_days_change_nothing(lessons[..lessons.size - 1], one, other)
+  }
 }
