@@ -180,7 +180,15 @@ pub fn Empire.provinces(self) -> List<Province> {
   members.map((name, towns) => Province { name, towns })
 }
 
+pub spec fn Empire.is_present(self, who: CharacterId, scene: Scene) -> Bool {
+  opaque
+  character = @characters.get(Int(who)) else return false
+  scene.cast.has(who) and character.is_in(scene.town, scene.day)
+}
+
 // Returns those of a scene's cast who are in its town, in the order named.
 pub fn Empire.present_at(self, scene: Scene) -> List<CharacterId> {
+  claim every who: CharacterId { result.has(who) == @is_present(who, scene) }
+
   scene.cast.filter(who => @characters[who].place_on(scene.day) == :town(scene.town))
 }

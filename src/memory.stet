@@ -1,7 +1,7 @@
 // What one character learns on one matter, and when. She settles it by a town's rules.
 import ./archive { Archive, Verdict }
 import ./calendar { Day }
-import ./empire { CharacterId, SceneId }
+import ./empire { CharacterId, Rank, SceneId }
 import ./letter { Letter }
 import ./story { Belief, Spell, Story, add_belief, follows_from, is_unbroken }
 
@@ -42,6 +42,20 @@ pub fn Memory.add(edit self, take lesson: Lesson) {
 
 pub spec fn Lesson.is_by(self, day: Int, turns: Int) -> Bool { @day <= day and @turn() <= turns }
 
+// For claims: does she have a decree, copied at most so many times, by this day and turn?
+pub data Question { decree: Rank, max_copyings: Size, day: Day, turns: Turns }
+pub type Turns = Int where it >= 0
+
+pub spec fn Question.is_about(self, letter: Letter) -> Bool {
+  letter.decree == @decree and letter.copyings.size <= @max_copyings
+}
+
+pub spec fn Memory.has_learned(self, question: Question) -> Bool {
+  any lesson in @lessons {
+    question.is_about(lesson.letter) and lesson.is_by(question.day, question.turns)
+  }
+}
+
 // The copy of a decree that she should have: the least copied so far, and the first of those.
 pub spec fn best_learned(lessons: [Lesson], rank: Int, day: Int, turns: Int) -> Letter? {
   claim if result is some(best) {
@@ -72,6 +86,12 @@ pub fn Memory.archive_on(self, day: Day) -> Archive { @archive_after(day, Int.ma
 // Returns what she has on a day, once she has read and that many of the novel's scenes are over.
 pub fn Memory.archive_after(self, day: Day, turns: Int) -> Archive {
   claim result.copies == @best_copies(day, turns)
+  claim every question: Question {
+    if question.day == day and question.turns == turns and question.decree < @decree_count {
+      (result.copies[question.decree] is some(letter) and question.is_about(letter))
+        == @has_learned(question)
+    }
+  }
 
   var archive = Archive.new(@decree_count)
   for at, lesson in @lessons {
