@@ -9,8 +9,8 @@ import ./story { Story }
 
 pub type Memories = SideTable<CharacterId, Memory>
 
-// Whether a character should know a version on a day, once that many scenes are over: she has been
-// in a town that already had it, or present at its mention with someone who knew it.
+// Whether a character should know a decree, in a copy as good as the question asks for: she has
+// been in a town that already had it, or present at its mention with someone who knew it.
 pub spec fn knows(empire: Empire, story: Story, who: CharacterId, question: Question) -> Bool {
   decreases question.turns
 
@@ -36,12 +36,12 @@ spec fn has_read(story: Story, character: Character, question: Question) -> Bool
   any crossed in 0..character.crossings.size + 1 { finds(story, character.stay(crossed), question) }
 }
 
-// Whether a stay has begun by `day`, and its town has had the version by then, and before it ends.
 spec fn finds(story: Story, stay: Stay, question: Question) -> Bool {
   letters = story.deliveries.items.get(Int(stay.town)) else return false
   any letter in letters { can_read(stay, letter, question) }
 }
 
+// She and the letter have both come by the question's day, and she didn't leave before it came.
 spec fn can_read(stay: Stay, letter: Letter, question: Question) -> Bool {
   question.is_about(letter)
     and stay.first <= question.day
@@ -75,7 +75,6 @@ pub fn memories_of(empire: Empire, story: Story) -> Memories {
   items = empire.characters.map(character => read_on_the_way(story, character))
   var memories: Memories = SideTable { items }
   for held in 0..empire.scenes.size {
-    invariant every memory in memories.items { is_faithful(memory, story) }
     invariant every who: CharacterId, question: Question {
       remembers(memories, who, question)
         == knows(empire, story, who, Question { ..question, turns: min(question.turns, held) })
@@ -96,14 +95,9 @@ fn read_on_the_way(story: Story, character: Character) -> Memory {
   decree_count = story.matter.decrees.size
   var memory = Memory.new(decree_count), best_read = Archive.new(decree_count)
   for crossed in 0..character.crossings.size + 1 {
-    invariant is_faithful(memory, story)
     invariant every question: Question {
       memory.has_learned(question)
         == any done in 0..crossed { finds(story, character.stay(done), question) }
-    }
-
-    invariant if crossed <= character.crossings.size {
-      was_read_by(best_read, memory, character.stay(crossed).first)
     }
 
     stay = character.stay(crossed)
@@ -144,9 +138,6 @@ fn read_in_town(edit memory: Memory, edit best_read: Archive, letters: [Letter],
     }
 
     invariant if stay.last is some(last) { was_read_by(best_read, memory, last) }
-    invariant every lesson in memory.lessons {
-      (old memory).lessons.has(lesson) or letters.has(lesson.letter)
-    }
 
     invariant every question: Question {
       memory.has_learned(question)
@@ -160,7 +151,7 @@ fn read_in_town(edit memory: Memory, edit best_read: Archive, letters: [Letter],
   }
 }
 
-// Whether she's at a scene with someone who comes to it knowing a version.
+// Whether she's at a scene with someone who comes to it knowing what's asked about.
 spec fn can_hear(
   memories: Memories,
   empire: Empire,
@@ -190,7 +181,6 @@ fn hold_scene(edit memories: Memories, empire: Empire, story: Story, id: SceneId
   }
 
   for rank, decree in story.matter.decrees {
-    invariant every memory in memories.items { is_faithful(memory, story) }
     invariant every who: CharacterId, question: Question {
       remembers(memories, who, question)
         == (remembers(old memories, who, question)

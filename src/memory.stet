@@ -95,7 +95,6 @@ pub fn Memory.archive_after(self, day: Day, turns: Int) -> Archive {
 
   var archive = Archive.new(@decree_count)
   for at, lesson in @lessons {
-    invariant archive.copies.size == @decree_count
     invariant every rank, kept in archive.copies {
       kept == best_learned(@lessons[..at], rank, day, turns)
     }
@@ -134,7 +133,6 @@ pub fn Memory.spells(self, story: Story) -> List<Spell> {
 
   var spells = List<Spell>()
   for at, lesson in @lessons {
-    invariant is_unbroken(spells)
     invariant if at < @lessons.size {
       every spell in spells { spell.from < @lessons[at].day }
     }
@@ -155,7 +153,6 @@ pub fn Memory.spells(self, story: Story) -> List<Spell> {
       }
     } by {
       quiet_days_change_nothing(@lessons, lesson.day, day)
-      prove @best_copies(day, Int.max_value()) == @best_copies(lesson.day, Int.max_value())
     }
 
     add_belief(edit spells, belief, lesson.day)
