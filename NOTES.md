@@ -74,3 +74,5 @@
   its cursor waits at either end.
 - A character's marker has the color and hatching of her belief at the day's end. It stays in town
   until midday on the day that she leaves, so a still picture of that day shows her there.
+- A marker can cover a province's name, or the words for a closure or old news. Markers can overlap
+  each other as they move, or where there's no room.

@@ -2,7 +2,8 @@
 
 Tells a novelist who has heard what. You list your towns, roads, couriers and decrees in a text
 file. The command carries the letters, lets copyists garble them, and draws an animated map of what
-each province believes, or prints the diary of any town.
+each province believes, or prints the diary of any town. Add characters, and it follows their travels
+and checks their scenes.
 
     stet build && cp tmp/main tmp/orders
 
@@ -12,6 +13,8 @@ each province believes, or prints the diary of any town.
     tmp/orders beliefs examples/salt.empire 48                    # every town, on day 48
     tmp/orders news examples/salt.empire --about "Salt Tax"       # who hears last, or never
     tmp/orders garbles examples/salt.empire --seed 12             # each slip, and who obeyed it
+    tmp/orders follow examples/salt.empire Mira                   # where she goes, what she learns
+    tmp/orders scenes examples/salt.empire                        # who's there, and what they know
 
 `--about`, `--seed` and `-o` work with every command, and `map --seconds 60` sets the animation's
 length. The exit code is 1 for a mistake in the file, 2 for a bad request and 3 if writing failed.
@@ -25,9 +28,14 @@ them that it has heard, and not which older ones it has missed, which `beliefs` 
 hatched while it obeys a garbled clause. A red hourglass shows where old news arrived last. A
 timeline beside the map shows every town's beliefs at once.
 
+Each character is a tag with her name, pinned to where she is, and colored and hatched by her own
+belief. Tags keep clear of towns' names and of each other where there's room, and otherwise pass
+under the names. The animation covers every letter, journey and scene.
+
 No empire is refused for its size, but a map gets large or slow. It takes 100 to 200 MB for 1,000
 towns and 50 decrees, and about half a minute for 10,000 towns. A ride takes time for each closure
 on its way, so a million-day road at 1% speed that's closed every other day takes minutes.
+With 200 characters who ride 30 roads each, a sheet grows by about 2 MB.
 
 ## Describing an empire
 
@@ -75,9 +83,9 @@ And `tmp/orders diary examples/small.empire Kesh` prints:
         debtors: Those jailed for the tax are to be freed. [Repeal]
 
 The file is UTF-8. Each line is a keyword, a name and some phrases, separated by commas, and a line
-that starts with # is a comment. List seasons, and decrees of one day, earliest first. Other lines
-and phrases can come in any order. In names and topics, capitals don't matter, and ’ is the same
-as '. Phrases in bold are required.
+that starts with # is a comment. List seasons, and decrees or scenes of one day, earliest first.
+Other lines and phrases can come in any order. In names and topics, capitals don't matter, and ’ is
+the same as '. Phrases in bold are required.
 
 | Line | Phrases |
 |-|-|
@@ -89,6 +97,9 @@ as '. Phrases in bold are required.
 | courier NAME | **`rides A - B - C`** (or `sails`); **`on day 9`**, or **`every 7 days`** with `from day 2` and `until day 90` if you like; `speed 200%`; `one way`; `carries DECREE`, repeated as needed, to take no others |
 | decree NAME | **`from TOWN`**; **`on day 3`**; `amends DECREE` or `cancels DECREE`. Indent its clauses below it, as `topic: words` |
 | confuse salt - silt | None. Copyists may take these words for each other |
+| character NAME | **`in TOWN`**, where she is on day 1 |
+| journey CHARACTER | **`rides A - B - C`** (or `sails`); **`on day 3`**; `speed 50%` |
+| scene NAME | **`in TOWN`**; **`on day 20`**; `with CHARACTER` and `mentions DECREE`, each repeated as needed |
 
 A correction's clause replaces any on the same topic in the first decree and its earlier
 corrections. A cancellation strikes out the decree that it names, and every older correction that
@@ -96,9 +107,26 @@ leads back to that decree through any mix of amendments and cancellations. That 
 repeal. If the cancellation is itself canceled, a town obeys what it would without it. Numbers of
 days go up to 1,000,000.
 
+## Characters and scenes
+
+A character makes her journeys in order of day, one way, moving as a courier does. She's in a town on
+the days that she arrives and leaves, too. A journey must start where she last stopped, and no
+sooner, or it's a mistake in the file.
+
+Each day in a town, once its letters are opened, she reads its copy of every decree that it has had,
+in force or not. She keeps what she learns, and settles it by a town's rules. No town learns from her.
+
+Scenes come after the day's reading, and before anyone leaves. A character is present if she's named
+and in that town. For each decree mentioned, all present hear the least copied version that any of
+them holds, from the first named on a tie.
+
+`follow` lists her travels, each new decree or better copy, and each change of belief. `scenes` says
+who is "Absent", and which mentions are "Too soon" because neither the town nor anyone present has
+heard of them. Neither changes the exit code. Then it gives their beliefs before the scene's talk.
+
 ## What's proved and what's tested
 
-The proofs begin with the empire as it's been read, and end with the story that all five commands
+The proofs begin with the empire as it's been read, and end with the story that all the commands
 are made from. They cover every run that finishes.
 
 Proved of the post:
@@ -125,16 +153,29 @@ Proved of what a town believes on each day, given its letters:
 - A correction is found to be too soon exactly when its town has had no copy of the decree that it
   names by the end of that day. That `news` and the diary both print it is only tested.
 
+Proved of characters:
+- She can set out only from where she last stopped, and no sooner. She leaves on the first open day,
+  and takes just the days of open road that she needs. She's never in two towns on one day.
+- She knows a decree exactly when she has been in a town that already had it, or present at its
+  mention with someone who knew it. Her copy is the least copied that she could have got that way.
+- Each copy that she holds is a letter that reached a town, with no copying or garble added.
+- Each belief that `follow` and `map` use is what a town would believe with her copies on that day.
+
 Checked on every run: a matter's decrees are added oldest first, with one clause on each topic.
 
 Only tested:
-- Reading the file, including which decree a correction names, which road joins two towns and which
-  days a season covers.
+- Reading the file, including which decree a correction names, which road joins two towns, which
+  days a season covers, and the order of journeys, their roads and scenes.
 - When couriers ride and what they take, so that news does get through and the story ends. This is
   compared with a model that moves every rider day by day, and works out cancellations for itself.
+- Which of two equally good copies a character keeps, who tells her, and what counts as news to her.
+  These and her travels are compared with a model that lives through each day.
+- That characters and scenes change no town's letters, and what `scenes` warns of.
 - The words of a garble, how often one is made, how long that takes, and that a seed repeats it.
 - Putting the story into words, what held a letter up, and who hears last. The reports are read back
   on random empires, and compared with the story or with each other.
-- Drawing the map. Three maps, of one to three sheets, are played and compared with `beliefs` on
+- Drawing the map. Four maps, of one to three sheets, are played and compared with `beliefs` on
   every day, and four long ones at each change of color. Couriers, closures and marks are tested on
   one small empire, and the spacing of towns on maps of up to 220.
+  Characters' pins and colors are played on two maps and compared with `scenes`. That tags cover no
+  name is tested on still pictures of random empires, by an estimate of each name's width.
