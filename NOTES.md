@@ -1,10 +1,10 @@
 # Notes
 
 ## Open questions
-- Should the animation begin before the first decree, if a journey or a scene does? The ticket only
-  says when it ends. For now it does, so that no journey is left out.
-- Is it a mistake for a scene to name a character or a decree twice? For now it counts once, where
-  it's first named.
+- What should a `slip` do if its town's copy of the clause is already garbled? The ticket says that
+  it's made whenever the town copies the decree, but the clause would then be the work of two towns,
+  against rule 4. So the earlier garble is passed on, and `garbles` says if the slip is never made.
+  A seed can therefore forestall a slip, unless the towns before it have `garbles 0%`.
 
 ## Rules that must always hold
 1. No town knows a decree before a courier brings it, unless the decree was issued there.
@@ -23,6 +23,8 @@
 11. Characters and scenes never change what any town hears or believes.
 12. Rules 2 to 5 and 8 hold for characters too. Neither reading nor hearing adds a copying or a
     garble.
+13. A `slip` never changes which letters travel, or when any town or character hears a decree.
+14. A `slip` changes no other clause, nor any copy that doesn't descend from one made in its town.
 
 ## Other rules that a user would notice
 - Any of Unicode's line or page breaks ends a line of the file. Other control characters, and marks
@@ -30,7 +32,8 @@
 - A topic is compared and printed with its case folded, so "Maß" comes out as "mass".
 - A topic prints with ', a name as it was declared, and a clause's words as they were written.
 - The opening quote ‘ isn't an apostrophe.
-- The words of a `confuse` line aren't names, so they match only with the clause's own apostrophe.
+- The words of a `confuse` line, and a `slip`'s old word, aren't names, so they match only with the
+  clause's own apostrophe.
 - Of two decrees issued on one day, the one later in the file is newer.
 - A correction carries only its own clauses, so a town that hears it first knows nothing else of
   the decree. Nor does a town that issues one too soon.
@@ -55,10 +58,15 @@
 - The copy copied fewer times wins even if it's the garbled one.
 - A clause is garbled at most once. Later copyists pass it on as they found it.
 - A garble changes only a clause's words, and never a decree's date or what it amends or cancels.
-- A garble changes one word, as told by spaces. If a clause has none to confuse, one is blotted.
-- A garble depends on the seed, the day, the clause, and the names of the decree, the courier and
-  the two towns. So unrelated edits to the file leave it as it was, though retyping an apostrophe
-  in one of those names, or in the topic, can change it.
+- A garble changes one word, as told by spaces, so "three" doesn't match in "three-score". If a
+  clause has none to confuse, a chance garble blots one.
+- A chance garble depends on the seed, the day, the clause, and the names of the decree, the courier
+  and the two towns. So unrelated edits to the file leave it as it was, though retyping an
+  apostrophe in one of those names, or in the topic, can change it.
+- Symbols such as £ and % count as punctuation. What a `slip` has around both its old and its new
+  words is ignored, so `writes 20% for 10%` doesn't double the sign. An old word that's nothing but
+  punctuation, such as &, matches itself and is replaced.
+- A comma ends a phrase, so a `slip` can't name a topic or words that have one inside.
 - A letter is old news if a newer decree on its matter got there first, unless it's just another
   copy of one that the town still obeys.
 - A character who waits for a road to open is still in town, so she reads there and can be in its
@@ -66,6 +74,8 @@
 - A character keeps her own copy when she reads or hears one that was copied as often.
 - A mention passes on only the decree that it names, even one that's no longer in force. A decree
   can be mentioned before it's issued, which is too soon.
+- A character or a decree that a scene names twice counts once, where it's first named.
+- The animation starts before the first decree, if a journey or a scene does.
 - Towns without positions are placed by their roads, and then moved apart if they'd overlap.
 - A viewer that can't animate shows the story's middle day. In a story of over 1,000 days, the
   map's date skips some days, but none on which a letter is issued, sets out or arrives, a
