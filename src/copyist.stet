@@ -115,6 +115,29 @@ fn lookalikes(word: Parts, confusions: Confusions) -> List<Text> {
   others
 }
 
+// Writes `new_words` for the first `old_word` in a clause. Returns none if it has no such word.
+pub fn substitute(text: Str, new_words: Str, old_word: Str) -> Text? {
+  var words: List<Text> = text.split(' ').map(word => "{word}")
+  for at in 0..words.size {
+    words[at] = substitute_word(Parts.of(words[at]), new_words, old_word) else continue
+    return words.join(" ")
+  }
+
+  none
+}
+
+fn substitute_word(word: Parts, new_words: Str, old_word: Str) -> Text? {
+  (written, sought) = (Parts.of(new_words), Parts.of(old_word))
+  if sought.letters.is_empty() { return word.around(old_word)?.respell(new_words) }
+  if word.key() != sought.key() { return none }
+  if written.letters.is_empty() { return word.respell(new_words) }
+
+  // The word keeps its own punctuation, so "Mt. for St." mustn't add a second period.
+  opening = word.opening + written.opening.trim_prefix(sought.opening)
+  closing = written.closing.trim_suffix(sought.closing) + word.closing
+  Parts { opening, letters: word.letters, closing }.respell(written.letters)
+}
+
 // A word, and the punctuation on each side of it.
 data Parts { opening: Str, letters: Str, closing: Str }
 

@@ -133,3 +133,37 @@ test "a seed's slips stay as the novel has them, in a file with curly apostrophe
   expected: List<Text?> = [none, "Pay twenty.", none, none, none, "Pay twelve.", none, none]
   expect slips_by_seed(file)[..8] == expected
 }
+
+test "a chosen slip changes the first whole word that matches, and keeps its capital and marks" {
+  (issued, copied) = each(
+    ("Pay three measures.", "Pay thirty measures."),
+    (
+      "Threescore, three-score. (Three, and three.)",
+      "Threescore, three-score. (Thirty, and three.)",
+    ),
+    ("“THREE!”", "“Thirty!”"),
+  )
+
+  expect substitute(issued, "thirty", each("three", "Three", "three.", "(three)")) == copied
+}
+
+expect substitute("Pay three measures.", "bushel", "measure") is none
+expect substitute("Shall we pay?", "shall not", "shall") == "Shall not we pay?"
+expect substitute("Ärm yourselves.", "élan", "a\u{308}rm") == "Élan yourselves."
+expect substitute("Pay the king.", "Orm", "King") == "Pay the Orm."
+expect substitute("Pay the king’s men.", "queen’s", "king's") is none
+
+test "a chosen slip's own punctuation is written, unless its old word has it too" {
+  expect substitute("Go to St. Orm.", "Mt.", "St.") == "Go to Mt. Orm."
+  expect substitute("Pay 10%.", "20%", "10%") == "Pay 20%."
+  expect substitute("Pay (£5).", "£50", "£5") == "Pay (£50)."
+  expect substitute("(Pay three)", "ten (or more)", "three") == "(Pay ten (or more))"
+  expect substitute("Them too.", "'em", "them") == "'Em too."
+}
+
+test "a chosen slip's word can be nothing but punctuation" {
+  expect substitute("Send — salt & eels.", "or", "&") == "Send — salt or eels."
+  expect substitute("Send — salt.", "or", "&") is none
+  expect substitute("Send salt and eels.", "&", "and") == "Send salt & eels."
+  expect substitute("5", "£", "£5") == "£"
+}

@@ -107,7 +107,11 @@ pub data Clause {
   // The topic with its apostrophes as typed. Drawing garbles by `topic` would reshuffle some that
   // are already in the novel.
   garble_key: Text,
+  chosen_slips: Map<TownId, ChosenSlip> = Map(),
 }
+
+// What the novelist has a town's copyist write in place of a whole clause, and where she says so.
+pub data ChosenSlip { text: Text, line: Int }
 
 // A cancellation strikes out the decree that it names, and every older correction of that decree.
 pub spec fn cancels(decrees: [Decree], newer: Int, rank: Int) -> Bool {
@@ -141,6 +145,16 @@ pub fn Matter.add(edit self, take decree: Decree) {
   struck = if decree.purpose is :cancels(named) { with_corrections(@decrees, named) } else { [] }
   @strikes.push(struck)
   @decrees.push(decree)
+}
+
+pub fn Matter.choose_slip(
+  edit self,
+  rank: Rank,
+  clause: Size,
+  town: TownId,
+  take slip: ChosenSlip,
+) {
+  @decrees[rank].clauses[clause].chosen_slips[town] = slip
 }
 
 proof fn newer_decree_changes_no_link(decrees: [Decree], newer: Decree) {

@@ -2,9 +2,10 @@
 import unicode
 import ./calendar { Calendar, Day, Season }
 import ./character { Character }
+import ./copyist
 import ./empire {
-  CharacterId, Clause, Closure, Courier, Decree, Empire, Leg, Matter, Percent, Rank, Road, RoadId,
-  Scene, Schedule, Speed, Town, TownId,
+  CharacterId, ChosenSlip, Clause, Closure, Courier, Decree, Empire, Leg, Matter, Percent, Rank,
+  Road, RoadId, Scene, Schedule, Speed, Town, TownId,
 }
 import ./statement { Mistake, Statement, dashed_list, max_number, name_key }
 
@@ -25,6 +26,7 @@ table Kind  | example: Str {
   character | "character Mira, in Aurel"
   journey   | "journey Mira, rides Aurel - Orm - Kesh, on day 3, speed 50%"
   scene     | "scene The Inn, in Kesh, on day 20, with Mira, with Tam, mentions Tax"
+  slip      | "slip Tax, at Orm, in rate, writes thirty for three"
 }
 
 // The positions of the things of one kind, by the keys of their names.
@@ -101,6 +103,7 @@ fn Reader.add(edit self, kind: Kind, day: Day, edit entry: Statement) {
     :character => @add_character(edit entry)
     :journey => @add_journey(day, edit entry)
     :scene => @add_scene(day, edit entry)
+    :slip => @add_slip(edit entry)
   }
 
   entry.finish(kind.example)
@@ -389,4 +392,39 @@ fn Reader.add_scene(edit self, day: Day, edit entry: Statement) {
   }
 
   @empire.scenes.push(scene)
+}
+
+fn Reader.add_slip(edit self, edit entry: Statement) {
+  place = entry.phrase("at") else fail lacks(entry, :slip, "a town")
+  label = entry.phrase("in") else fail lacks(entry, :slip, "a topic")
+  (new_words, old_word) = read_change(edit entry)
+    else fail lacks(entry, :slip, "\"writes\", new words, \"for\" and one old word")
+
+  (matter, rank) = @find_decree(entry.subject, entry)
+  (town, topic) = (TownId(@towns.find(place, entry)), name_key(label))
+  decree = @empire.matters[matter].decrees[rank]
+  at = decree.clauses.find_where(clause => clause.topic == topic)
+    else fail entry.mistake("{decree.name} has no clause on \"{label}\"")
+
+  clause = decree.clauses[at]
+  text = copyist.substitute(clause.text, new_words, old_word)
+    else fail entry.mistake("the clause on \"{topic}\" has no word \"{old_word}\"")
+  if text == clause.text {
+    fail entry.mistake("this slip would leave the clause as it is")
+  }
+
+  if clause.chosen_slips.has(town) {
+    fail entry.mistake("{decree.name} already has a slip at {town.name} in \"{topic}\"")
+  }
+
+  @empire.matters[matter].choose_slip(rank, at, town, ChosenSlip { text, line: entry.line })
+}
+
+// Reads "writes shall not for shall" as ("shall not", "shall").
+fn read_change(edit entry: Statement) -> (Text, Text)? {
+  change = try entry.phrase("writes")
+  (rest, old_word) = change.cut_last(' ')
+  (new_words, link) = rest.cut_last(' ')
+  if not (try link).equals_no_case_ascii("for") { return none }
+  (new_words, try old_word)
 }

@@ -168,3 +168,72 @@ test "a character or a decree that a scene names twice counts once, however it's
   expect empire.scenes[0].cast == [CharacterId(1), CharacterId(0)]
   expect empire.scenes[0].mentions == ["King's Tax"]
 }
+
+const amended_tax = """
+  decree Tax, from A, on day 1
+    mercy: Widows pay for nothing.
+    king's rate: Three measures.
+  decree Relief, from A, on day 2, amends Tax
+    due: Pay by spring.
+  """
+
+test "a slip can come before its decree, with its phrases in any order and its names in any case" {
+  empire = read("""
+    slip tax, Writes thirty FOR three, in King’s Rate, at b
+    slip Tax, at C, in king's rate, writes bushels for measures
+    slip Tax, at B, in mercy, writes for all for for
+    {three_towns}
+    {amended_tax}
+    """)
+
+  [mercy, rate] = empire.matters[0].decrees[0].clauses else panic("expected two clauses")
+  expect rate.text == "Three measures."
+  expect rate.chosen_slips == Map.of_pairs([
+    (TownId(1), ChosenSlip { text: "Thirty measures.", line: 1 }),
+    (TownId(2), ChosenSlip { text: "Three bushels.", line: 2 }),
+  ])
+
+  expect mercy.chosen_slips
+    == Map.of_pairs([(TownId(1), ChosenSlip { text: "Widows pay for all nothing.", line: 3 })])
+}
+
+fn slip_complaint(slip: Str) -> Text { complaint("slip {slip}\n{amended_tax}") }
+
+expect slip_complaint("Tax, in mercy, writes owe for pay") == "5: this slip needs a town"
+expect slip_complaint("Tax, at A, writes owe for pay") == "5: this slip needs a topic"
+
+test "a slip writes one or more new words for just one" {
+  change = each(
+    "",
+    ", writes",
+    ", writes owe",
+    ", writes for pay",
+    ", writes owe for",
+    ", writes owe to pay",
+    ", writes men owe for widows pay",
+  )
+  expect slip_complaint("Tax, at A, in mercy{change}")
+    == `5: this slip needs "writes", new words, "for" and one old word`
+}
+
+test "a slip names a decree, a town, a topic of that very decree and a word of that clause" {
+  expect slip_complaint("Toll, at A, in mercy, writes owe for pay")
+    == `5: there's no decree named "Toll"`
+  expect slip_complaint("Tax, at D, in mercy, writes owe for pay") == `5: there's no town named "D"`
+  expect slip_complaint("Tax, at A, in due, writes owe for pay") == `5: Tax has no clause on "due"`
+  expect slip_complaint("Relief, at A, in mercy, writes owe for pay")
+    == `5: Relief has no clause on "mercy"`
+  expect slip_complaint("Tax, at A, in mercy, writes ten for Three")
+    == `5: the clause on "mercy" has no word "Three"`
+}
+
+expect slip_complaint("Tax, at A, in mercy, writes widows for WIDOWS")
+  == "5: this slip would leave the clause as it is"
+
+test "a slip can't be a town's second in a clause, or change a word that another slip wrote" {
+  first = "Tax, at A, in king's rate, writes thirty for three"
+  expect slip_complaint("{first}\nslip tax, at a, in King’s rate, writes eels for measures")
+    == `6: Tax already has a slip at A in "king's rate"`
+  expect slip_complaint("{first}\nslip Tax, at B, in king's rate, writes ten for thirty")
+    == `6: the clause on "king's rate" has no word "thirty"`
+}
