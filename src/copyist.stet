@@ -53,6 +53,7 @@ pub fn slips(empire: Empire, decree: Decree, journey: Journey) -> List<Text?> {
   occasion =
     "{decree.name},{town.name},{journey.leaves},{journey.courier.name},{journey.leg.to.name}"
   decree.clauses.map(clause => {
+    if clause.chosen_slips.get(journey.leg.from) is some(chosen) { return chosen.text }
     draw = fnv.hash_64("{empire.seed},{occasion},{clause.garble_key}")
     var rng = random.new(draw)
     if rng.below(100) >= town.garble_chance { return none }

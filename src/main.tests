@@ -971,3 +971,185 @@ test "follow and scenes take --about, --seed and -o" with scenarios {
     expect reseeded != whole and reseeded == run_command(command).stdout
   })
 }
+
+const west = """
+  empire E, garbles 0%
+  town Aurel, in West
+  town Orm, in West
+  town Kesh, in West
+  town Dun, in West
+  road Aurel - Orm, takes 3 days
+  road Orm - Kesh, takes 4 days
+  road Kesh - Dun, takes 2 days
+  courier The Post, rides Aurel - Orm - Kesh - Dun, on day 1, one way
+  """
+
+const taxed_west = """
+  {west}
+  decree Tax, from Aurel, on day 1
+    rate: Pay three measures.
+    mercy: Widows shall pay.
+  """
+
+test "a chosen slip travels like any other garble" with scenarios {
+  expect_output_for(
+    """
+      {taxed_west}
+      slip Tax, at Orm, in rate, writes thirty for three
+      """,
+    "diary e Dun",
+    """
+      The diary of Dun
+
+      Day 10 (10 Spring)
+        The Post brings Tax from Kesh, 9 days old.
+          Copied 3 times: at Aurel on day 1, at Orm on day 4, at Kesh on day 8.
+          Garbled at Orm on day 4, in "rate": Pay thirty measures.
+        Dun now believes:
+          rate: Pay thirty measures. [Tax, garbled at Orm on day 4]
+          mercy: Widows shall pay. [Tax]
+      """,
+  )
+}
+
+test "a chosen slip is made whatever the seed or the chance, and not in its town's own copy"
+    with scenarios {
+  expect_output_for(
+    """
+      {west.replace("town Orm", "town Orm, garbles 100%")}
+      decree Tax, from Aurel, on day 1
+        rate: Threescore houses owe salt. (Three, and three again.)
+      slip tax, writes thirty for three, in Rate, at orm
+      """,
+    "beliefs e 8 --seed 99",
+    """
+      E, at the end of day 8 (8 Spring)
+
+      On Tax
+        West, which is divided
+          Aurel goes by Tax.
+            rate: Threescore houses owe salt. (Three, and three again.) [Tax]
+          Orm goes by Tax.
+            rate: Threescore houses owe salt. (Three, and three again.) [Tax]
+          Kesh goes by Tax.
+            rate: Threescore houses owe salt. (Thirty, and three again.) [Tax, garbled at Orm on day 4]
+          Dun has heard nothing.
+      """,
+  )
+}
+
+test "a chosen slip is made again in each copy" with scenarios {
+  expect_output_for(
+    """
+      {taxed_west}
+      slip Tax, at Orm, in rate, writes thirty for three
+      road Orm - Dun, takes 1 day
+      road Aurel - Kesh, takes 6 days
+      courier The Carter, rides Orm - Dun, on day 12, one way
+      courier The Herald, rides Aurel - Kesh, on day 14, one way
+      """,
+    "garbles e",
+    """
+      Tax, "rate": garbled at Orm on day 4 (4 Spring)
+        Issued as: Pay three measures.
+        Copied as: Pay thirty measures.
+        Reaches Kesh on day 8, Dun on day 10.
+        Kesh obeys it from day 8 until day 20.
+        Dun obeys it from day 10 until day 13.
+
+      Tax, "rate": garbled at Orm on day 12 (12 Spring)
+        Issued as: Pay three measures.
+        Copied as: Pay thirty measures.
+        Reaches Dun on day 13.
+        Dun obeys it from day 13, and is never put right.
+      """,
+  )
+}
+
+test "a character reads chosen slips, and sheds them as she nears the original" with scenarios {
+  expect_output_for(
+    """
+      {taxed_west}
+      slip Tax, at Orm, in rate, writes thirty for three
+      slip Tax, at Aurel, in mercy, writes shall not for shall
+      character Mira, in Kesh
+      journey Mira, rides Kesh - Orm - Aurel, on day 8
+      """,
+    "follow e Mira",
+    """
+      The travels of Mira
+
+      Day 1 (1 Spring)
+        Starts in Kesh.
+
+      Day 8 (8 Spring)
+        Reads Tax in Kesh.
+        Mira now believes:
+          rate: Pay thirty measures. [Tax, garbled at Orm on day 4]
+          mercy: Widows shall not pay. [Tax, garbled at Aurel on day 1]
+        Leaves Kesh for Orm.
+
+      Day 12 (12 Spring)
+        Reaches Orm.
+        Reads a better copy of Tax in Orm.
+        Mira now believes:
+          rate: Pay three measures. [Tax]
+          mercy: Widows shall not pay. [Tax, garbled at Aurel on day 1]
+        Leaves Orm for Aurel.
+
+      Day 15 (15 Spring)
+        Reaches Aurel.
+        Reads a better copy of Tax in Aurel.
+        Mira now believes:
+          rate: Pay three measures. [Tax]
+          mercy: Widows shall pay. [Tax]
+      """,
+  )
+}
+
+test "a clause that's already garbled is passed on, and not given a chosen slip too"
+    with scenarios {
+  by_choice = "{taxed_west}\nslip Tax, at Aurel, in rate, writes receive for pay"
+  by_chance = taxed_west.replace("town Aurel", "town Aurel, garbles 100%")
+  file = each(by_choice, by_chance)
+  with_tool(() => {
+    write_file("e", "{file}\nslip Tax, at Orm, in rate, writes bushels for measures")
+    expect run_command("diary e Dun").stdout
+      .contains("rate: Receive three measures. [Tax, garbled at Aurel on day 1]")
+  })
+}
+
+test "the map and the scenes show a chosen slip just as they do the same garble by chance"
+    with scenarios {
+  command = each("map e", "map e --day 9", "scenes e")
+  file = """
+    {west}
+    decree Tax, from Aurel, on day 1
+      rate: Send 3 eels.
+    character Mira, in Dun
+    scene Inn, in Dun, on day 10, with Mira
+    """
+
+  with_tool(() => {
+    write_file("e", file.replace("town Orm", "town Orm, garbles 100%"))
+    by_chance = run_command(command)
+    write_file("e", "{file}\nslip Tax, at Orm, in rate, writes 30 for 3")
+    expect run_command(command) == by_chance and by_chance.stdout.contains("Send 30 eels.")
+  })
+}
+
+test "a missing word or a second slip is a mistake on the slip's line" with scenarios {
+  slip = "slip Tax, at Orm, in rate, writes"
+  (slips, message) = each(
+    ("{slip} bushel for measure", `line 13: the clause on "rate" has no word "measure"`),
+    (
+      "{slip} thirty for three\n{slip} bushels for measures",
+      `line 14: Tax already has a slip at Orm in "rate"`,
+    ),
+  )
+
+  with_tool(() => {
+    write_file("e", "{taxed_west}\n{slips}")
+    expect run_command("news e") == CommandResult { exit_code: 1, stderr: "orders: e, {message}\n" }
+  })
+}
