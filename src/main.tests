@@ -1116,6 +1116,7 @@ test "a clause that's already garbled is passed on, and not given a chosen slip 
     write_file("e", "{file}\nslip Tax, at Orm, in rate, writes bushels for measures")
     expect run_command("diary e Dun").stdout
       .contains("rate: Receive three measures. [Tax, garbled at Aurel on day 1]")
+    expect run_command("garbles e").stdout.ends_with("the slip at Orm is never made.\n")
   })
 }
 
@@ -1152,4 +1153,76 @@ test "a missing word or a second slip is a mistake on the slip's line" with scen
     write_file("e", "{taxed_west}\n{slips}")
     expect run_command("news e") == CommandResult { exit_code: 1, stderr: "orders: e, {message}\n" }
   })
+}
+
+test "--about drops the slips that are never made on other matters" with scenarios {
+  expect_output_for(
+    """
+      {taxed_west}
+      decree Muster, from Aurel, on day 1
+        levy: Send forty men.
+      slip Muster, at Dun, in levy, writes hens for men
+      slip Tax, at Dun, in mercy, writes windows for widows
+      slip Tax, at Dun, in rate, writes thirty for three
+      """,
+    "garbles e --about Tax",
+    """
+      No clause is garbled.
+
+      Tax, "mercy": the slip at Dun is never made.
+
+      Tax, "rate": the slip at Dun is never made.
+      """,
+  )
+}
+
+test "a slip is never made in a decree that its town no longer passes on" with scenarios {
+  expect_output_for(
+    """
+      {west}
+      decree Tax, from Aurel, on day 1
+        rate: Pay three measures.
+      slip Tax, at Orm, in rate, writes thirty for three
+      slip Relief, at Kesh, in rate, writes from for for
+      decree Relief, from Orm, on day 4, amends Tax
+        rate: Take three measures for the temple.
+      """,
+    "garbles e",
+    """
+      Relief, "rate": garbled at Kesh on day 8 (8 Spring)
+        Issued as: Take three measures for the temple.
+        Copied as: Take three measures from the temple.
+        Reaches Dun on day 10.
+        Dun obeys it from day 10, and is never put right.
+
+      Tax, "rate": the slip at Orm is never made.
+      """,
+  )
+}
+
+test "slips that are never made are listed in the file's order, across matters" with scenarios {
+  expect_output_for(
+    """
+      {taxed_west}
+      town Isle
+      decree Muster, from Aurel, on day 2
+        levy: Send forty men.
+      slip tax, at isle, in Mercy, writes windows for widows
+      slip Muster, at Aurel, in levy, writes hens for men
+      slip Tax, at Dun, in rate, writes thirty for three
+      slip Tax, at Dun, in mercy, writes windows for widows
+      """,
+    "garbles e",
+    """
+      No clause is garbled.
+
+      Tax, "mercy": the slip at Isle is never made.
+
+      Muster, "levy": the slip at Aurel is never made.
+
+      Tax, "rate": the slip at Dun is never made.
+
+      Tax, "mercy": the slip at Dun is never made.
+      """,
+  )
 }

@@ -354,3 +354,32 @@ pub fn Reach.last_to_hear(self) -> (List<TownId>, Day) {
   (_, last_day) = @heard.last() else panic("a decree is heard where it's issued")
   (@heard.filter(((_, day)) => day == last_day).map(((town, _)) => town), last_day)
 }
+
+// A town that garbles one of a decree's clauses.
+pub data GarbleSource { decree: Rank, clause: Size, town: TownId }
+
+spec fn is_garbled_by(letter: Letter, source: GarbleSource) -> Bool {
+  letter.decree == source.decree
+    and source.clause < letter.garbles.size
+    and letter.garbles[source.clause]?.made.town == source.town
+}
+
+pub fn Story.garble_sources(self) -> Set<GarbleSource> {
+  claim every source: GarbleSource {
+    result.has(source) == any letters in @deliveries.items {
+      any letter in letters { is_garbled_by(letter, source) }
+    }
+  }
+
+  var sources = Set<GarbleSource>()
+  for letters in @deliveries.items {
+    for letter in letters {
+      for clause, garble in letter.garbles {
+        made = garble?.made else continue
+        _ = sources.add(GarbleSource { decree: letter.decree, clause, town: made.town })
+      }
+    }
+  }
+
+  sources
+}

@@ -1,7 +1,8 @@
-// Each garbled clause: where and when it was miscopied, how far it spread and who obeyed it.
-import /src/empire { Empire, Rank, TownId }
+// Each garbled clause: where and when it was miscopied, how far it spread and who obeyed it. Then
+// each of the novelist's chosen slips that's never made.
+import /src/empire { Empire, Matter, Rank, TownId }
 import /src/letter { Copying }
-import /src/story { Spell, Story }
+import /src/story { GarbleSource, Spell, Story }
 import ./wording
 
 data Slip { decree: Rank, topic: Text, text: Text, made: Copying }
@@ -14,16 +15,44 @@ data Spread {
 }
 
 pub fn write(empire: Empire) -> Text {
-  var accounts = List<(Int, Text)>()
+  var accounts = List<(Int, Text)>(), warnings = List<(Int, Text)>()
   for matter in empire.matters {
     story = Story.of(empire, matter)
     for slip, spread in trace_slips(empire, story) {
       accounts.push((slip.made.day, describe(empire, story, slip, spread)))
     }
+
+    warnings += never_made(empire, story)
   }
 
-  if accounts.is_empty() { return "No clause is garbled.\n" }
-  accounts.sorted_by(((day, _)) => day).map(((_, text)) => text).join("\n")
+  paragraphs: List<Text> = if accounts.is_empty() {
+    ["No clause is garbled.\n"]
+  } else {
+    in_order(accounts)
+  }
+
+  (paragraphs + in_order(warnings)).join("\n")
+}
+
+fn in_order(numbered: [(Int, Text)]) -> List<Text> {
+  numbered.sorted_by(((number, _)) => number).map(((_, text)) => text)
+}
+
+// Returns a warning of each chosen slip that's never made, with the slip's line in the file.
+fn never_made(empire: Empire, story: Story) -> List<(Int, Text)> {
+  made = story.garble_sources()
+  var warnings = List<(Int, Text)>()
+  for rank, decree in story.matter.decrees {
+    for at, clause in decree.clauses {
+      for town, chosen in clause.chosen_slips {
+        if made.has(GarbleSource { decree: rank, clause: at, town }) { continue }
+        warning = "{decree.name}, \"{clause.topic}\": the slip at {town.name} is never made.\n"
+        warnings.push((chosen.line, warning))
+      }
+    }
+  }
+
+  warnings
 }
 
 fn trace_slips(empire: Empire, story: Story) -> Map<Slip, Spread> {
