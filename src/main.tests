@@ -489,6 +489,7 @@ test "any mix of apostrophes gives the same report, or the same mistake" (seed: 
     ("", "news e", 0),
     ("", `follow e "D'Arcy"`, 0),
     ("", "scenes e", 0),
+    ("slip Queen's Tax, at King's Ford, in widow's share, writes ten for three", "garbles e", 0),
     ("scene Boar's Head, in King's Ford, on day 3", "news e", 1),
     ("season Wolf's Moon, lasts 1 day", "news e", 1),
     ("town King's Ford", "news e", 1),
@@ -616,7 +617,8 @@ test "a damaged file is either refused by its line, or told in full" (
   position: u16,
   new_byte: u8?,
 ) {
-  var bytes = each(worlds.tangled(seed), worlds.Novel.draw(seed).file).into_bytes()
+  with_slips = worlds.tangled(seed) + worlds.slip_lines(worlds.blunders(seed))
+  var bytes = each(worlds.tangled(seed), worlds.Novel.draw(seed).file, with_slips).into_bytes()
   at = Int(position) % bytes.size
   if new_byte is some(byte) { bytes[at] = byte } else { bytes.truncate(at) }
   text = bytes.utf8_lossy()

@@ -155,6 +155,35 @@ fn Novel.add_wanderer(edit self, edit rng: random.Rng) {
   @wanderers.push(wanderer)
 }
 
+// A chosen slip as it was drawn. `text` is the clause as it should come out.
+pub data Blunder { decree: Text, topic: Text, town: Size, text: Text }
+
+// Draws slips for the tangled empire or the novel of the same seed, in any order.
+pub fn blunders(seed: Int) -> List<Blunder> {
+  var rng = random.new(seed + 2), drawn = List<Blunder>()
+  for edict in Tangle.draw(seed).edicts {
+    for (topic, words) in edict.clauses {
+      for town in 0..5 {
+        text = words.replace("Pay", "Owe T{town}")
+        if rng.chance(0.3) {
+          drawn.push(Blunder { decree: edict.name, topic, town, text })
+        }
+      }
+    }
+  }
+
+  rng.shuffle(edit drawn)
+  drawn
+}
+
+pub fn slip_lines(drawn: [Blunder]) -> Text {
+  drawn
+    .map(
+      slip => "slip {slip.decree}, at T{slip.town}, in {slip.topic}, writes owe T{slip.town} for pay\n"
+    )
+    .join("")
+}
+
 // The tax is snowed in on its way to Peak, and its repeal gets there first. Port gets a garbled
 // copy through Ford, and then a better one by barge. Nobody rides to Isle.
 pub const valley = """

@@ -308,3 +308,32 @@ test "a character who stays at home believes just what her town does" (seed: u32
 
   expect changes[0] == changes[1]
 }
+
+test "each chosen slip is either traced, or listed at the end as never made" (seed: u32) {
+  blunders = worlds.blunders(seed)
+  report = garbles.write(reader.read(worlds.tangled(seed) + worlds.slip_lines(blunders)))
+  var warnings = List<Text>()
+  for slip in blunders {
+    clause = "{slip.decree}, \"{slip.topic}\""
+    if report.contains("{clause}: garbled at T{slip.town} ") { continue }
+    warnings.push("\n{clause}: the slip at T{slip.town} is never made.\n")
+  }
+
+  expect report.ends_with(".\n{warnings.join("")}") and report.count("never made") == warnings.size
+}
+
+test "chosen slips change neither the news, nor when and how a character learns a decree" (
+  seed: u32,
+) {
+  file = Novel.draw(seed).file
+  empires = [reader.read(file), reader.read(file + worlds.slip_lines(worlds.blunders(seed)))]
+  expect news.write(empires[0]) == news.write(empires[1])
+  for who in 0..4 {
+    travels = empires.map(empire => {
+      dated_lines(follow.write(empire, CharacterId(who)))
+        .filter(((_, line)) => line.starts_with("Reads ") or line.starts_with("Hears "))
+    })
+
+    expect travels[0] == travels[1]
+  }
+}
