@@ -46,6 +46,16 @@ fn Confusions.of(text: Str) -> Confusions {
 
 // Returns, for each clause, what the copyist writes in its place, or none if he gets it right.
 pub fn slips(empire: Empire, decree: Decree, journey: Journey) -> List<Text?> {
+  claim result.size == decree.clauses.size
+
+  // A chosen slip is made whatever the seed or the chance, and a careful copyist makes no other.
+  claim every at, clause in decree.clauses {
+    match clause.chosen_slips.get(journey.leg.from) {
+      some(chosen) => result[at] == chosen.text
+      none => result[at] is none or empire.towns[journey.leg.from].garble_chance > 0
+    }
+  }
+
   town = empire.towns[journey.leg.from]
 
   // Each copy draws on its own names and day, and not on a shared stream. Otherwise a new town or
@@ -59,6 +69,24 @@ pub fn slips(empire: Empire, decree: Decree, journey: Journey) -> List<Text?> {
     if rng.below(100) >= town.garble_chance { return none }
     miscopy(clause.text, empire.confusions, edit rng)
   })
+}
+
+// What's written for a clause depends on no other clause, and on no slip in another town.
+pub proof fn slips_are_independent(
+  empire: Empire,
+  one: Decree,
+  other: Decree,
+  journey: Journey,
+  at: Size,
+) {
+  require one.name == other.name and at < one.clauses.size and at < other.clauses.size
+  require one.clauses[at].text == other.clauses[at].text
+  require one.clauses[at].garble_key == other.clauses[at].garble_key
+  require one.clauses[at].chosen_slips.get(journey.leg.from)
+    == other.clauses[at].chosen_slips.get(journey.leg.from)
+  claim if slips(empire, one, journey) returns written {
+    if slips(empire, other, journey) returns rewritten { written[at] == rewritten[at] }
+  }
 }
 
 // Changes one word of a clause.

@@ -50,6 +50,19 @@ pub spec fn is_copy_of(letter: Letter, source: Letter) -> Bool {
     }
 }
 
+// Whether a copy has each slip that's chosen for the town of `source`, in the clauses that weren't
+// already garbled.
+pub spec fn has_chosen_slips(letter: Letter, source: Letter, decrees: [Decree]) -> Bool {
+  opaque
+  decree = decrees.get(source.decree) else return false
+  letter.garbles.size == source.garbles.size == decree.clauses.size
+    and every at, clause in decree.clauses {
+      if source.garbles[at] is none and clause.chosen_slips.get(source.town) is some(chosen) {
+        letter.garbles[at]?.text == chosen.text
+      }
+    }
+}
+
 pub fn Letter.original(decrees: [Decree], rank: Rank) -> Letter {
   claim is_original(result, decrees)
   claim result.decree == rank and result.times_copied() == 0 and not result.is_garbled()

@@ -3,7 +3,7 @@ import ./agenda { Agenda, Business, is_on }
 import ./archive { Archive }
 import ./copyist
 import ./empire { CourierId, Empire, Leg, Matter, Rank, TownId }
-import ./letter { Letter, is_copy_of, is_original }
+import ./letter { Letter, has_chosen_slips, is_copy_of, is_original }
 import ./travel { Journey, is_ridden }
 
 // Every letter that each town gets, in the order in which it opens them.
@@ -16,7 +16,7 @@ pub spec fn is_in_order(letters: [Letter]) -> Bool {
 }
 
 // Whether a letter was issued where it is, or else a courier rode there with a copy of a letter
-// that had been delivered to the town that he left.
+// that had been delivered to the town that he left, with the slips that are chosen for that town.
 pub spec fn is_accounted_for(
   letter: Letter,
   empire: Empire,
@@ -26,7 +26,9 @@ pub spec fn is_accounted_for(
   opaque
   journey = letter.journey else return is_original(letter, matter.decrees)
   is_ridden(empire, journey) and any source: Letter {
-    is_delivered(source, deliveries) and is_copy_of(letter, source)
+    is_delivered(source, deliveries)
+      and is_copy_of(letter, source)
+      and has_chosen_slips(letter, source, matter.decrees)
   }
 }
 
@@ -236,6 +238,8 @@ fn Post.pack(edit self, journey: Journey) {
     dispatch = Dispatch { courier: journey.courier, leg: journey.leg, decree: rank, times_copied }
     if not @dispatched.add(dispatch) { continue }
     letter = kept.copy_for(journey, copyist.slips(@empire, decree, journey))
+    prove has_chosen_slips(letter, kept, @matter.decrees)
+    prove is_accounted_for(letter, @empire, @matter, @deliveries)
     @agenda.add_arrival(letter)
   }
 }
