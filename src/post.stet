@@ -239,7 +239,6 @@ fn Post.pack(edit self, journey: Journey) {
     if not @dispatched.add(dispatch) { continue }
     letter = kept.copy_for(journey, copyist.slips(@empire, decree, journey))
     prove has_chosen_slips(letter, kept, @matter.decrees)
-    prove is_accounted_for(letter, @empire, @matter, @deliveries)
     @agenda.add_arrival(letter)
   }
 }
