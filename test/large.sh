@@ -51,6 +51,14 @@ grep -qF 'Reads D3 in T29x29.' out
 "$PROGRAM" scenes grid -o out
 test "$(grep -c 'Too soon' out)" = 750
 
+# Every town has a slip in every decree, but the first town's forestall all the others.
+awk '/^town/ { for (n = 0; n < 4; n++) print "slip D" n ", at", $2, "in rate, writes owe for pay" }
+  { print }' grid > slips
+"$PROGRAM" garbles slips -o out
+test "$(grep -c 'is never made' out)" = $((899 * 4))
+"$PROGRAM" diary slips T29x29 -o out
+grep -qF 'rate: Owe 3. [D3, garbled at T0x0 on day 27]' out
+
 cat > ages <<END
 town Near
 town Far
