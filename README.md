@@ -12,7 +12,7 @@ and checks their scenes.
     tmp/orders diary examples/salt.empire Skarn                   # each letter that arrives
     tmp/orders beliefs examples/salt.empire 48                    # every town, on day 48
     tmp/orders news examples/salt.empire --about "Salt Tax"       # who hears last, or never
-    tmp/orders garbles examples/salt.empire --seed 12             # each slip, and who obeyed it
+    tmp/orders garbles examples/salt.empire --seed 12             # each garble, and who obeyed it
     tmp/orders follow examples/salt.empire Mira                   # where she goes, what she learns
     tmp/orders scenes examples/salt.empire                        # who's there, and what they know
 
@@ -89,7 +89,7 @@ the same as '. Phrases in bold are required.
 
 | Line | Phrases |
 |-|-|
-| empire NAME | `seed 1`; `garbles 5%`, the chance of a slip in each clause of each copy |
+| empire NAME | `seed 1`; `garbles 5%`, the chance of a garble in each clause of each copy |
 | season NAME | **`lasts 90 days`**. List them in order. Without any, there are four of 90 days, from Spring to Winter |
 | town NAME | `in PROVINCE`; `garbles 20%` for its own copyist; `at 120 340` (east and south), for all towns or none |
 | road A - B | **`takes 4 days`**; `by sea` |
@@ -97,6 +97,7 @@ the same as '. Phrases in bold are required.
 | courier NAME | **`rides A - B - C`** (or `sails`); **`on day 9`**, or **`every 7 days`** with `from day 2` and `until day 90` if you like; `speed 200%`; `one way`; `carries DECREE`, repeated as needed, to take no others |
 | decree NAME | **`from TOWN`**; **`on day 3`**; `amends DECREE` or `cancels DECREE`. Indent its clauses below it, as `topic: words` |
 | confuse salt - silt | None. Copyists may take these words for each other |
+| slip DECREE | **`at TOWN`**; **`in TOPIC`**; **`writes thirty for three`**, with one or more new words and one old word |
 | character NAME | **`in TOWN`**, where she is on day 1 |
 | journey CHARACTER | **`rides A - B - C`** (or `sails`); **`on day 3`**; `speed 50%` |
 | scene NAME | **`in TOWN`**; **`on day 20`**; `with CHARACTER` and `mentions DECREE`, each repeated as needed |
@@ -106,6 +107,24 @@ corrections. A cancellation strikes out the decree that it names, and every olde
 leads back to that decree through any mix of amendments and cancellations. That includes an older
 repeal. If the cancellation is itself canceled, a town obeys what it would without it. Numbers of
 days go up to 1,000,000.
+
+## Choosing a slip
+
+If your plot needs a certain garble, write it:
+
+    slip Salt Tax, at Orm, in rate, writes thirty for three
+
+When Orm copies Salt Tax for a courier, its copyist makes that change in the clause on `rate`, and no
+other there, whatever the seed or his `garbles` chance. Orm's own copy stays as it was. The old word
+matches a whole word, ignoring capitals and the punctuation around it. Only the first match changes,
+and it keeps its initial capital and its punctuation. The result travels like any other garble.
+
+But a clause is garbled at most once, so if Orm's copy of it is already garbled, he passes that on.
+To keep chance from getting there first, give the towns before Orm `garbles 0%`. `garbles` ends with
+each slip that's never made, whether for that reason or because its town never copies the decree.
+
+It's a mistake in the file if the decree itself lacks the topic, if the clause as issued lacks the
+old word or would stay as it is, or if the town already has a slip in that clause.
 
 ## Characters and scenes
 
@@ -136,6 +155,8 @@ Proved of the post:
 - A journey is over a leg of its courier's route, sets out on an open day, and takes just the days
   of open road that he needs at his speed. That includes closures that repeat each year.
 - Copying passes on each garble unchanged, and charges a new one to the town and day of that copy.
+- Each copy has the slips that are chosen for the town that made it, in every clause that wasn't
+  already garbled. A slip doesn't sway what a copyist would write in another clause or town.
 
 Proved of what a town believes on each day, given its letters:
 - It believes nothing before the first arrives. Then it goes by the newest decree that has arrived.
@@ -171,6 +192,9 @@ Only tested:
 - Which of two equally good copies a character keeps, who tells her, and what counts as news to her.
   These and her travels are compared with a model that lives through each day.
 - That characters and scenes change no town's letters, and what `scenes` warns of.
+- That a chosen slip changes no letter's travels, nobody's day of hearing, and no copy that didn't
+  come through its town. Random empires are compared with and without their slips.
+- Which word a chosen slip changes, and the list of those that are never made.
 - The words of a garble, how often one is made, how long that takes, and that a seed repeats it.
 - Putting the story into words, what held a letter up, and who hears last. The reports are read back
   on random empires, and compared with the story or with each other.
