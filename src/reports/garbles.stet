@@ -1,6 +1,6 @@
 // Each garbled clause: where and when it was miscopied, how far it spread and who obeyed it. Then
 // each of the novelist's chosen slips that's never made.
-import /src/empire { Empire, Matter, Rank, TownId }
+import /src/empire { Empire, Rank, TownId }
 import /src/letter { Copying }
 import /src/story { GarbleSource, Spell, Story }
 import ./wording
