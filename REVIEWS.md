@@ -1,0 +1,76 @@
+# Reviews
+
+## 2027-01-08, of 9a132bc
+
+One bug, in which word a `slip` changes. None in the post, beliefs, characters or scenes.
+
+Tried:
+- A day-by-day model of my own, on 1,500 random novels with closures, corrections, slips and scenes.
+  It agreed on the diaries' arrivals, `beliefs`, what `follow` reads and hears, `scenes` and the
+  "never made" lines. 1,000 of their maps were well formed. I saw three stills in Chromium, but
+  played no animation.
+- About 40 slips with odd words and punctuation. Markup in names. A file that's empty, cut short,
+  doubled or UTF-16, or has a byte order mark. The largest `--day`, and `-o` by a link to the input.
+- 500 amendments in 100 towns, 2,000 scenes, and a story of a million days: each under 4 s. One
+  courier through 1,000 towns, with 50 decrees: 15 s for a diary.
+
+The cases below are changes to this file:
+
+    empire E, garbles 0%
+    town Aurel
+    town Orm
+    town Kesh
+    road Aurel - Orm, takes 3 days
+    road Orm - Kesh, takes 4 days
+    courier Post, rides Aurel - Orm - Kesh, every 7 days
+    decree Tax, from Aurel, on day 1
+      rate: Pay three measures.
+    slip Tax, at Orm, in rate, writes thirty for three
+
+### Bug: a slip misses a word beside a dash, and changes a later one without warning
+- **Input:** make the clause `rate: Pay three—no more—within three days.`, and run `diary FILE Kesh`.
+- **Right answer:** "Pay thirty—no more—within three days." The ticket and README.md say that the
+  first whole word that matches is changed, ignoring the punctuation around it. NOTES.md tells words
+  by spaces, which suits "three-score", but "three—no" is two words to any novelist.
+- **The program:** "Pay three—no more—within thirty days.", with exit code 0. So Kesh gets the wrong
+  deadline, and not the wrong rate. With `Pay three—no more.` or `Pay three…or die.`, it refuses the
+  file: `the clause on "rate" has no word "three"`.
+
+### For the owner to decide
+Each of these could be meant, but could hurt. The worst come first.
+
+1. **Should a seed be able to undo a chosen slip?** This is NOTES.md's open question, and the ticket
+   says "whatever the seed". Remove `, garbles 0%`, and run `garbles FILE --seed 156`. Aurel writes
+   "thirteen", and Orm's slip is never made. That's so for 5 of the seeds 1 to 200. Only `garbles`
+   warns, and not if some other copy does get the slip. Her own slips collide too: add
+   `slip Tax, at Aurel, in rate, writes bushels for measures`, and nobody gets "thirty bushels".
+2. **Should `garbles` count characters?** With these lines added, it says "Nobody obeys it.", while
+   `follow FILE Tam` has him believe "Pay thirty measures." from day 10 on.
+
+       decree Repeal, from Kesh, on day 2, cancels Tax
+       town Dun
+       road Kesh - Dun, takes 2 days
+       character Mira, in Kesh
+       character Tam, in Dun
+       journey Mira, rides Kesh - Dun, on day 8
+       scene Inn, in Dun, on day 10, with Mira, with Tam, mentions Tax
+
+3. **Should % and £ be part of a word?** As punctuation, they give these, with no warning:
+
+   | Clause | `writes` | Result |
+   |-|-|-|
+   | Within 10 days pay 10%. | 20% for 10% | Within 20 days pay 10%. |
+   | Pay 10%. | 20% or more for 10% | Pay 20% or more%. |
+   | Pay £10. | about £20 for £10 | Pay £about £20. |
+
+4. **Should a clause that looks like something else be reported?** An indented
+   `#2: Widows pay none.` is dropped as a comment. A clause that's wrapped onto the line
+   `6:30 at the latest.` is cut there, and towns obey a new clause on "6".
+5. **Should a slip be able to name any word?** In `Pay the king’s share.`, `writes queen's for king's`
+   is refused with `has no word "king's"`, though the two look alike. In `Pay 1,000 coins.`,
+   `writes 100 for 1,000` is refused with `has no word "1"`, and there's no other way to write it.
+6. **Should a diary explain a wait in town?** Add
+   `closure Snow, on Aurel - Orm, from day 1, until day 50`. Orm's diary has Tax come "53 days old"
+   down a three-day road, and never mentions the snow.
+7. **Should the map's headline show the changed word?** A long clause is cut after about 80 letters,
+   so a slip beyond that is quoted as a garble with nothing changed.
