@@ -145,18 +145,18 @@ heard of them. Neither changes the exit code. Then it gives their beliefs before
 
 ## What's proved and what's tested
 
-The proofs begin with the empire as it's been read, and end with the story that all the commands
-are made from. They cover every run that finishes.
+The proofs cover how the story is worked out, in every run that finishes. Reading your file, wording
+the reports and drawing the map are only tested. A "matter" here is a decree with all its corrections.
 
 Proved of the post:
 - Every decree is delivered in its own town on its own day. Any other letter that a town gets is a
   copy of one that the sending town already had, and comes at the end of a courier's journey.
 - A town's letters are all for that town, and are in order of day.
-- A journey is over a leg of its courier's route, sets out on an open day, and takes just the days
-  of open road that he needs at his speed. That includes closures that repeat each year.
+- A courier keeps to the roads of his route. He sets out only when the road is open, and takes just
+  the days of open road that he needs at his speed. That includes closures that repeat each year.
 - Copying passes on each garble unchanged, and charges a new one to the town and day of that copy.
 - Each copy has the slips that are chosen for the town that made it, in every clause that wasn't
-  already garbled. A slip doesn't sway what a copyist would write in another clause or town.
+  already garbled. That a slip changes nothing else is only tested.
 
 Proved of what a town believes on each day, given its letters:
 - It believes nothing before the first arrives. Then it goes by the newest decree that has arrived.
@@ -166,34 +166,37 @@ Proved of what a town believes on each day, given its letters:
   the same decrees stand as if the town had never heard it.
 - The words are those of the least copied letter, or the first such to come. If they're garbled,
   the belief has that garble's town and day.
-- The runs of days that `map`, `diary` and `garbles` use have no gaps or overlaps, and on each day
-  give the same decree and clauses as `beliefs` uses.
-- The verdict on each letter is true: that it's the first copy, replaces one or is set aside, how
-  often its rival was copied, and whether it's old news. So is the day on which a town first hears
-  a decree.
+- `map`, `diary`, `garbles` and `beliefs` all work from the same belief on each day.
+- Each letter is judged rightly: whether it's the first copy, replaces one or is set aside, how often
+  its rival was copied, and whether it's old news. The day on which a town first hears a decree is
+  right too.
 - A correction is found to be too soon exactly when its town has had no copy of the decree that it
   names by the end of that day. That `news` and the diary both print it is only tested.
 
 Proved of characters:
-- She can set out only from where she last stopped, and no sooner. She leaves on the first open day,
-  and takes just the days of open road that she needs. She's never in two towns on one day.
+- A character sets out only from where she last stopped, and no sooner. She's never in two towns on
+  one day.
+- Once she's ready for a road, she leaves on its first open day, and takes just the days of open road
+  that she needs. That her whole journey has the day, route and speed that you gave is only tested.
 - She knows a decree exactly when she has been in a town that already had it, or present at its
   mention with someone who knew it. Her copy is the least copied that she could have got that way.
 - Each copy that she holds is a letter that reached a town, with no copying or garble added.
-- Each belief that `follow` and `map` use is what a town would believe with her copies on that day.
+- Each belief that `follow` and `map` give her is what a town would believe with her copies on that
+  day. That they leave none of her beliefs out is only tested.
 
 Checked on every run: a matter's decrees are added oldest first, with one clause on each topic.
 
 Only tested:
 - Reading the file, including which decree a correction names, which road joins two towns, which
   days a season covers, and the order of journeys, their roads and scenes.
-- When couriers ride and what they take, so that news does get through and the story ends. This is
-  compared with a model that moves every rider day by day, and works out cancellations for itself.
+- That couriers keep their schedules, and which decrees and copies they take, so that news does get
+  through and the story ends. This is compared with a model that moves every rider day by day, and
+  works out cancellations for itself.
 - Which of two equally good copies a character keeps, who tells her, and what counts as news to her.
   These and her travels are compared with a model that lives through each day.
 - That characters and scenes change no town's letters, and what `scenes` warns of.
-- That a chosen slip changes no letter's travels, nobody's day of hearing, and no copy that didn't
-  come through its town. Random empires are compared with and without their slips.
+- That a chosen slip changes no other clause, no letter's travels, nobody's day of hearing, and no
+  copy that didn't come through its town. Random empires are compared with and without their slips.
 - Which word a chosen slip changes, and the list of those that are never made.
 - The words of a garble, how often one is made, how long that takes, and that a seed repeats it.
 - Putting the story into words, what held a letter up, and who hears last. The reports are read back
