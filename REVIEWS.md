@@ -74,3 +74,76 @@ Each of these could be meant, but could hurt. The worst come first.
    down a three-day road, and never mentions the snow.
 7. **Should the map's headline show the changed word?** A long clause is cut after about 80 letters,
    so a slip beyond that is quoted as a garble with nothing changed.
+
+## 2027-01-08, a second review, of d3a4a82
+
+Two small bugs, both in how the story is shown. The code is as it was, so the bug above still stands.
+
+Tried:
+- The animation, in Chromium. Paused on each day, both examples (salt.empire without its cast) match
+  their `--day` stills to within a pixel. The cast I only looked at, on one day. Maps of ten sheets,
+  of 39,000 days and of 300 characters play at over 30 frames a second.
+- 800 random empires with extreme positions and speeds, towns with no road, overlapping closures and
+  odd words, through `map` and `garbles`: no panic, broken SVG or garble that changes nothing.
+- 20 invisible or odd characters in names. Pipes, the program's own output as its input, a full disk,
+  and `-o` to a link, a folder or a hard link to the input.
+- 100 towns that all have roads to each other, 3,000 couriers, 3,000 clauses, and 300 characters who
+  ride together: each under 2 s.
+
+The cases below are changes to this file, unless they name another:
+
+    empire E, garbles 0%
+    town Aurel
+    town Kesh
+    road Aurel - Kesh, takes 3 days
+    courier Cart, rides Aurel - Kesh, on day 1, speed 10%
+    decree Tax, from Aurel, on day 1
+      rate: Pay three measures.
+      due: Pay by winter.
+
+### Bug: a clause in capitals runs off the map, and loses words without warning
+- **Input:** make the first clause this, run `map FILE -o map.svg`, and open that in Chromium in a
+  window of 1440 by 900, or put it in a page with `<img>`.
+
+      rate: EVERY HOUSE AND EVERY FARM OF THE CROWNLANDS SHALL NOT PAY MORE THAN THREE MEASURES.
+
+- **Right answer:** the whole clause beside the map, wrapped to fit as other clauses are. It's the
+  only place where the map gives the decree's words, and capitals are natural in a proclamation.
+- **The program:** "NOT" falls outside the picture, with no mark of a cut. So the map has the opposite
+  law: "…OF THE CROWNLANDS SHALL / PAY MORE THAN THREE MEASURES." In a window that's wider than the
+  picture, "NOT" shows beyond the paper's edge. The font was Liberation Serif, the map's second choice.
+
+### Bug: `follow` and `diary` report a change of belief when nothing has changed
+- **Input:** add these lines, and run `follow FILE Mira` or `diary FILE Kesh`.
+
+      courier Herald, rides Aurel - Kesh, on day 5
+      character Mira, in Kesh
+      decree Relief, from Aurel, on day 5, amends Tax
+        due: Pay by spring.
+        rate: Pay two measures.
+
+- **Right answer:** one "now believes", on day 8. Tax comes on day 31, as old news that Relief has
+  wholly replaced, and README.md says that `follow` lists "each change of belief". Swap Relief's two
+  clauses, which means the same, and that's what the program prints.
+- **The program:** on day 31 it says "Mira now believes:" and "Kesh now believes:" again, over the same
+  two clauses of Relief in the other order. So the older decree seems to have changed their minds.
+
+### For the owner to decide
+Each of these could be meant, but could hurt. The worst come first.
+
+1. **Should a map of many sheets scroll?** The browser shrinks them all into one window. Add eight
+   unrelated decrees to salt.empire, and at 1440 by 800 the map is a strip 142 pixels wide, in which
+   no word can be read. It takes the browser's zoom, or `--about`.
+2. **Should a few close towns shrink every name?** With just five towns, at `100 100`, `105 102`,
+   `400 300`, `700 200` and `703 195`, as for two cities with their ports, all names and letters are
+   drawn at a fifth of their size. Names are under 3 pixels high, on a map that's nearly empty.
+3. **Should a # later in a line start a comment, or be refused?** With `town Aurel, in West` and
+   `town Kesh, in West # border fort`, Kesh is in a province of its own, named "West # border fort".
+   `beliefs FILE 5` then no longer says that West is divided.
+4. **Should the animation skip quiet years?** Add a decree on day 39000 to salt.empire, and the whole
+   story of the Salt Tax goes by in 0.2 s of a 90 s loop. She can't ask for a range of days.
+5. **Should "until day" mean one thing?** In the file it includes that day, and in `garbles` it
+   doesn't. For small.empire that says "Kesh obeys it from day 17 until day 37", and `beliefs` has
+   Kesh put right on day 37.
+6. **Should the map say who never hears?** For salt.empire its headline is "Dunmere is the last to
+   hear of Salt Relief.", though five towns never do. `news` names them.
