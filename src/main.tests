@@ -1228,3 +1228,64 @@ test "slips that are never made are listed in the file's order, across matters" 
       """,
   )
 }
+
+// Expects Kesh's diary to show what Orm's slips make of the tax. Each row has a topic, its words as
+// issued, what the slip writes, and the words as copied.
+fn expect_slips(rows: [(Str, Str, Str, Str)]) {
+  var clauses = "", slips = "", garbles = "", beliefs = ""
+  for (topic, issued, change, copied) in rows {
+    clauses += "\n  {topic}: {issued}"
+    slips += "\nslip Tax, at Orm, in {topic}, writes {change}"
+    garbles += "\n    Garbled at Orm on day 4, in \"{topic}\": {copied}"
+    beliefs += "\n    {topic}: {copied} [Tax, garbled at Orm on day 4]"
+  }
+
+  expect_output_for(
+    "{west}\ndecree Tax, from Aurel, on day 1{clauses}{slips}",
+    "diary e Kesh",
+    """
+      The diary of Kesh
+
+      Day 8 (8 Spring)
+        The Post brings Tax from Orm, 7 days old.
+          Copied twice: at Aurel on day 1, at Orm on day 4.{garbles}
+        Kesh now believes:{beliefs}
+      """,
+  )
+}
+
+test "a slip changes a word beside a dash, and not a later one" with scenarios {
+  expect_slips([
+    (
+      "rate",
+      "Pay three—no more—within three days.",
+      "thirty for three",
+      "Pay thirty—no more—within three days.",
+    ),
+  ])
+}
+
+test "a slip's word ends at a dash or an ellipsis, but not at a hyphen" with scenarios {
+  expect_slips([
+    ("rate", "Pay three…or die.", "thirty for three", "Pay thirty…or die."),
+    (
+      "due",
+      "Pay...by winter--or by winter next.",
+      "spring for winter",
+      "Pay...by spring--or by winter next.",
+    ),
+    (
+      "mercy",
+      "Hear this—“Widows” pay none.",
+      "windows for widows",
+      "Hear this—“Windows” pay none.",
+    ),
+    (
+      "levy",
+      "Send three-score men, or two–three carts.",
+      "thirty for three",
+      "Send three-score men, or two–thirty carts.",
+    ),
+    ("toll", "Pay 3–4 coins.", "5–6 for 3–4", "Pay 5–6 coins."),
+  ])
+}
