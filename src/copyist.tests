@@ -167,3 +167,71 @@ test "a chosen slip's word can be nothing but punctuation" {
   expect substitute("Send salt and eels.", "&", "and") == "Send salt & eels."
   expect substitute("5", "£", "£5") == "£"
 }
+
+// The pieces of a clause, so that a test knows where each word is without looking for it.
+table Spelling | text: Str {
+  plain        | "three"
+  capital      | "Three"
+  hyphen       | "three-score"
+  periods      | "three..score"
+  number       | "10"
+  sign         | "&"
+}
+
+table Punctuation | opening: Str | closing: Str {
+  bare            | ""           | ""
+  period          | ""           | "."
+  quotes          | "“"          | ",”"
+  brackets        | "("          | ")"
+}
+
+table Gap       | text: Str {
+  space         | " "
+  em_dash       | "—"
+  en_dash       | "–"
+  two_hyphens   | "--"
+  three_hyphens | "---"
+  ellipsis      | "…"
+  three_periods | "..."
+  four_periods  | "...."
+  spaced_dash   | " — "
+  two_marks     | "…—"
+}
+
+data Piece { spelling: Spelling, punctuation: Punctuation, gap: Gap }
+
+fn Piece.written(self, word: Str) -> Text {
+  "{@punctuation.opening}{word}{@punctuation.closing}{@gap.text}"
+}
+
+test "a chosen slip changes the first word that matches and nothing else, whatever is between words" (
+  pieces: List<Piece>,
+) {
+  issued: List<Text> = pieces.map(piece => piece.written(piece.spelling.text))
+  for sought in Spelling.all {
+    first = pieces.find_where(piece => piece.spelling.text.equals_no_case_ascii(sought.text))
+    expected = first.map(at => {
+      changed =
+        pieces[at].written(if pieces[at].spelling is :capital { "An eel" } else { "an eel" })
+      "{issued[..at].join("")}{changed}{issued[at + 1..].join("")}"
+    })
+
+    expect substitute(issued.join(""), "an eel", sought.text) == expected
+  }
+}
+
+test "an old word with a dash or an ellipsis inside matches as a whole, beside any other" {
+  inside = each(Gap.all.filter(gap => not gap.text.has(' '))).text
+  gap = each(Gap.all).text
+  others = "13{inside}4{gap}3{inside}45{gap}3 4{gap}3"
+  expect substitute("{others}{gap}(3{inside}4){gap}3{inside}4", "5", "3{inside}4")
+    == "{others}{gap}(5){gap}3{inside}4"
+}
+
+test "chance and confusions tell words by spaces alone, and take % and £ for punctuation" {
+  expect miscopies("Ring three—four…five--six.") == "R[blot] three—four…five--six. | Ring t[blot]."
+  expect miscopies("Forfeit £5 or 9%.") == "Forfeit £5 or 90%. | Forfeit £50 or 9%."
+
+  empire = reader.read("town A\nconfuse eels - elks")
+  expect miscopies("Send—eels or $eels.", empire.confusions) == "Send—eels or $elks."
+}
