@@ -25,6 +25,10 @@
     garble.
 13. A `slip` never changes which letters travel, or when any town or character hears a decree.
 14. A `slip` changes no other clause, nor any copy that doesn't descend from one made in its town.
+15. A `slip` changes the first whole word that matches, and leaves the rest of the clause exactly as
+    it was.
+16. A file and a seed keep their chance garbles, and those of their `confuse` lines, from one version
+    of the program to the next.
 
 ## Other rules that a user would notice
 - Any of Unicode's line or page breaks ends a line of the file. Other control characters, and marks
@@ -58,8 +62,8 @@
 - The copy copied fewer times wins even if it's the garbled one.
 - A clause is garbled at most once. Later copyists pass it on as they found it.
 - A garble changes only a clause's words, and never a decree's date or what it amends or cancels.
-- A garble changes one word, as told by spaces, so "three" doesn't match in "three-score". If a
-  clause has none to confuse, a chance garble blots one.
+- A chance garble changes one word, as told by spaces alone, so "three" doesn't match in
+  "three-score" or "three—no". If a clause has none to confuse, it blots one.
 - A chance garble depends on the seed, the day, the clause, and the names of the decree, the courier
   and the two towns. So unrelated edits to the file leave it as it was, though retyping an
   apostrophe in one of those names, or in the topic, can change it.

@@ -119,6 +119,10 @@ other there, whatever the seed or his `garbles` chance. Orm's own copy stays as 
 matches a whole word, ignoring capitals and the punctuation around it. Only the first match changes,
 and it keeps its initial capital and its punctuation. The result travels like any other garble.
 
+For a slip, a word ends at a space, a dash (—, – or two or more hyphens) or an ellipsis (… or three
+or more periods), and those marks stay as written. So "three" matches in "three—no more", but not in
+"three-score". An old word with a dash inside, such as `3–4`, matches as a whole.
+
 But a clause is garbled at most once, so if Orm's copy of it is already garbled, he passes that on.
 To keep chance from getting there first, give the towns before Orm `garbles 0%`. `garbles` ends with
 each slip that's never made, whether for that reason or because its town never copies the decree.

@@ -146,13 +146,39 @@ fn lookalikes(word: Parts, confusions: Confusions) -> List<Text> {
 
 // Writes `new_words` for the first `old_word` in a clause. Returns none if it has no such word.
 pub fn substitute(text: Str, new_words: Str, old_word: Str) -> Text? {
-  var words: List<Text> = text.split(' ').map(word => "{word}")
-  for at in 0..words.size {
-    words[at] = substitute_word(Parts.of(words[at]), new_words, old_word) else continue
-    return words.join(" ")
+  // An old word such as 3–4 spans several of the clause's words.
+  letters = Parts.of(old_word).letters
+  count = word_spans(if letters.is_empty() { old_word } else { letters }).size
+  spans = word_spans(text)
+  for last in count - 1..spans.size {
+    (start, end) = (spans[last + 1 - count].start, spans[last].end)
+    written = substitute_word(Parts.of(text[start..end]), new_words, old_word) else continue
+    return "{text[..start]}{written}{text[end..]}"
   }
 
   none
+}
+
+data Span { start: Size, end: Size }
+
+// Finds each word with its punctuation. Between two gaps that touch, there's an empty one.
+fn word_spans(text: Str) -> List<Span> {
+  var spans = List<Span>(), start = 0
+  for (at, _) in unicode.char_indices(text) {
+    if at < start { continue }
+    size = gap_size(text[at..]) else continue
+    spans.push(Span { start, end: at })
+    start = at + size
+  }
+
+  spans + [Span { start, end: text.size }]
+}
+
+// If `text` begins with a space, a dash or an ellipsis, returns that gap's size in bytes.
+fn gap_size(text: Str) -> Size? {
+  if text.starts_with("--") { return text.skip(0, "-") }
+  if text.starts_with("...") { return text.skip(0, ".") }
+  [" ", "—", "–", "…"].first_where(gap => text.starts_with(gap))?.size
 }
 
 fn substitute_word(word: Parts, new_words: Str, old_word: Str) -> Text? {

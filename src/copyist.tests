@@ -164,6 +164,8 @@ test "a chosen slip's own punctuation is written, unless its old word has it too
 test "a chosen slip's word can be nothing but punctuation" {
   expect substitute("Send — salt & eels.", "or", "&") == "Send — salt or eels."
   expect substitute("Send — salt.", "or", "&") is none
+  expect substitute("Send—salt — eels.", "or", "—") == "Send—salt or eels."
+  expect substitute("Send -- salt - eels.", "or", "-") == "Send -- salt or eels."
   expect substitute("Send salt and eels.", "&", "and") == "Send salt & eels."
   expect substitute("5", "£", "£5") == "£"
 }
