@@ -1289,3 +1289,42 @@ test "a slip's word ends at a dash or an ellipsis, but not at a hyphen" with sce
     ("toll", "Pay 3–4 coins.", "5–6 for 3–4", "Pay 5–6 coins."),
   ])
 }
+
+test "a slip's old word has its % or £, and the new words replace both" with scenarios {
+  expect_slips([
+    ("rate", "Within 10 days pay 10%.", "20% for 10%", "Within 10 days pay 20%."),
+    ("tithe", "Pay 10%.", "half for 10%", "Pay half."),
+    ("fine", "Pay £10.", "about £20 for £10", "Pay about £20."),
+    ("toll", "Pay a toll (£5)—or wait.", "$5 for £5", "Pay a toll ($5)—or wait."),
+    ("due", "Pay 10% within 10 days.", "20 for 10", "Pay 10% within 20 days."),
+  ])
+}
+
+test "a slip can't name a sum without its sign" with scenarios {
+  file = taxed_west.replace("three measures", "£5")
+  message = `line 13: the clause on "rate" has no word "5"`
+  with_tool(() => {
+    write_file("e", "{file}\nslip Tax, at Orm, in rate, writes £50 for 5")
+    expect run_command("news e") == CommandResult { exit_code: 1, stderr: "orders: e, {message}\n" }
+  })
+}
+
+test "a chance garble keeps a sum's sign, and a clause's dashes" with scenarios {
+  file = """
+    {west.replace("town Orm", "town Orm, garbles 100%")}
+    decree Tax, from Aurel, on day 1
+      fine: Forfeit £5.
+      rate: Give three—no more—than barley.
+      tithe: Give 9%.
+    confuse barley - parley
+    """
+
+  with_tool(() => {
+    write_file("e", file)
+    expect run_command("diary e Kesh").stdout.lines().last_items(3).join("\n") == """
+          fine: Forfeit £50. [Tax, garbled at Orm on day 4]
+          rate: Give three—no more—than parley. [Tax, garbled at Orm on day 4]
+          tithe: Give 90%. [Tax, garbled at Orm on day 4]
+      """
+  })
+}
