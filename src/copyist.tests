@@ -177,6 +177,9 @@ table Spelling | text: Str {
   hyphen       | "three-score"
   periods      | "three..score"
   number       | "10"
+  percent      | "10%"
+  pounds       | "£10"
+  euros        | "10€"
   sign         | "&"
 }
 
@@ -236,4 +239,24 @@ test "chance and confusions tell words by spaces alone, and take % and £ for pu
 
   empire = reader.read("town A\nconfuse eels - elks")
   expect miscopies("Send—eels or $eels.", empire.confusions) == "Send—eels or $elks."
+}
+
+test "% and every currency sign are part of a slip's word, and no other symbol is" {
+  ranges = (unicode.category_ranges("P") else []) + (unicode.category_ranges("S") else [])
+  currencies = unicode.category_ranges("Sc") else panic("Unicode has currency signs")
+  expect ranges.size > currencies.size
+  for range in ranges.chunks(2) {
+    for code in range[0]..=range[1] {
+      symbol = Char.of(u32(code)) else panic("a symbol is a character")
+      is_sign = symbol == '%' or currencies.chunks(2).any(signs => signs[0] <= code <= signs[1])
+      for sum in ["{symbol}5", "5{symbol}"] {
+        if is_sign {
+          expect substitute("Pay 5 or ({sum}).", "half", sum) == "Pay 5 or (half)."
+          expect substitute("Pay ({sum}) or 5.", sum, "5") == "Pay ({sum}) or {sum}."
+        } else {
+          expect substitute("Pay {sum} or 5.", "6", "5") == "Pay {sum.replace("5", "6")} or 5."
+        }
+      }
+    }
+  }
 }
