@@ -67,9 +67,10 @@
 - A chance garble depends on the seed, the day, the clause, and the names of the decree, the courier
   and the two towns. So unrelated edits to the file leave it as it was, though retyping an
   apostrophe in one of those names, or in the topic, can change it.
-- Symbols such as £ and % count as punctuation. What a `slip` has around both its old and its new
-  words is ignored, so `writes 20% for 10%` doesn't double the sign. An old word that's nothing but
-  punctuation, such as &, matches itself and is replaced.
+- For chance garbles and `confuse` lines, £ and % count as punctuation, so £5 can become £50.
+- Punctuation that a `slip` has around both its old and its new words is ignored, so
+  `writes Mt. for St.` doesn't double the period. An old word that's nothing but punctuation, such
+  as &, matches itself and is replaced. So does a dash or an ellipsis that touches no word.
 - A comma ends a phrase, so a `slip` can't name a topic or words that have one inside.
 - A letter is old news if a newer decree on its matter got there first, unless it's just another
   copy of one that the town still obeys.

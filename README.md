@@ -123,6 +123,10 @@ For a slip, a word ends at a space, a dash (—, – or two or more hyphens) or 
 or more periods), and those marks stay as written. So "three" matches in "three—no more", but not in
 "three-score". An old word with a dash inside, such as `3–4`, matches as a whole.
 
+For a slip, % and every currency sign are part of the word, and not punctuation. Write the old word
+with its sign, and the new words replace both: `writes half for 10%` turns "Pay 10%." into
+"Pay half.", and "Pay £5." has no word "5".
+
 But a clause is garbled at most once, so if Orm's copy of it is already garbled, he passes that on.
 To keep chance from getting there first, give the towns before Orm `garbles 0%`. `garbles` ends with
 each slip that's never made, whether for that reason or because its town never copies the decree.

@@ -147,12 +147,12 @@ fn lookalikes(word: Parts, confusions: Confusions) -> List<Text> {
 // Writes `new_words` for the first `old_word` in a clause. Returns none if it has no such word.
 pub fn substitute(text: Str, new_words: Str, old_word: Str) -> Text? {
   // An old word such as 3–4 spans several of the clause's words.
-  letters = Parts.of(old_word).letters
+  letters = Parts.with_signs(old_word).letters
   count = word_spans(if letters.is_empty() { old_word } else { letters }).size
   spans = word_spans(text)
   for last in count - 1..spans.size {
     (start, end) = (spans[last + 1 - count].start, spans[last].end)
-    written = substitute_word(Parts.of(text[start..end]), new_words, old_word) else continue
+    written = substitute_word(text[start..end], new_words, old_word) else continue
     return "{text[..start]}{written}{text[end..]}"
   }
 
@@ -181,8 +181,9 @@ fn gap_size(text: Str) -> Size? {
   [" ", "—", "–", "…"].first_where(gap => text.starts_with(gap))?.size
 }
 
-fn substitute_word(word: Parts, new_words: Str, old_word: Str) -> Text? {
-  (written, sought) = (Parts.of(new_words), Parts.of(old_word))
+fn substitute_word(issued: Str, new_words: Str, old_word: Str) -> Text? {
+  word = Parts.with_signs(issued)
+  (written, sought) = (Parts.with_signs(new_words), Parts.with_signs(old_word))
   if sought.letters.is_empty() { return word.around(old_word)?.respell(new_words) }
   if word.key() != sought.key() { return none }
   if written.letters.is_empty() { return word.respell(new_words) }
@@ -196,9 +197,19 @@ fn substitute_word(word: Parts, new_words: Str, old_word: Str) -> Text? {
 // A word, and the punctuation on each side of it.
 data Parts { opening: Str, letters: Str, closing: Str }
 
-fn Parts.of(word: Str) -> Parts {
-  (opening, rest) = unicode.split_prefix_where(word, unicode.is_punctuation_or_symbol)
-  (letters, closing) = unicode.split_suffix_where(rest, unicode.is_punctuation_or_symbol)
+// For chance garbles and confusions, every symbol is punctuation, so £5 can become £50.
+fn Parts.of(word: Str) -> Parts { Parts.split(word, unicode.is_punctuation_or_symbol) }
+
+// For a chosen slip, % and the currency signs are part of the word.
+fn Parts.with_signs(word: Str) -> Parts {
+  Parts.split(word, c => {
+    unicode.is_punctuation_or_symbol(c) and c != '%' and unicode.category(c) is not :currency_symbol
+  })
+}
+
+fn Parts.split(word: Str, is_punctuation: fn(Char) -> Bool) -> Parts {
+  (opening, rest) = unicode.split_prefix_where(word, is_punctuation)
+  (letters, closing) = unicode.split_suffix_where(rest, is_punctuation)
   Parts { opening, letters, closing }
 }
 

@@ -167,8 +167,11 @@ test "a chosen slip's word can be nothing but punctuation" {
   expect substitute("Send—salt — eels.", "or", "—") == "Send—salt or eels."
   expect substitute("Send -- salt - eels.", "or", "-") == "Send -- salt or eels."
   expect substitute("Send salt and eels.", "&", "and") == "Send salt & eels."
-  expect substitute("5", "£", "£5") == "£"
 }
+
+expect substitute("5", "£", "£5") is none
+expect substitute("£5", "£", "£5") == "£"
+expect substitute("Pay 10% or 5 %.", "coins", "%") == "Pay 10% or 5 coins."
 
 // The pieces of a clause, so that a test knows where each word is without looking for it.
 table Spelling | text: Str {
