@@ -1,6 +1,7 @@
 #!/usr/bin/env python3
 """Opens maps in Chromium, in a window of 1440 by 900, and measures what's drawn."""
 import html
+import itertools
 import json
 import os
 import re
@@ -61,7 +62,23 @@ def test_ten_sheets():
     expect_scrolling(shown)
 
 
+def test_any_number_of_sheets():
+    """Two or more open wide and scroll, however tall they are. One or none fits the window."""
+    cases = list(itertools.product([0, 1, 2, 3, 40], [1, 80], [[], ["--day", "2"]]))
+    pictures = [
+        draw("".join(f"town T{n}\n" for n in range(towns)) + unrelated_decrees(sheets, "T0"), *options)
+        for sheets, towns, options in cases]
+    for (sheets, _, _), shown in zip(cases, open_maps(pictures), strict=True):
+        if sheets >= 2:
+            expect_scrolling(shown)
+        else:
+            paper = shown["paper"]
+            assert paper == shown["scrolled"], "a lone sheet scrolls"
+            assert abs(max(paper["width"] / WIDTH, paper["height"] / HEIGHT) - 1) < 0.001, paper
+
+
 if shutil.which("chromium"):
+    test_any_number_of_sheets()
     test_ten_sheets()
 else:
     Path(os.environ["SKIP_FILE"]).write_text("Chromium isn't installed")
