@@ -26,7 +26,8 @@ story and the exit code stay as they are.
 The map has a sheet for each decree and its corrections. A town's color shows only the newest of
 them that it has heard, and not which older ones it has missed, which `beliefs` lists. Its land is
 hatched while it obeys a garbled clause. A red hourglass shows where old news arrived last. A
-timeline beside the map shows every town's beliefs at once.
+timeline beside the map shows every town's beliefs at once. A map of one sheet fits the browser's
+window. With more, it opens 1,380 pixels wide, and you scroll down to the rest.
 
 Each character is a tag with her name, pinned to where she is, and colored and hatched by her own
 belief. Tags keep clear of towns' names and of each other where there's room, and otherwise pass

@@ -46,9 +46,11 @@ pub fn draw(empire: Empire, timing: Timing) -> Text {
     page_height = header_height + layout.height + margin
   }
 
+  // A browser fits a picture that has no size into its window, and scrolls one that has.
+  size = if sheets.size > 1 { (svg.number(page_width), svg.number(page_height)) } else { none }
   picture: Html = """
     <svg xmlns='http://www.w3.org/2000/svg' viewBox='0 0 {page_width} {svg.number(page_height)}'
-    font-family='Georgia, Liberation Serif, serif'>
+    width='{size?.0}' height='{size?.1}' font-family='Georgia, Liberation Serif, serif'>
     <title>{empire.name}</title>
     <defs>{scenery.definitions(empire, places)}<g id='date'>{dates}</g></defs>
     <g fill='{svg.paper}'>{svg.rectangle(0.0, 0.0, page_width, page_height)}</g>
