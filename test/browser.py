@@ -19,8 +19,12 @@ function measure(frame) {
   const box = element => element.getBoundingClientRect().toJSON();
   const paper = picture.querySelector(':scope > g > rect');
   const opened = box(paper);
+  const texts = parent => [...parent?.querySelectorAll('text') ?? []].map(
+    text => ({words: text.textContent, ...box(text)}));
+  const sheet = picture.querySelector(':scope > g[transform]');
+  const column = texts(sheet.lastElementChild);
   frame.contentWindow.scrollTo(0, 1e9);
-  return {paper: opened, scrolled: box(paper)};
+  return {paper: opened, scrolled: box(paper), column};
 }
 onload = () => {
   document.body.textContent = JSON.stringify([...document.querySelectorAll('iframe')].map(measure));
@@ -77,8 +81,24 @@ def test_any_number_of_sheets():
             assert abs(max(paper["width"] / WIDTH, paper["height"] / HEIGHT) - 1) < 0.001, paper
 
 
+def expect_whole(shown, passages):
+    """Each passage is in the column beside the map, and no line of that column leaves the paper."""
+    for line in shown["column"]:
+        assert line["right"] <= shown["paper"]["right"], f"{line['words']} runs off the map"
+    written = "".join(line["words"] for line in shown["column"]).replace(" ", "")
+    for passage in passages:
+        assert passage.replace(" ", "") in written, f"{passage} isn't shown whole"
+
+
+def test_clause_in_capitals():
+    clause = "EVERY HOUSE AND EVERY FARM OF THE CROWNLANDS SHALL NOT PAY MORE THAN THREE MEASURES."
+    [shown] = open_maps([draw(f"town Aurel\ndecree Tax, from Aurel, on day 1\n  rate: {clause}")])
+    expect_whole(shown, [clause])
+
+
 if shutil.which("chromium"):
     test_any_number_of_sheets()
     test_ten_sheets()
+    test_clause_in_capitals()
 else:
     Path(os.environ["SKIP_FILE"]).write_text("Chromium isn't installed")
