@@ -4,13 +4,17 @@ import html
 import itertools
 import json
 import os
+import random
 import re
 import shutil
+import string
 import subprocess
+import unicodedata
 from pathlib import Path
 
 SALT = Path(__file__).resolve().parent.parent / "examples" / "salt.empire"
 WIDTH, HEIGHT = 1440, 900
+FONTS = ["Liberation Serif", "DejaVu Serif"]
 
 # Each frame is a window. Once it has measured a map, it scrolls down as far as it can.
 MEASURE = """
@@ -19,12 +23,19 @@ function measure(frame) {
   const box = element => element.getBoundingClientRect().toJSON();
   const paper = picture.querySelector(':scope > g > rect');
   const opened = box(paper);
-  const texts = parent => [...parent?.querySelectorAll('text') ?? []].map(
-    text => ({words: text.textContent, ...box(text)}));
   const sheet = picture.querySelector(':scope > g[transform]');
-  const column = texts(sheet.lastElementChild);
+  const find = path => [...sheet.querySelectorAll(':scope > ' + path)].map(
+    element => ({words: element.textContent, ...box(element)}));
+  const parts = {
+    titles: find('text'),
+    date: find('use'),
+    headlines: find(':nth-last-child(2) text'),
+    column: find(':last-child text'),
+    row_names: find(':last-child > text:has(+ [fill="#ece2c6"])'),
+    rows: find(':last-child > [fill="#ece2c6"]'),
+  };
   frame.contentWindow.scrollTo(0, 1e9);
-  return {paper: opened, scrolled: box(paper), column};
+  return {paper: opened, scrolled: box(paper), ...parts};
 }
 onload = () => {
   document.body.textContent = JSON.stringify([...document.querySelectorAll('iframe')].map(measure));
@@ -96,9 +107,68 @@ def test_clause_in_capitals():
     expect_whole(shown, [clause])
 
 
-if shutil.which("chromium"):
+def in_font(picture, font):
+    changed, count = re.subn("font-family='[^']*'", f"font-family='{font}'", picture)
+    assert count == 1
+    return changed
+
+
+def characters_of(font):
+    """Returns the letters, numbers and signs that a font has, or None if it isn't installed."""
+    words = ["fc-match", "--format", "%{family[0]}\n%{charset}", font]
+    family, ranges = subprocess.run(words, check=True, capture_output=True, text=True).stdout.split("\n")
+    ends = [part.split("-") for part in ranges.split()]
+    found = [chr(code) for end in ends for code in range(int(end[0], 16), int(end[-1], 16) + 1)]
+    return [c for c in found if unicodedata.category(c)[0] in "LNPS"] if family == font else None
+
+
+def test_every_character(font):
+    clauses = [character * 120 for character in characters_of(font)]
+    empire = "town A\ndecree Tax, from A, on day 1\n"
+    empire += "".join(f"  topic {at}: {clause}\n" for at, clause in enumerate(clauses))
+    [shown] = open_maps([in_font(draw(empire + unrelated_decrees(1, "A"), "--day", "1"), font)])
+    expect_whole(shown, clauses)
+
+
+def expect_fitted(line, words, edge):
+    """A line ends before the edge. It's whole, or else marked as cut, with half of its room used."""
+    assert line["right"] <= edge, f"{line['words']} is too wide"
+    if line["words"] != words:
+        assert line["words"].endswith("…") and words.startswith(line["words"][:-1]), line
+        assert line["width"] > (edge - line["left"]) / 2, f"{line['words']} is cut too soon"
+
+
+def test_drawn_words(font):
+    """Names and clauses of any length, in narrow and wide letters, with long words and short."""
+    rng = random.Random(1)
+    alphabets = [string.ascii_lowercase, string.ascii_uppercase, "WM", "mw", "il", "0%&@", "ÆŒÖßé",
+                 "ЖШЩЮжшдо", "ΩΜΦωαπ"]
+    cases, pictures = [], []
+    for alphabet, length, longest in itertools.product(alphabets, [2, 6, 30], [8, 70]):
+        empire, province, town, decree, clause = [
+            " ".join("".join(rng.choices(alphabet, k=rng.randint(1, longest))) for _ in range(length))
+            for _ in range(5)]
+        cases.append((empire, province, town, decree, clause))
+        file = f"empire {empire}\ntown {town}, in {province}\n"
+        file += f"decree {decree}, from {town}, on day 1\n  rate: {clause}\n"
+        pictures.append(in_font(draw(file + unrelated_decrees(1, town), "--day", "1"), font))
+
+    for (empire, province, town, decree, clause), shown in zip(cases, open_maps(pictures), strict=True):
+        expect_whole(shown, [decree, town, clause, province.upper()])
+        (title, subtitle), [date], [headline] = shown["titles"], shown["date"], shown["headlines"]
+        expect_fitted(title, empire, date["left"])
+        expect_fitted(subtitle, f"Who has heard what of {decree}", date["left"])
+        column_left = min(line["left"] for line in shown["column"])
+        expect_fitted(headline, f"Day 1 · {town} issues {decree}.", column_left)
+        expect_fitted(shown["row_names"][0], town, shown["rows"][0]["left"])
+
+
+if shutil.which("chromium") and shutil.which("fc-match") and all(map(characters_of, FONTS)):
     test_any_number_of_sheets()
     test_ten_sheets()
     test_clause_in_capitals()
+    for font in FONTS:
+        test_drawn_words(font)
+        test_every_character(font)
 else:
-    Path(os.environ["SKIP_FILE"]).write_text("Chromium isn't installed")
+    Path(os.environ["SKIP_FILE"]).write_text(f"it needs Chromium, {' and '.join(FONTS)}")
