@@ -29,6 +29,7 @@
     it was.
 16. A file and a seed keep their chance garbles, and those of their `confuse` lines, from one version
     of the program to the next.
+17. No clause, title or headline loses a word off the map's edge without showing that it was cut.
 
 ## Other rules that a user would notice
 - Any of Unicode's line or page breaks ends a line of the file. Other control characters, and marks

@@ -29,6 +29,12 @@ hatched while it obeys a garbled clause. A red hourglass shows where old news ar
 timeline beside the map shows every town's beliefs at once. A map of one sheet fits the browser's
 window. With more, it opens 1,380 pixels wide, and you scroll down to the rest.
 
+Beside the map, each clause is shown whole and wrapped to fit, even in the middle of a word that's
+longer than a line. Titles, headlines and the timeline's names fit, or are cut with "…". That holds
+in Liberation Serif and DejaVu Serif, for the letters, numbers and signs that each of them has. The
+map asks for Georgia first, then Liberation Serif, and then the viewer's own serif font. It hasn't
+been measured in Georgia, but leaves room for any font that's no wider than DejaVu Serif.
+
 Each character is a tag with her name, pinned to where she is, and colored and hatched by her own
 belief. Tags keep clear of towns' names and of each other where there's room, and otherwise pass
 under the names. The animation covers every letter, journey and scene.

@@ -6,6 +6,7 @@ import /src/empire { Empire, TownId }
 import /src/learning
 import /src/story { Story }
 import ./events
+import ./fitting
 import ./layout { Layout }
 import ./markers { Pose }
 import ./reel { Reel }
@@ -116,8 +117,8 @@ fn draw_sheet(sheet: Sheet, poses: [List<Pose>]) -> (Html, F64) {
 }
 
 fn heading(empire: Empire, subtitle: Str) -> Html {
-  title = svg.text(0.0, 38.0, 26, svg.shortened(empire.name, 26, 740.0))
-  "{title}{svg.text(0.0, 60.0, 15, svg.shortened(subtitle, 15, 740.0), svg.faded_ink)}"
+  title = svg.text(0.0, 38.0, 26, fitting.shortened(empire.name, 26, 740.0))
+  "{title}{svg.text(0.0, 60.0, 15, fitting.shortened(subtitle, 15, 740.0), svg.faded_ink)}"
 }
 
 fn framed(marks: Html, colors: Html = "") -> Html {

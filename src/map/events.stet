@@ -4,6 +4,7 @@ import vectors { vec2 }
 import /src/calendar { Day }
 import /src/empire { Empire, Rank, TownId }
 import /src/story { Story }
+import ./fitting
 import ./layout
 import ./sheet { Sheet }
 import ./svg
@@ -77,7 +78,7 @@ internal fn draw_headlines(sheet: Sheet, events: [Event]) -> Html {
       }
 
       words = "Day {shown.day} · {headline(sheet.empire, sheet.story, shown)}"
-      lines.push(svg.text(0.0, y, 15, svg.shortened(words, 15, layout.width), ink))
+      lines.push(svg.text(0.0, y, 15, fitting.shortened(words, 15, layout.width), ink))
     }
 
     pages.push(sheet.reel.during(event.day, until, "{lines}"))

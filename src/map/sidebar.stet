@@ -2,10 +2,10 @@
 import markup
 import unicode
 import vectors { vec2 }
-import unicode/wrapping
 import /src/empire { Rank, TownId }
 import /src/story { Story }
 import ./events { Event }
+import ./fitting
 import ./sheet { Sheet }
 import ./svg
 import ./symbols
@@ -27,7 +27,7 @@ internal fn draw(sheet: Sheet, moments: [Event]) -> Column {
 }
 
 fn Column.add_text(edit self, left: F64, size: Int, words: Str, ink: Str = svg.ink) {
-  for line in wrapping.at_spaces(words, width - left, part => svg.text_width(part, size)) {
+  for line in fitting.wrapped(words, size, width - left) {
     @height += 1.25 * F64(size)
     @parts.push(svg.text(left, @height, size, line, ink))
   }
@@ -92,7 +92,7 @@ expect [0, 6, 7, 30, 31, 100].map(round_step) == [1, 1, 2, 5, 10, 20]
 
 fn Column.add_row(edit self, sheet: Sheet, town: TownId, moments: [Event]) {
   story = sheet.story
-  name = svg.shortened(sheet.empire.towns[town].name, 11, bar_left - 8.0)
+  name = fitting.shortened(sheet.empire.towns[town].name, 11, bar_left - 8.0)
   blank = svg.rectangle(bar_left, @height, width - bar_left, row_height - 2.0)
   @parts.push(
     "{svg.text(8.0, @height + 10.0, 11, name)}<g fill='{symbols.unheard_color}'>{blank}</g>"

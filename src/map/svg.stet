@@ -26,14 +26,10 @@ internal fn rectangle(x: F64, y: F64, width: F64, height: F64) -> Html {
   "<rect x='{number(x)}' y='{number(y)}' width='{number(width)}' height='{number(height)}'/>"
 }
 
-// A letter's width as a fraction of its size. It's an estimate, since the viewer chooses the font.
+// A typical letter's width as a fraction of its size, for placing names on the map. Words that have
+// to stay within a width go through `fitting`.
 const letter_width = 0.52
 
 internal fn text_width(words: Str, size: Int) -> F64 {
   letter_width * F64(size * unicode.display_width(words))
-}
-
-internal fn shortened(words: Str, size: Int, width: F64) -> Text {
-  columns = (width / letter_width / F64(size)).floor().to_int() else panic("a width is finite")
-  unicode.truncate(words, columns)
 }
