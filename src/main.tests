@@ -1328,3 +1328,74 @@ test "a chance garble keeps a sum's sign, and a clause's dashes" with scenarios 
       """
   })
 }
+
+// Relief replaces both of the tax's clauses, lists them in the other order, and gets to Kesh first.
+const overtaken_tax = """
+  empire E, garbles 0%
+  town Aurel
+  town Kesh
+  road Aurel - Kesh, takes 3 days
+  courier The Cart, rides Aurel - Kesh, on day 1, speed 10%
+  courier The Herald, rides Aurel - Kesh, on day 5
+  character Mira, in Kesh
+  decree Tax, from Aurel, on day 1
+    rate: Pay three measures.
+    due: Pay by winter.
+  decree Relief, from Aurel, on day 5, amends Tax
+    due: Pay by spring.
+    rate: Pay two measures.
+  """
+
+test "a diary has no new belief when clauses only change places" with scenarios {
+  expect_output_for(
+    overtaken_tax,
+    "diary e Kesh",
+    """
+      The diary of Kesh
+
+      Day 8 (8 Spring)
+        The Herald brings Relief (amends Tax) from Aurel, 3 days old.
+          Copied once: at Aurel on day 5.
+        Kesh now believes:
+          due: Pay by spring. [Relief]
+          rate: Pay two measures. [Relief]
+
+      Day 31 (31 Spring)
+        The Cart brings Tax from Aurel, 30 days old.
+          Copied once: at Aurel on day 1.
+          Old news: Relief got here first.
+      """,
+  )
+}
+
+test "a character has no new belief when clauses only change places" with scenarios {
+  expect_output_for(
+    overtaken_tax,
+    "follow e Mira",
+    """
+      The travels of Mira
+
+      Day 1 (1 Spring)
+        Starts in Kesh.
+
+      Day 8 (8 Spring)
+        Reads Relief in Kesh.
+        Mira now believes:
+          due: Pay by spring. [Relief]
+          rate: Pay two measures. [Relief]
+
+      Day 31 (31 Spring)
+        Reads Tax in Kesh.
+      """,
+  )
+}
+
+test "once an older decree has come, its order of topics is the one that's listed" with scenarios {
+  with_tool(() => {
+    write_file("e", overtaken_tax)
+    (due, rate) =
+      ("      due: Pay by spring. [Relief]\n", "      rate: Pay two measures. [Relief]\n")
+    expect run_command("beliefs e 30").stdout.ends_with(due + rate)
+    expect run_command("beliefs e 31").stdout.ends_with(rate + due)
+  })
+}
