@@ -142,10 +142,18 @@ pub spec fn is_unbroken(spells: [Spell]) -> Bool {
   every at, spell in spells {
     match spells.get(at + 1) {
       some(next) =>
-        spell.until == next.from and spell.from < next.from and spell.belief != next.belief
+        spell.until == next.from and spell.from < next.from and is_change(spell.belief, next.belief)
       none => spell.until is none
     }
   }
+}
+
+// A belief changes with its newest decree, or by gaining or losing a clause, wherever that's
+// listed.
+spec fn is_change(before: Belief, after: Belief) -> Bool {
+  before.newest != after.newest
+    or (any reading in after.readings { not before.readings.has(reading) })
+    or (any reading in before.readings { not after.readings.has(reading) })
 }
 
 pub fn Story.spells(self, town: TownId) -> List<Spell> {
