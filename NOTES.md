@@ -75,6 +75,8 @@
 - A comma ends a phrase, so a `slip` can't name a topic or words that have one inside.
 - A letter is old news if a newer decree on its matter got there first, unless it's just another
   copy of one that the town still obeys.
+- A belief is new when a clause comes or goes, or has other words or another source, and when a newer
+  decree is heard. Clauses that only change places are no change of belief.
 - A character who waits for a road to open is still in town, so she reads there and can be in its
   scenes. She "leaves" on the day that she really sets out.
 - A character keeps her own copy when she reads or hears one that was copied as often.

@@ -182,6 +182,8 @@ Proved of what a town believes on each day, given its letters:
 - The words are those of the least copied letter, or the first such to come. If they're garbled,
   the belief has that garble's town and day.
 - `map`, `diary`, `garbles` and `beliefs` all work from the same belief on each day.
+- A new belief is recorded only if it goes by another decree, or gains or loses a clause, and never
+  because clauses change places. That holds for characters too.
 - Each letter is judged rightly: whether it's the first copy, replaces one or is set aside, how often
   its rival was copied, and whether it's old news. The day on which a town first hears a decree is
   right too.

@@ -101,7 +101,8 @@ test "each day, every character is where the model has her, with the same copies
         archive = memories[who].archive_on(day)
         expect archive.copies == person.copies(story)
         current = spells[who].filter(spell => spell.from <= day < (spell.until else day + 1))
-        expect current.size <= 1 and current.first()?.belief == story.belief(archive)
+        expect current.size <= 1
+        expect worlds.by_topic(current.first()?.belief) == worlds.by_topic(story.belief(archive))
       }
 
       for who, plans in novel.wanderers { people[who].ride(empire, plans, day) }

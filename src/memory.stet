@@ -3,7 +3,9 @@ import ./archive { Archive, Verdict }
 import ./calendar { Day }
 import ./empire { CharacterId, Rank, SceneId }
 import ./letter { Letter }
-import ./story { Belief, Spell, Story, add_belief, follows_from, is_unbroken }
+import ./story {
+  Belief, Spell, Story, add_belief, follows_from, has_distinct_topics, is_unbroken, order_is_free,
+}
 
 // The letter is a town's own, so learning it adds no copying and no garble.
 pub data Lesson { day: Day, letter: Letter, source: Source }
@@ -133,6 +135,7 @@ pub fn Memory.spells(self, story: Story) -> List<Spell> {
 
   var spells = List<Spell>()
   for at, lesson in @lessons {
+    invariant every spell in spells { has_distinct_topics(spell.belief) }
     invariant if at < @lessons.size {
       every spell in spells { spell.from < @lessons[at].day }
     }
@@ -156,6 +159,15 @@ pub fn Memory.spells(self, story: Story) -> List<Spell> {
     }
 
     add_belief(edit spells, belief, lesson.day)
+    prove every spell in spells {
+      every day: Day {
+        if spell.covers(day) and lesson.day <= day and @is_right(belief, story, day) {
+          @is_right(spell.belief, story, day)
+        }
+      }
+    } by {
+      order_is_free(spell.belief, belief, story.matter.decrees, @best_copies(day, Int.max_value()))
+    }
   }
 
   spells

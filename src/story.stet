@@ -54,6 +54,14 @@ pub fn Story.title(self, rank: Rank) -> Text {
 
 pub data Belief { newest: Rank, readings: List<Reading> }
 
+// Clauses that only change places are no change of belief.
+fn Belief.is_same_as(self, other: Belief) -> Bool {
+  claim result == not is_change(self, other)
+
+  if @newest != other.newest { return false }
+  @readings == other.readings or Set.of(@readings) == Set.of(other.readings)
+}
+
 // A clause that a town obeys, in the words of the town's own copy.
 pub data Reading { topic: Text, text: Text, decree: Rank, garbled: Copying? }
 
@@ -71,11 +79,11 @@ pub spec fn follows_from(belief: Belief, decrees: [Decree], copies: [Letter?]) -
     and copies[belief.newest] is not none
     and every newer in belief.newest + 1..copies.size { copies[newer] is none }
     // Each topic is obeyed once, from the decree that governs it, in the words of the town's copy.
-    and every at, reading in belief.readings {
+    and has_distinct_topics(belief)
+    and every reading in belief.readings {
       governs(decrees, heard(copies), reading.decree, reading.topic)
         and copies[reading.decree] is some(letter)
         and is_read_from(reading, decrees[reading.decree], letter)
-        and every earlier in 0..at { belief.readings[earlier].topic != reading.topic }
     }
     // No topic of a standing decree is left out.
     and every rank, decree in decrees {
@@ -85,6 +93,12 @@ pub spec fn follows_from(belief: Belief, decrees: [Decree], copies: [Letter?]) -
         }
       }
     }
+}
+
+pub spec fn has_distinct_topics(belief: Belief) -> Bool {
+  every at, reading in belief.readings {
+    every earlier in 0..at { belief.readings[earlier].topic != reading.topic }
+  }
 }
 
 // A reading has the decree's own words, or else the letter's garble, with its town and day.
@@ -174,6 +188,7 @@ pub fn Story.spells(self, town: TownId) -> List<Spell> {
     }
 
     invariant is_unbroken(spells)
+    invariant every spell in spells { has_distinct_topics(spell.belief) }
     invariant if at < letters.size {
       every spell in spells { spell.from < letters[at].day }
     }
@@ -205,21 +220,46 @@ pub fn Story.spells(self, town: TownId) -> List<Spell> {
     }
 
     add_belief(edit spells, belief, letter.day)
+    prove every spell in spells {
+      every day: Day {
+        if spell.covers(day) and letter.day <= day and @is_right(belief, town, day) {
+          @is_right(spell.belief, town, day)
+        }
+      }
+    } by {
+      order_is_free(
+        spell.belief,
+        belief,
+        @matter.decrees,
+        best_copies(letters, day, @matter.decrees.size),
+      )
+    }
   }
 
   spells
 }
 
+// The order of its clauses has no bearing on whether a belief is right.
+pub proof fn order_is_free(one: Belief, other: Belief, decrees: [Decree], copies: [Letter?]) {
+  require has_distinct_topics(one)
+  claim if not is_change(one, other) and follows_from(other, decrees, copies) {
+    follows_from(one, decrees, copies)
+  }
+}
+
 // Records what a town or a character believes from `day` on.
 pub fn add_belief(edit spells: List<Spell>, belief: Belief, day: Day) {
   proved require is_unbroken(spells) and every spell in spells { spell.from < day }
+  proved require has_distinct_topics(belief)
+    and every spell in spells { has_distinct_topics(spell.belief) }
   claim is_unbroken(spells) and every spell in spells { spell.from <= day }
+  claim every spell in spells { has_distinct_topics(spell.belief) }
   claim spells.first()?.from == ((old spells).first()?.from else day)
   claim every spell in spells {
     every other: Day {
       if spell.covers(other) {
         if other >= day {
-          spell.belief == belief
+          not is_change(spell.belief, belief)
         } else {
           any was in old spells { was.covers(other) and was.belief == spell.belief }
         }
@@ -228,7 +268,7 @@ pub fn add_belief(edit spells: List<Spell>, belief: Belief, day: Day) {
   }
 
   if edit spells.last() is some(previous) {
-    if previous.belief == belief { return }
+    if previous.belief.is_same_as(belief) { return }
     previous.until = day
   }
 

@@ -14,7 +14,9 @@ test "the spells that the map and diaries use agree with each day's belief" (see
       spells = story.spells(town)
       for day in 1..120 {
         current = spells.filter(spell => spell.from <= day < (spell.until else day + 1))
-        expect current.size <= 1 and current.first()?.belief == story.belief_on(town, day)
+        expect current.size <= 1
+        expect worlds.by_topic(current.first()?.belief)
+          == worlds.by_topic(story.belief_on(town, day))
       }
     }
   }

@@ -2,6 +2,7 @@
 import random
 import ./empire { Empire, Road }
 import ./reader
+import ./story { Belief }
 
 // A decree as it was drawn, so that a model needn't take the reader's word for it.
 pub data Edict {
@@ -97,6 +98,12 @@ pub fn is_closed(road: Road, day: Int) -> Bool {
     in_year = if closure.repeats_after is some(year) { (day - 1) % year + 1 } else { day }
     closure.first <= in_year <= closure.last
   })
+}
+
+// Sorts a belief's clauses, since a spell keeps the order that they had on its first day.
+pub fn by_topic(belief: Belief?) -> Belief? {
+  held = try belief
+  Belief { ..held, readings: held.readings.sorted_by(reading => reading.topic) }
 }
 
 pub data Trip { day: Int, stops: List<Size>, speed: Int }
