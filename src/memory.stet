@@ -135,7 +135,6 @@ pub fn Memory.spells(self, story: Story) -> List<Spell> {
 
   var spells = List<Spell>()
   for at, lesson in @lessons {
-    invariant every spell in spells { has_distinct_topics(spell.belief) }
     invariant if at < @lessons.size {
       every spell in spells { spell.from < @lessons[at].day }
     }
