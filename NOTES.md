@@ -1,10 +1,9 @@
 # Notes
 
 ## Open questions
-- What should a `slip` do if its town's copy of the clause is already garbled? The ticket says that
-  it's made whenever the town copies the decree, but the clause would then be the work of two towns,
-  against rule 4. So the earlier garble is passed on, and `garbles` says if the slip is never made.
-  A seed can therefore forestall a slip, unless the towns before it have `garbles 0%`.
+- Is it a change of belief when a newer decree alters no clause, as when it cancels an amendment
+  that was already replaced? The town then goes by that decree, and its color on the map changes. So
+  `diary` and `follow` say "now believes", over the same clauses as before.
 
 ## Rules that must always hold
 1. No town knows a decree before a courier brings it, unless the decree was issued there.
@@ -61,7 +60,8 @@
 - A diary's "held up" counts only the days spent sheltering on the last road, and no wait in a town.
 - A ride at another speed is rounded up to whole days.
 - The copy copied fewer times wins even if it's the garbled one.
-- A clause is garbled at most once. Later copyists pass it on as they found it.
+- A clause is garbled at most once. A town whose copy of it is already garbled passes that on, and
+  makes no slip there, even one that the novelist chose.
 - A garble changes only a clause's words, and never a decree's date or what it amends or cancels.
 - A chance garble changes one word, as told by spaces alone, so "three" doesn't match in
   "three-score" or "three—no". If a clause has none to confuse, it blots one.
@@ -75,8 +75,8 @@
 - A comma ends a phrase, so a `slip` can't name a topic or words that have one inside.
 - A letter is old news if a newer decree on its matter got there first, unless it's just another
   copy of one that the town still obeys.
-- A belief is new when a clause comes or goes, or has other words or another source, and when a newer
-  decree is heard. Clauses that only change places are no change of belief.
+- A belief is new when it goes by a newer decree, or when a clause comes, goes, or has other words
+  or another source. Clauses that only change places are no change of belief.
 - A character who waits for a road to open is still in town, so she reads there and can be in its
   scenes. She "leaves" on the day that she really sets out.
 - A character keeps her own copy when she reads or hears one that was copied as often.

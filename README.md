@@ -182,8 +182,8 @@ Proved of what a town believes on each day, given its letters:
 - The words are those of the least copied letter, or the first such to come. If they're garbled,
   the belief has that garble's town and day.
 - `map`, `diary`, `garbles` and `beliefs` all work from the same belief on each day.
-- A new belief is recorded only if it goes by another decree, or gains or loses a clause, and never
-  because clauses change places. That holds for characters too.
+- A belief counts as new only if it goes by another decree, or a clause has come, gone, or changed
+  its words or source. Clauses that only change places never count, for a town or a character.
 - Each letter is judged rightly: whether it's the first copy, replaces one or is set aside, how often
   its rival was copied, and whether it's old news. The day on which a town first hears a decree is
   right too.
@@ -214,7 +214,9 @@ Only tested:
 - That characters and scenes change no town's letters, and what `scenes` warns of.
 - That a chosen slip changes no other clause, no letter's travels, nobody's day of hearing, and no
   copy that didn't come through its town. Random empires are compared with and without their slips.
-- Which word a chosen slip changes, and the list of those that are never made.
+- Which word a chosen slip changes, and that the rest of the clause stays as it was. That's tried on
+  random clauses, and with every symbol in Unicode.
+- The list of slips that are never made.
 - The words of a garble, how often one is made, how long that takes, and that a seed repeats it.
 - Putting the story into words, what held a letter up, and who hears last. The reports are read back
   on random empires, and compared with the story or with each other.
@@ -223,3 +225,6 @@ Only tested:
   one small empire, and the spacing of towns on maps of up to 220.
   Characters' pins and colors are played on two maps and compared with `scenes`. That tags cover no
   name is tested on still pictures of random empires, by an estimate of each name's width.
+- That the map's words fit, and that a map of several sheets scrolls. Maps are measured in Chromium,
+  in a window of 1440 by 900, with random names and clauses and each character of the two fonts.
+  That test is skipped on a machine that lacks Chromium or either font.
