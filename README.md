@@ -37,7 +37,8 @@ been measured in Georgia, but leaves room for any font that's no wider than Deja
 
 Each character is a tag with her name, pinned to where she is, and colored and hatched by her own
 belief. Tags keep clear of towns' names and of each other where there's room, and otherwise pass
-under the names. The animation covers every letter, journey and scene.
+under the names. A tag can cover a province's name, or the words for a closure or old news, and tags
+can overlap as they move. The animation covers every letter, journey and scene.
 
 No empire is refused for its size, but a map gets large or slow. It takes 100 to 200 MB for 1,000
 towns and 50 decrees, and about half a minute for 10,000 towns. A ride takes time for each closure
@@ -139,7 +140,8 @@ To keep chance from getting there first, give the towns before Orm `garbles 0%`.
 each slip that's never made, whether for that reason or because its town never copies the decree.
 
 It's a mistake in the file if the decree itself lacks the topic, if the clause as issued lacks the
-old word or would stay as it is, or if the town already has a slip in that clause.
+old word or would stay as it is, or if the town already has a slip in that clause. A comma ends a
+phrase, so a slip can't name a topic or words that have one inside.
 
 ## Characters and scenes
 
