@@ -2,21 +2,22 @@ import ./empire { Clause, CourierId, Decree, Leg, RoadId, TownId }
 import ./letter { Copying, Garble }
 import ./travel { Journey }
 
-// Passes a decree of one clause from town 0 to town 1 and so on, a day at a time, with these slips.
-fn relayed(rank: Rank, slips: List<Text?>) -> Letter {
+// Passes a decree of one clause from town 0 to town 1 and so on, a day at a time. `texts` has what
+// each copyist writes in its place.
+fn relayed(rank: Rank, texts: List<Text?>) -> Letter {
   clause = Clause { topic: "rate", text: "three", garble_key: "rate" }
   decree = Decree { name: "Tax", origin: TownId(0), day: 1, clauses: [clause] }
   var letter = Letter.original([decree, decree], rank)
-  for at, slip in slips {
+  for at, text in texts {
     leg = Leg { road: RoadId(0), from: TownId(at), to: TownId(at + 1) }
     journey = Journey { courier: CourierId(0), leg, leaves: at + 1, arrives: at + 2 }
-    letter = letter.copy_for(journey, [slip])
+    letter = letter.copy_for(journey, [text])
   }
 
   letter
 }
 
-test "a garbled clause keeps the town and day of its first slip" {
+test "a garbled clause keeps the town and day on which it was first garbled" {
   letter = relayed(0, [none, "thirty", "thirteen", none])
   expect letter.garbles[0] == Garble { text: "thirty", made: Copying { town: TownId(1), day: 2 } }
 }

@@ -1,5 +1,5 @@
-// The slips that copyists make. They prefer slips that change a clause's meaning and still read as
-// law, since those are the ones that a town would obey.
+// The garbles that copyists make. They prefer garbles that change a clause's meaning and still read
+// as law, since those are the ones that a town would obey.
 import fnv
 import random
 import unicode
@@ -45,10 +45,10 @@ fn Confusions.of(text: Str) -> Confusions {
 }
 
 // Returns, for each clause, what the copyist writes in its place, or none if he gets it right.
-pub fn slips(empire: Empire, decree: Decree, journey: Journey) -> List<Text?> {
+pub fn garbled_texts(empire: Empire, decree: Decree, journey: Journey) -> List<Text?> {
   claim result.size == decree.clauses.size
 
-  // A chosen slip is made whatever the seed or the chance, and a careful copyist makes no other.
+  // A slip is made whatever the seed or the chance, and a careful copyist garbles nothing else.
   claim every at, clause in decree.clauses {
     match clause.chosen_slips.get(journey.leg.from) {
       some(chosen) => result[at] == chosen.text
@@ -72,7 +72,7 @@ pub fn slips(empire: Empire, decree: Decree, journey: Journey) -> List<Text?> {
 }
 
 // What's written for a clause depends on no other clause, and on no slip in another town.
-pub proof fn slips_are_independent(
+pub proof fn clauses_are_garbled_independently(
   empire: Empire,
   one: Decree,
   other: Decree,
@@ -84,8 +84,8 @@ pub proof fn slips_are_independent(
   require one.clauses[at].garble_key == other.clauses[at].garble_key
   require one.clauses[at].chosen_slips.get(journey.leg.from)
     == other.clauses[at].chosen_slips.get(journey.leg.from)
-  claim if slips(empire, one, journey) returns written {
-    if slips(empire, other, journey) returns rewritten { written[at] == rewritten[at] }
+  claim if garbled_texts(empire, one, journey) returns written {
+    if garbled_texts(empire, other, journey) returns rewritten { written[at] == rewritten[at] }
   }
 }
 

@@ -47,7 +47,7 @@ table Word | text: Str {
   foreign  | "塩"
 }
 
-test "a slip always changes the clause, and leaves some of it" (
+test "a chance garble always changes the clause, and leaves some of it" (
   first: Word,
   rest: List<Word>,
   seed: u8,
@@ -58,7 +58,7 @@ test "a slip always changes the clause, and leaves some of it" (
   expect garbled != text and not garbled.is_empty()
 }
 
-fn slips_in_400_seeds(chance: Int) -> Int {
+fn garbles_in_400_seeds(chance: Int) -> Int {
   var empire = reader.read("""
     town A, garbles {chance}%
     town B, garbles 50%
@@ -72,16 +72,17 @@ fn slips_in_400_seeds(chance: Int) -> Int {
   var count = 0
   for seed in 0..400 {
     empire.seed = seed
-    count += slips(empire, empire.matters[0].decrees[0], journey).count(slip => slip is not none)
+    count += garbled_texts(empire, empire.matters[0].decrees[0], journey)
+      .count(text => text is not none)
   }
 
   count
 }
 
-test "a copy is garbled as often as the sending town's copyist slips" {
-  expect slips_in_400_seeds(0) == 0
-  expect 70 <= slips_in_400_seeds(25) <= 130
-  expect slips_in_400_seeds(100) == 400
+test "a copy is garbled as often as the sending town's chance says" {
+  expect garbles_in_400_seeds(0) == 0
+  expect 70 <= garbles_in_400_seeds(25) <= 130
+  expect garbles_in_400_seeds(100) == 400
 }
 
 const errand = """
@@ -95,7 +96,7 @@ const errand = """
 
 // Returns what the last courier's copy of the last matter's last clause says, under each of 40
 // seeds.
-fn slips_by_seed(file: Str) -> List<Text?> {
+fn garbles_by_seed(file: Str) -> List<Text?> {
   var empire = reader.read(file)
   journey =
     travel.next_journey(empire, CourierId(empire.couriers.size - 1), 0, 1) else panic("he rides")
@@ -103,18 +104,18 @@ fn slips_by_seed(file: Str) -> List<Text?> {
   var written = List<Text?>()
   for seed in 0..40 {
     empire.seed = seed
-    written.push(slips(empire, decree, journey)[decree.clauses.size - 1])
+    written.push(garbled_texts(empire, decree, journey)[decree.clauses.size - 1])
   }
 
   written
 }
 
-test "another day, clause, decree, courier or town makes other slips" {
+test "another day, clause, decree, courier or town makes other garbles" {
   word = each("day 5", "rate", "Tax", "Post", "Aurel", "Kesh")
-  expect slips_by_seed(errand.replace(word, "{word}0")) != slips_by_seed(errand)
+  expect garbles_by_seed(errand.replace(word, "{word}0")) != garbles_by_seed(errand)
 }
 
-test "a slip doesn't depend on where anything is in the file" {
+test "a chance garble doesn't depend on where anything is in the file" {
   above = """
     town Orm
     town Pell
@@ -125,13 +126,13 @@ test "a slip doesn't depend on where anything is in the file" {
     """
 
   longer = errand.replace("  rate:", "  due: Pay at dawn.\n  rate:")
-  expect slips_by_seed("{above}\n{longer}") == slips_by_seed(errand)
+  expect garbles_by_seed("{above}\n{longer}") == garbles_by_seed(errand)
 }
 
-test "a seed's slips stay as the novel has them, in a file with curly apostrophes" {
+test "a seed's garbles stay as the novel has them, in a file with curly apostrophes" {
   file = errand.replace("Aurel", "King’s Ford").replace("rate", "Widow’s share")
   expected: List<Text?> = [none, "Pay twenty.", none, none, none, "Pay twelve.", none, none]
-  expect slips_by_seed(file)[..8] == expected
+  expect garbles_by_seed(file)[..8] == expected
 }
 
 test "a chosen slip changes the first whole word that matches, and keeps its capital and marks" {

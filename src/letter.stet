@@ -80,12 +80,12 @@ pub fn Letter.original(decrees: [Decree], rank: Rank) -> Letter {
   }
 }
 
-// Makes the copy that a courier takes with him. `slips` has what the copyist would write in place
+// Makes the copy that a courier takes with him. `texts` has what the copyist would write in place
 // of each clause, or none where he's careful.
-pub fn Letter.copy_for(self, journey: Journey, slips: [Text?]) -> Letter {
+pub fn Letter.copy_for(self, journey: Journey, texts: [Text?]) -> Letter {
   require journey.leg.from == @town and journey.leaves >= @day
   proved require journey.leg.from == @town and journey.leaves >= @day
-  require slips.size == @garbles.size
+  require texts.size == @garbles.size
   claim is_copy_of(result, self)
   claim result.decree == @decree and result.journey == journey and result.day > @day
   claim result.times_copied() == @times_copied() + 1
@@ -97,14 +97,14 @@ pub fn Letter.copy_for(self, journey: Journey, slips: [Text?]) -> Letter {
       or (@garbles[at] is none and garble?.made == Copying { town: @town, day: journey.leaves })
   }
 
-  // A clause that was faithful is garbled just where the copyist slipped.
+  // A clause that was faithful is garbled just where the copyist writes other words.
   claim every at, garble in result.garbles {
-    if @garbles[at] is none { garble?.text == slips[at] }
+    if @garbles[at] is none { garble?.text == texts[at] }
   }
 
   made = Copying { town: @town, day: journey.leaves }
   garbles =
-    List.filled_by(slips.size, at => @garbles[at] else slips[at].map(text => Garble { text, made }))
+    List.filled_by(texts.size, at => @garbles[at] else texts[at].map(text => Garble { text, made }))
   Letter {
     decree: @decree,
     town: journey.leg.to,

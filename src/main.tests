@@ -617,7 +617,7 @@ test "a damaged file is either refused by its line, or told in full" (
   position: u16,
   new_byte: u8?,
 ) {
-  with_slips = worlds.tangled(seed) + worlds.slip_lines(worlds.blunders(seed))
+  with_slips = worlds.tangled(seed) + worlds.slip_lines(worlds.draw_slips(seed))
   var bytes = each(worlds.tangled(seed), worlds.Novel.draw(seed).file, with_slips).into_bytes()
   at = Int(position) % bytes.size
   if new_byte is some(byte) { bytes[at] = byte } else { bytes.truncate(at) }

@@ -237,7 +237,7 @@ fn Post.pack(edit self, journey: Journey) {
     times_copied = kept.times_copied()
     dispatch = Dispatch { courier: journey.courier, leg: journey.leg, decree: rank, times_copied }
     if not @dispatched.add(dispatch) { continue }
-    letter = kept.copy_for(journey, copyist.slips(@empire, decree, journey))
+    letter = kept.copy_for(journey, copyist.garbled_texts(@empire, decree, journey))
     prove has_chosen_slips(letter, kept, @matter.decrees)
     @agenda.add_arrival(letter)
   }

@@ -1,6 +1,6 @@
 import ./letter { Garble }
 import ./reader
-import ./worlds { Blunder, Edict, Tangle }
+import ./worlds { Slip, Edict, Tangle }
 
 // The model moves every rider a day at a time, and shares no logic with the code. It carries all
 // the decrees at once, as they were drawn, so it doesn't rely on how the reader groups or links
@@ -212,7 +212,7 @@ test "another town, courier and matter leave the story as it was" (seed: u32) {
 }
 
 // Returns a clause's garble once it has `slips`, given the letter as it is without them.
-fn first_garble(plain: Letter, at: Size, slips: [Blunder]) -> Garble? {
+fn first_garble(plain: Letter, at: Size, slips: [Slip]) -> Garble? {
   for made in plain.copyings {
     if slips.first_where(slip => slip.town == Int(made.town)) is some(chosen) {
       return Garble { text: chosen.text, made }
@@ -227,8 +227,8 @@ fn first_garble(plain: Letter, at: Size, slips: [Blunder]) -> Garble? {
 test "chosen slips change only their own clauses, in copies that came through their towns" (
   seed: u32,
 ) {
-  (file, blunders) = (worlds.tangled(seed), worlds.blunders(seed))
-  (before, after) = (reader.read(file), reader.read(file + worlds.slip_lines(blunders)))
+  (file, slips) = (worlds.tangled(seed), worlds.draw_slips(seed))
+  (before, after) = (reader.read(file), reader.read(file + worlds.slip_lines(slips)))
   for number, matter in after.matters {
     plain_letters = carry(before, before.matters[number]).items.flatten()
     letters = carry(after, matter).items.flatten()
@@ -242,8 +242,8 @@ test "chosen slips change only their own clauses, in copies that came through th
     for position, letter in letters {
       decree = matter.decrees[letter.decree]
       for at, clause in decree.clauses {
-        slips = blunders.filter(slip => slip.decree == decree.name and slip.topic == clause.topic)
-        expect letter.garbles[at] == first_garble(plain_letters[position], at, slips)
+        chosen = slips.filter(slip => slip.decree == decree.name and slip.topic == clause.topic)
+        expect letter.garbles[at] == first_garble(plain_letters[position], at, chosen)
       }
     }
   }

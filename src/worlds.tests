@@ -163,18 +163,16 @@ fn Novel.add_wanderer(edit self, edit rng: random.Rng) {
 }
 
 // A chosen slip as it was drawn. `text` is the clause as it should come out.
-pub data Blunder { decree: Text, topic: Text, town: Size, text: Text }
+pub data Slip { decree: Text, topic: Text, town: Size, text: Text }
 
 // Draws slips for the tangled empire or the novel of the same seed, in any order.
-pub fn blunders(seed: Int) -> List<Blunder> {
-  var rng = random.new(seed + 2), drawn = List<Blunder>()
+pub fn draw_slips(seed: Int) -> List<Slip> {
+  var rng = random.new(seed + 2), drawn = List<Slip>()
   for edict in Tangle.draw(seed).edicts {
     for (topic, words) in edict.clauses {
       for town in 0..5 {
         text = words.replace("Pay", "Owe T{town}")
-        if rng.chance(0.3) {
-          drawn.push(Blunder { decree: edict.name, topic, town, text })
-        }
+        if rng.chance(0.3) { drawn.push(Slip { decree: edict.name, topic, town, text }) }
       }
     }
   }
@@ -183,7 +181,7 @@ pub fn blunders(seed: Int) -> List<Blunder> {
   drawn
 }
 
-pub fn slip_lines(drawn: [Blunder]) -> Text {
+pub fn slip_lines(drawn: [Slip]) -> Text {
   drawn
     .map(
       slip => "slip {slip.decree}, at T{slip.town}, in {slip.topic}, writes owe T{slip.town} for pay\n"

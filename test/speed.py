@@ -39,6 +39,6 @@ def expect_ratio(what, heavy, light, limit):
 
 expect_ratio("5% garbles against none", empire(5), empire(0), limit=8)
 
-# A slip's cost doesn't grow with the number of words that copyists can confuse.
+# A garble's cost doesn't grow with the number of words that copyists can confuse.
 unused = [f"confuse eel{number} - elk{number}. - 'ell{number}" for number in range(200)]
 expect_ratio("200 unused confusions against none", empire(5) + unused, empire(5), limit=2)

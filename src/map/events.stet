@@ -32,12 +32,12 @@ internal fn find(empire: Empire, story: Story) -> List<Event> {
     for arrival in story.arrivals(town) {
       decree = arrival.letter.decree
       for garble in arrival.letter.garbles {
-        slip = garble else continue
+        garbled = garble else continue
         _ = found.add(Event {
-          day: slip.made.day,
-          town: slip.made.town,
+          day: garbled.made.day,
+          town: garbled.made.town,
           decree,
-          kind: :garbled(slip.text),
+          kind: :garbled(garbled.text),
         })
       }
 

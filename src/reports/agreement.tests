@@ -310,10 +310,10 @@ test "a character who stays at home believes just what her town does" (seed: u32
 }
 
 test "each chosen slip is either traced, or listed at the end as never made" (seed: u32) {
-  blunders = worlds.blunders(seed)
-  report = garbles.write(reader.read(worlds.tangled(seed) + worlds.slip_lines(blunders)))
+  slips = worlds.draw_slips(seed)
+  report = garbles.write(reader.read(worlds.tangled(seed) + worlds.slip_lines(slips)))
   var warnings = List<Text>()
-  for slip in blunders {
+  for slip in slips {
     clause = "{slip.decree}, \"{slip.topic}\""
     if report.contains("{clause}: garbled at T{slip.town} ") { continue }
     warnings.push("\n{clause}: the slip at T{slip.town} is never made.\n")
@@ -326,7 +326,7 @@ test "chosen slips change neither the news, nor when and how a character learns 
   seed: u32,
 ) {
   file = Novel.draw(seed).file
-  empires = [reader.read(file), reader.read(file + worlds.slip_lines(worlds.blunders(seed)))]
+  empires = [reader.read(file), reader.read(file + worlds.slip_lines(worlds.draw_slips(seed)))]
   expect news.write(empires[0]) == news.write(empires[1])
   for who in 0..4 {
     travels = empires.map(empire => {

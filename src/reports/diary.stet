@@ -33,9 +33,9 @@ fn describe_arrival(empire: Empire, story: Story, arrival: Arrival) -> Text {
   if wording.delay(empire, journey.crossing()) is some(delay) { text += "    {delay}\n" }
   text += "    {describe_copyings(empire, letter)}\n"
   for at, garble in letter.garbles {
-    slip = garble else continue
-    text += "    Garbled {wording.place_and_day(empire, slip.made)}, "
-    text += "in \"{decree.clauses[at].topic}\": {slip.text}\n"
+    garbled = garble else continue
+    text += "    Garbled {wording.place_and_day(empire, garbled.made)}, "
+    text += "in \"{decree.clauses[at].topic}\": {garbled.text}\n"
   }
 
   if arrival.overtaken_by is some(newer) {

@@ -5,7 +5,7 @@ import /src/letter { Copying }
 import /src/story { GarbleSource, Spell, Story }
 import ./wording
 
-data Slip { decree: Rank, topic: Text, text: Text, made: Copying }
+data GarbledClause { decree: Rank, topic: Text, text: Text, made: Copying }
 data Obedience { town: TownId, from: Int, until: Int? }
 
 data Spread {
@@ -18,8 +18,8 @@ pub fn write(empire: Empire) -> Text {
   var accounts = List<(Int, Text)>(), warnings = List<(Int, Text)>()
   for matter in empire.matters {
     story = Story.of(empire, matter)
-    for slip, spread in trace_slips(empire, story) {
-      accounts.push((slip.made.day, describe(empire, story, slip, spread)))
+    for garbled, spread in trace_garbles(empire, story) {
+      accounts.push((garbled.made.day, describe(empire, story, garbled, spread)))
     }
 
     warnings += never_made(empire, story)
@@ -55,20 +55,20 @@ fn never_made(empire: Empire, story: Story) -> List<(Int, Text)> {
   warnings
 }
 
-fn trace_slips(empire: Empire, story: Story) -> Map<Slip, Spread> {
-  var spreads = Map<Slip, Spread>()
+fn trace_garbles(empire: Empire, story: Story) -> Map<GarbledClause, Spread> {
+  var spreads = Map<GarbledClause, Spread>()
   for town: TownId, _ in empire.towns {
     for letter in story.deliveries[town] {
       for at, clause in story.matter.decrees[letter.decree].clauses {
         garble = letter.garbles[at] else continue
-        slip = Slip {
+        garbled = GarbledClause {
           decree: letter.decree,
           topic: clause.topic,
           text: garble.text,
           made: garble.made,
         }
 
-        edit spread = spreads.get_or_insert(slip, Spread { true_text: clause.text })
+        edit spread = spreads.get_or_insert(garbled, Spread { true_text: clause.text })
         if not spread.reached.has(town) { spread.reached[town] = letter.day }
       }
     }
@@ -76,8 +76,14 @@ fn trace_slips(empire: Empire, story: Story) -> Map<Slip, Spread> {
     for spell in story.spells(town) {
       for clause in spell.belief.readings {
         made = clause.garbled else continue
-        slip = Slip { decree: clause.decree, topic: clause.topic, text: clause.text, made }
-        edit spread = spreads.get(slip) else panic("a town only obeys what has reached it")
+        garbled = GarbledClause {
+          decree: clause.decree,
+          topic: clause.topic,
+          text: clause.text,
+          made,
+        }
+
+        edit spread = spreads.get(garbled) else panic("a town only obeys what has reached it")
         spread.add_spell(town, spell)
       }
     }
@@ -95,10 +101,10 @@ fn Spread.add_spell(edit self, town: TownId, spell: Spell) {
   }
 }
 
-fn describe(empire: Empire, story: Story, slip: Slip, spread: Spread) -> Text {
-  var text = "{story.name(slip.decree)}, \"{slip.topic}\": "
-  text += "garbled at {slip.made.town.name} on day {wording.dated(empire, slip.made.day)}\n"
-  text += "  Issued as: {spread.true_text}\n  Copied as: {slip.text}\n"
+fn describe(empire: Empire, story: Story, garbled: GarbledClause, spread: Spread) -> Text {
+  var text = "{story.name(garbled.decree)}, \"{garbled.topic}\": "
+  text += "garbled at {garbled.made.town.name} on day {wording.dated(empire, garbled.made.day)}\n"
+  text += "  Issued as: {spread.true_text}\n  Copied as: {garbled.text}\n"
 
   reached = spread.reached.entry_list().sorted_by(entry => entry.value)
   text += "  Reaches {reached.map(entry => "{entry.key.name} on day {entry.value}").join(", ")}.\n"
