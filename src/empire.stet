@@ -1,7 +1,7 @@
 // The empire as the novelist describes it. Nothing here changes while the story runs.
 import ./calendar { Calendar, Day, Days }
+import ./chance { Confusions }
 import ./character { Character }
-import ./copyist { Confusions }
 
 pub data Empire {
   name: Text,

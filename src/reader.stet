@@ -2,11 +2,11 @@
 import unicode
 import ./calendar { Calendar, Day, Season }
 import ./character { Character }
-import ./copyist
 import ./empire {
   CharacterId, ChosenSlip, Clause, Closure, Courier, Decree, Empire, Leg, Matter, Percent, Rank,
   Road, RoadId, Scene, Schedule, Speed, Town, TownId,
 }
+import ./slip
 import ./statement { Mistake, Statement, dashed_list, max_number, name_key }
 
 const usual_garble_chance = 5
@@ -407,7 +407,7 @@ fn Reader.add_slip(edit self, edit entry: Statement) {
     else fail entry.mistake("{decree.name} has no clause on \"{label}\"")
 
   clause = decree.clauses[at]
-  text = copyist.substitute(clause.text, new_words, old_word)
+  text = slip.substitute(clause.text, new_words, old_word)
     else fail entry.mistake("the clause on \"{topic}\" has no word \"{old_word}\"")
   if text == clause.text {
     fail entry.mistake("this slip would leave the clause as it is")
