@@ -3,32 +3,31 @@ import random
 import server/scenarios { CommandResult, read_file, run_command, write_file }
 import ./worlds
 
-fn with_tool(scene: fn()) {
-  scenarios.run(
-    main,
-    autostart: false,
-    files: [("valley", worlds.valley), ("crossroads", worlds.crossroads)],
-    scene,
-  )
+// Runs `scene` on a machine that has the empire in a file named "e".
+fn with_empire(file: [u8], scene: fn()) {
+  scenarios.run(main, autostart: false, files: [("e", file)], scene)
 }
 
-fn expect_output(arguments: Str, lines: Str) {
-  with_tool(() => {
-    expect run_command(arguments) == CommandResult { stdout: "{lines}\n" }
-  })
+fn expect_output(file: [u8], arguments: Str, lines: Str) {
+  expect_result(file, arguments, CommandResult { stdout: "{lines}\n" })
 }
 
-// Runs a command on an empire of the test's own, which is in the file "e".
-fn expect_output_for(file: Str, arguments: Str, lines: Str) {
-  with_tool(() => {
-    write_file("e", file)
-    expect run_command(arguments) == CommandResult { stdout: "{lines}\n" }
-  })
+fn expect_mistake(file: [u8], arguments: Str, message: Str) {
+  expect_result(file, arguments, CommandResult { exit_code: 1, stderr: "orders: e, {message}\n" })
+}
+
+fn expect_bad_request(file: [u8], arguments: Str, message: Str) {
+  expect_result(file, arguments, CommandResult { exit_code: 2, stderr: "orders: {message}\n" })
+}
+
+fn expect_result(file: [u8], arguments: Str, expected: CommandResult) {
+  with_empire(file, () => { expect run_command(arguments) == expected })
 }
 
 test "a diary shows old news arriving last, and changing nothing" with scenarios {
   expect_output(
-    "diary valley peak",
+    worlds.valley,
+    "diary e peak",
     """
       The diary of Peak
 
@@ -48,7 +47,8 @@ test "a diary shows old news arriving last, and changing nothing" with scenarios
 
 test "a diary shows a garbled copy giving way to a better one" with scenarios {
   expect_output(
-    "diary valley Port",
+    worlds.valley,
+    "diary e Port",
     """
       The diary of Port
 
@@ -76,7 +76,8 @@ test "a diary shows a garbled copy giving way to a better one" with scenarios {
 
 test "a diary says why a rival copy is set aside" with scenarios {
   expect_output(
-    "diary crossroads Cross",
+    worlds.crossroads,
+    "diary e Cross",
     """
       The diary of Cross
 
@@ -113,13 +114,14 @@ test "a diary says why a rival copy is set aside" with scenarios {
 }
 
 test "a town that no courier visits hears nothing" with scenarios {
-  expect_output("diary valley Isle", "The diary of Isle\n\nNo letter ever arrives.")
+  expect_output(worlds.valley, "diary e Isle", "The diary of Isle\n\nNo letter ever arrives.")
 }
 
 test "beliefs are listed by province, with the decrees that each town has yet to hear"
     with scenarios {
   expect_output(
-    "beliefs valley 11",
+    worlds.valley,
+    "beliefs e 11",
     """
       The Valley, at the end of day 11 (11 Spring)
 
@@ -138,16 +140,16 @@ test "beliefs are listed by province, with the decrees that each town has yet to
 }
 
 test "a province is divided if its towns have one decree in different words" with scenarios {
-  with_tool(() => {
-    report = run_command("beliefs crossroads 4").stdout
+  with_empire(worlds.crossroads, () => {
+    report = run_command("beliefs e 4").stdout
     expect report.contains("\n  Crown\n") and report.contains("\n  Hills, which is divided\n")
   })
 }
 
 test "a decree is listed as unheard from the day that it's issued" with scenarios {
-  with_tool(() => {
-    expect run_command("beliefs crossroads 9").stdout.contains("Hill goes by Tax.\n")
-    expect run_command("beliefs crossroads 10").stdout
+  with_empire(worlds.crossroads, () => {
+    expect run_command("beliefs e 9").stdout.contains("Hill goes by Tax.\n")
+    expect run_command("beliefs e 10").stdout
       .contains("Hill goes by Tax, and hasn't heard of Repeal.\n")
   })
 }
@@ -169,7 +171,7 @@ const repealed_tax = """
   """
 
 test "a repeal ends the rate that was set by canceling an amendment" with scenarios {
-  expect_output_for(
+  expect_output(
     repealed_tax,
     "beliefs e 16",
     """
@@ -185,7 +187,7 @@ test "a repeal ends the rate that was set by canceling an amendment" with scenar
 }
 
 test "canceling a repeal brings back what the town obeyed without it" with scenarios {
-  expect_output_for(
+  expect_output(
     "{repealed_tax}\ndecree Restore, from Aurel, on day 20, cancels Repeal",
     "beliefs e 21",
     """
@@ -201,7 +203,7 @@ test "canceling a repeal brings back what the town obeyed without it" with scena
 }
 
 test "a tax can be repealed, restored at a new rate, and repealed again" with scenarios {
-  expect_output_for(
+  expect_output(
     """
       town Aurel
       decree Tax, from Aurel, on day 1
@@ -247,7 +249,8 @@ test "a tax can be repealed, restored at a new rate, and repealed again" with sc
 
 test "the news says who hears last, too late or never" with scenarios {
   expect_output(
-    "news valley",
+    worlds.valley,
+    "news e",
     """
       Tax, issued at Aurel on day 1 (1 Spring)
         Ford  day 2     1 day old
@@ -283,7 +286,7 @@ const hasty_relief = """
 
 test "the news says that a correction is too soon, if its decree comes later or never"
     with scenarios {
-  expect_output_for(
+  expect_output(
     "{hasty_relief}\ndecree Defiance, from Isle, on day 8, cancels Tax",
     "news e",
     """
@@ -308,7 +311,7 @@ test "the news says that a correction is too soon, if its decree comes later or 
 
 test "a diary says that a correction is too soon, but not on the day that its decree comes"
     with scenarios {
-  expect_output_for(
+  expect_output(
     "{hasty_relief}\ndecree Delay, from Kesh, on day 7, amends Tax\n  due: Pay by spring.",
     "diary e Kesh",
     """
@@ -334,7 +337,8 @@ test "a diary says that a correction is too soon, but not on the day that its de
 
 test "a garble is traced to its town and day" with scenarios {
   expect_output(
-    "garbles valley",
+    worlds.valley,
+    "garbles e",
     """
       Tax, "rate": garbled at Ford on day 2 (2 Spring)
         Issued as: Send 3 eels.
@@ -347,7 +351,8 @@ test "a garble is traced to its town and day" with scenarios {
 
 test "a garble that comes twice counts from the first, and can be obeyed again" with scenarios {
   expect_output(
-    "garbles crossroads",
+    worlds.crossroads,
+    "garbles e",
     """
       Tax, "rate": garbled at Ford on day 2 (2 Spring)
         Issued as: Send 3 eels.
@@ -367,51 +372,50 @@ test "a garble that comes twice counts from the first, and can be obeyed again" 
 }
 
 test "--seed changes the garbles, and the same seed repeats them" with scenarios {
-  with_tool(() => {
-    write_file("one", worlds.tangled(3))
+  with_empire(worlds.tangled(3), () => {
     write_file("other", worlds.tangled(3).replace("seed 3", "seed 4"))
-    expect run_command("garbles one") != run_command("garbles other")
-    expect run_command("garbles one --seed 4") == run_command("garbles other")
+    expect run_command("garbles e") != run_command("garbles other")
+    expect run_command("garbles e --seed 4") == run_command("garbles other")
   })
 }
 
 test "a map is animated, unless it's of one day" with scenarios {
-  with_tool(() => {
-    expect run_command("map valley --seconds 45").stdout.contains("dur='45s'")
-    still = run_command("map valley --day 4").stdout
+  with_empire(worlds.valley, () => {
+    expect run_command("map e --seconds 45").stdout.contains("dur='45s'")
+    still = run_command("map e --day 4").stdout
     expect still.contains(">Day 4<") and not still.contains("<animate")
-    expect run_command("map valley --day 4 --seconds 45").exit_code == 2
-    expect run_command("map valley --day 0").exit_code == 2
+    expect run_command("map e --day 4 --seconds 45").exit_code == 2
+    expect run_command("map e --day 0").exit_code == 2
   })
 }
 
 test "--out saves what would be printed, but never over the empire" with scenarios {
-  with_tool(() => {
-    expect run_command("diary valley Port -o saved") == CommandResult {}
-    expect read_file("saved") == run_command("diary valley Port").stdout
-    expect run_command("diary valley Port -o ./valley").exit_code == 2
-    expect read_file("valley") == worlds.valley
+  with_empire(worlds.valley, () => {
+    expect run_command("diary e Port -o saved") == CommandResult {}
+    expect read_file("saved") == run_command("diary e Port").stdout
+    expect run_command("diary e Port -o ./e").exit_code == 2
+    expect read_file("e") == worlds.valley
   })
 }
 
 test "--about keeps one matter, by the name of any of its decrees" with scenarios {
-  with_tool(() => {
+  with_empire(worlds.valley, () => {
     write_file("two", "{worlds.valley}\ndecree Muster, from Port, on day 2\n men: Send ten.")
     expect run_command("diary two Port").stdout.contains("Muster is issued here.")
-    expect run_command("diary two Port --about repeal") == run_command("diary valley Port")
+    expect run_command("diary two Port --about repeal") == run_command("diary e Port")
   })
 }
 
 test "a town can be asked for by a name that's pasted from the file" with scenarios {
-  with_tool(() => {
-    write_file("pasted", "town St\u{a0}Orm")
-    expect run_command("diary pasted St\u{a0}Orm")
-      == CommandResult { stdout: "The diary of St Orm\n\nNo letter ever arrives.\n" }
-  })
+  expect_output(
+    "town St\u{a0}Orm",
+    "diary e St\u{a0}Orm",
+    "The diary of St Orm\n\nNo letter ever arrives.",
+  )
 }
 
 test "either apostrophe finds a town, a decree or a topic" with scenarios {
-  expect_output_for(
+  expect_output(
     """
       empire E, garbles 0%
       town King’s Ford
@@ -443,13 +447,11 @@ test "either apostrophe finds a town, a decree or a topic" with scenarios {
 }
 
 test "two towns can't differ only by an apostrophe" with scenarios {
-  with_tool(() => {
-    write_file("e", "town King’s Ford\ntown King's Ford\n")
-    expect run_command("news e") == CommandResult {
-      exit_code: 1,
-      stderr: "orders: e, line 2: there's already a town named \"King's Ford\"\n",
-    }
-  })
+  expect_mistake(
+    "town King’s Ford\ntown King's Ford\n",
+    "news e",
+    `line 2: there's already a town named "King's Ford"`,
+  )
 }
 
 // Every kind of name has an apostrophe, in each place where one is given or referred to.
@@ -499,7 +501,7 @@ test "any mix of apostrophes gives the same report, or the same mistake" (seed: 
   ]
 
   var rng = random.new(seed)
-  with_tool(() => {
+  with_empire(possessives, () => {
     for (last_lines, arguments, exit_code) in cases {
       file = "{possessives}\n{last_lines}"
       write_file("e", file)
@@ -536,31 +538,25 @@ test "the command line knows a name by just the spellings that the file does" {
 }
 
 test "each kind of failure has its message and exit code" with scenarios {
-  with_tool(() => {
-    write_file("bad", "town A\nroad A - B, takes 1 day")
-    expect run_command("diary bad A") == CommandResult {
-      exit_code: 1,
-      stderr: "orders: bad, line 2: there's no town named \"B\"\n",
-    }
-
-    expect run_command("diary x A")
-      == CommandResult { exit_code: 2, stderr: "orders: \"x\": no such file or folder\n" }
-    expect run_command("diary valley Rome")
-      == CommandResult { exit_code: 2, stderr: "orders: there's no town named \"Rome\"\n" }
-    expect run_command("diary valley Port --about Toll")
-      == CommandResult { exit_code: 2, stderr: "orders: there's no decree named \"Toll\"\n" }
-    expect run_command("diary valley Port -o nowhere/saved").exit_code == 3
+  expect_mistake(
+    "town A\nroad A - B, takes 1 day",
+    "diary e A",
+    `line 2: there's no town named "B"`,
+  )
+  expect_bad_request(worlds.valley, "diary x A", `"x": no such file or folder`)
+  expect_bad_request(worlds.valley, "diary e Rome", `there's no town named "Rome"`)
+  expect_bad_request(worlds.valley, "diary e Port --about Toll", `there's no decree named "Toll"`)
+  with_empire(worlds.valley, () => {
+    expect run_command("diary e Port -o nowhere/saved").exit_code == 3
   })
 }
 
 test "a file with a Windows-1252 apostrophe is refused by its line" with scenarios {
-  with_tool(() => {
-    write_file("old", concat(["town Aurel\ntown King", [0x92], "s Ford"]))
-    expect run_command("news old") == CommandResult {
-      exit_code: 1,
-      stderr: "orders: old, line 2: the line isn't UTF-8. Save the file as plain text in UTF-8\n",
-    }
-  })
+  expect_mistake(
+    concat(["town Aurel\ntown King", [0x92], "s Ford"]),
+    "news e",
+    "line 2: the line isn't UTF-8. Save the file as plain text in UTF-8",
+  )
 }
 
 test "a stray byte anywhere in a file is a mistake on its own line" (position: u16, high: u8)
@@ -569,45 +565,41 @@ test "a stray byte anywhere in a file is a mistake on its own line" (position: u
   at = Int(position) % bytes.size
   bytes[at] = high | 0x80
   line = bytes[..at].count(byte => byte == '\n') + 1
-  with_tool(() => {
-    write_file("damaged", bytes)
-    result = run_command("news damaged")
-    expect result.exit_code == 1 and result.stderr.starts_with("orders: damaged, line {line}: ")
+  with_empire(bytes, () => {
+    result = run_command("news e")
+    expect result.exit_code == 1 and result.stderr.starts_with("orders: e, line {line}: ")
   })
 }
 
 test "a story of millions of days is told as readily as the same story in a few" with scenarios {
   unit = each(2, 1000, 1_000_000)
   speed = each(1, 50, 100)
-  with_tool(() => {
-    write_file(
-      "ages",
-      """
-        season Sun, lasts {unit} days
-        season Frost, lasts {unit} days
-        town Near, garbles 100%
-        town Far
-        road Near - Far, takes {unit} days
-        closure War, on Near - Far, from day 1, until day {unit}
-        closure Ice, on Near - Far, in Frost
-        courier Snail, rides Near - Far, every day, speed {speed}%
-        decree Greeting, from Near, on day {unit}
-          word: Hello.
-        """,
-    )
+  file = """
+    season Sun, lasts {unit} days
+    season Frost, lasts {unit} days
+    town Near, garbles 100%
+    town Far
+    road Near - Far, takes {unit} days
+    closure War, on Near - Far, from day 1, until day {unit}
+    closure Ice, on Near - Far, in Frost
+    courier Snail, rides Near - Far, every day, speed {speed}%
+    decree Greeting, from Near, on day {unit}
+      word: Hello.
+    """
 
+  with_empire(file, () => {
     // The war takes the first summer, and he rides through as many more as he needs.
     summers = 100 / speed
     day = (2 * summers + 1) * unit + 1
-    expect run_command("news ages").stdout.contains("Last to hear: Far, on day {day}.")
-    expect run_command("garbles ages").stdout.contains("Reaches Far on day {day}.")
-    expect run_command("beliefs ages {day - 1}").stdout.contains("Far has heard nothing.")
+    expect run_command("news e").stdout.contains("Last to hear: Far, on day {day}.")
+    expect run_command("garbles e").stdout.contains("Reaches Far on day {day}.")
+    expect run_command("beliefs e {day - 1}").stdout.contains("Far has heard nothing.")
 
-    entries = run_command("diary ages Far").stdout
+    entries = run_command("diary e Far").stdout
     delay = "Held up on the way for {((summers - 1) * unit).with_noun("day")}: Ice."
     expect entries.contains("\nDay {day} ") and entries.contains(delay) == (summers > 1)
 
-    picture = run_command("map ages").stdout
+    picture = run_command("map e").stdout
     expect picture.contains(">Day {day}<") and picture.count(">Ice<") == summers + 1
   })
 }
@@ -659,7 +651,7 @@ const floods = """
   """
 
 test "a character reads a town's letters, and later a better copy" with scenarios {
-  expect_output_for(
+  expect_output(
     floods,
     "follow e Mira",
     """
@@ -695,7 +687,7 @@ test "a character reads a town's letters, and later a better copy" with scenario
 }
 
 test "a character waits for a road, is held up, and isn't swayed by old news" with scenarios {
-  expect_output_for(
+  expect_output(
     """
       empire E, garbles 0%
       town Aurel
@@ -746,7 +738,7 @@ test "a character waits for a road, is held up, and isn't swayed by old news" wi
 }
 
 test "a latecomer reads just the copies that a town has kept, in force or not" with scenarios {
-  expect_output_for(
+  expect_output(
     "{worlds.valley}\ncharacter Una, in Peak\njourney Una, rides Peak - Port, on day 11",
     "follow e Una",
     """
@@ -769,16 +761,12 @@ test "a latecomer reads just the copies that a town has kept, in force or not" w
 
 test "a journey that starts too soon is a mistake, and an unknown character a bad request"
     with scenarios {
-  with_tool(() => {
-    write_file("e", floods)
-    expect run_command("follow e Nobody")
-      == CommandResult { exit_code: 2, stderr: "orders: there's no character named \"Nobody\"\n" }
-
-    write_file("e", "{floods}\njourney Mira, rides Kesh - Orm, on day 9")
-    mistake = "this journey must start where Mira last stopped: in Kesh, on day 10 or later"
-    expect run_command("follow e Mira")
-      == CommandResult { exit_code: 1, stderr: "orders: e, line 17: {mistake}\n" }
-  })
+  expect_bad_request(floods, "follow e Nobody", `there's no character named "Nobody"`)
+  expect_mistake(
+    "{floods}\njourney Mira, rides Kesh - Orm, on day 9",
+    "follow e Mira",
+    "line 17: this journey must start where Mira last stopped: in Kesh, on day 10 or later",
+  )
 }
 
 const trial = """
@@ -805,7 +793,7 @@ const trial = """
   """
 
 test "a character hears the best copy in the room, from the first named who has it" with scenarios {
-  expect_output_for(
+  expect_output(
     trial,
     "follow e Ivo",
     """
@@ -833,7 +821,7 @@ test "a character hears the best copy in the room, from the first named who has 
 }
 
 test "a town doesn't hear what's said in its inn" with scenarios {
-  expect_output_for(
+  expect_output(
     "{floods}\nscene The Inn, in Kesh, on day 10, with Mira, mentions Salt Tax",
     "diary e Kesh",
     """
@@ -863,7 +851,7 @@ test "a town doesn't hear what's said in its inn" with scenarios {
 }
 
 test "a scene lists who is absent, what's too soon, and beliefs before the talk" with scenarios {
-  expect_output_for(
+  expect_output(
     trial,
     "scenes e",
     """
@@ -907,7 +895,7 @@ test "a scene lists who is absent, what's too soon, and beliefs before the talk"
 
 test "one day's scenes follow the file's order, and --about drops only other matters"
     with scenarios {
-  expect_output_for(
+  expect_output(
     """
       empire E, garbles 0%
       town Aurel
@@ -955,13 +943,12 @@ test "one day's scenes follow the file's order, and --about drops only other mat
 }
 
 test "an empire may have no scenes" with scenarios {
-  expect_output("scenes valley", "There are no scenes.")
+  expect_output(worlds.valley, "scenes e", "There are no scenes.")
 }
 
 test "follow and scenes take --about, --seed and -o" with scenarios {
   command = each("follow e Tam", "scenes e")
-  with_tool(() => {
-    write_file("e", trial)
+  with_empire(trial, () => {
     whole = run_command(command).stdout
     expect run_command("{command} -o saved") == CommandResult {} and read_file("saved") == whole
 
@@ -994,7 +981,7 @@ const taxed_west = """
   """
 
 test "a chosen slip travels like any other garble" with scenarios {
-  expect_output_for(
+  expect_output(
     """
       {taxed_west}
       slip Tax, at Orm, in rate, writes thirty for three
@@ -1016,7 +1003,7 @@ test "a chosen slip travels like any other garble" with scenarios {
 
 test "a chosen slip is made whatever the seed or the chance, and not in its town's own copy"
     with scenarios {
-  expect_output_for(
+  expect_output(
     """
       {west.replace("town Orm", "town Orm, garbles 100%")}
       decree Tax, from Aurel, on day 1
@@ -1041,7 +1028,7 @@ test "a chosen slip is made whatever the seed or the chance, and not in its town
 }
 
 test "a chosen slip is made again in each copy" with scenarios {
-  expect_output_for(
+  expect_output(
     """
       {taxed_west}
       slip Tax, at Orm, in rate, writes thirty for three
@@ -1069,7 +1056,7 @@ test "a chosen slip is made again in each copy" with scenarios {
 }
 
 test "a character reads chosen slips, and sheds them as she nears the original" with scenarios {
-  expect_output_for(
+  expect_output(
     """
       {taxed_west}
       slip Tax, at Orm, in rate, writes thirty for three
@@ -1114,8 +1101,7 @@ test "a clause that's already garbled is passed on, and not given a chosen slip 
   by_choice = "{taxed_west}\nslip Tax, at Aurel, in rate, writes receive for pay"
   by_chance = taxed_west.replace("town Aurel", "town Aurel, garbles 100%")
   file = each(by_choice, by_chance)
-  with_tool(() => {
-    write_file("e", "{file}\nslip Tax, at Orm, in rate, writes bushels for measures")
+  with_empire("{file}\nslip Tax, at Orm, in rate, writes bushels for measures", () => {
     expect run_command("diary e Dun").stdout
       .contains("rate: Receive three measures. [Tax, garbled at Aurel on day 1]")
     expect run_command("garbles e").stdout.ends_with("the slip at Orm is never made.\n")
@@ -1133,8 +1119,7 @@ test "the map and the scenes show a chosen slip just as they do the same garble 
     scene Inn, in Dun, on day 10, with Mira
     """
 
-  with_tool(() => {
-    write_file("e", file.replace("town Orm", "town Orm, garbles 100%"))
+  with_empire(file.replace("town Orm", "town Orm, garbles 100%"), () => {
     by_chance = run_command(command)
     write_file("e", "{file}\nslip Tax, at Orm, in rate, writes 30 for 3")
     expect run_command(command) == by_chance and by_chance.stdout.contains("Send 30 eels.")
@@ -1151,14 +1136,11 @@ test "a missing word or a second slip is a mistake on the slip's line" with scen
     ),
   )
 
-  with_tool(() => {
-    write_file("e", "{taxed_west}\n{slips}")
-    expect run_command("news e") == CommandResult { exit_code: 1, stderr: "orders: e, {message}\n" }
-  })
+  expect_mistake("{taxed_west}\n{slips}", "news e", message)
 }
 
 test "--about drops the slips that are never made on other matters" with scenarios {
-  expect_output_for(
+  expect_output(
     """
       {taxed_west}
       decree Muster, from Aurel, on day 1
@@ -1179,7 +1161,7 @@ test "--about drops the slips that are never made on other matters" with scenari
 }
 
 test "a slip is never made in a decree that its town no longer passes on" with scenarios {
-  expect_output_for(
+  expect_output(
     """
       {west}
       decree Tax, from Aurel, on day 1
@@ -1203,7 +1185,7 @@ test "a slip is never made in a decree that its town no longer passes on" with s
 }
 
 test "slips that are never made are listed in the file's order, across matters" with scenarios {
-  expect_output_for(
+  expect_output(
     """
       {taxed_west}
       town Isle
@@ -1240,7 +1222,7 @@ fn expect_slips(rows: [(Str, Str, Str, Str)]) {
     beliefs += "\n    {topic}: {copied} [Tax, garbled at Orm on day 4]"
   }
 
-  expect_output_for(
+  expect_output(
     "{west}\ndecree Tax, from Aurel, on day 1{clauses}{slips}",
     "diary e Kesh",
     """
@@ -1302,11 +1284,11 @@ test "a slip's old word has its % or £, and the new words replace both" with sc
 
 test "a slip can't name a sum without its sign" with scenarios {
   file = taxed_west.replace("three measures", "£5")
-  message = `line 13: the clause on "rate" has no word "5"`
-  with_tool(() => {
-    write_file("e", "{file}\nslip Tax, at Orm, in rate, writes £50 for 5")
-    expect run_command("news e") == CommandResult { exit_code: 1, stderr: "orders: e, {message}\n" }
-  })
+  expect_mistake(
+    "{file}\nslip Tax, at Orm, in rate, writes £50 for 5",
+    "news e",
+    `line 13: the clause on "rate" has no word "5"`,
+  )
 }
 
 test "a chance garble keeps a sum's sign, and a clause's dashes" with scenarios {
@@ -1319,8 +1301,7 @@ test "a chance garble keeps a sum's sign, and a clause's dashes" with scenarios 
     confuse barley - parley
     """
 
-  with_tool(() => {
-    write_file("e", file)
+  with_empire(file, () => {
     expect run_command("diary e Kesh").stdout.lines().last_items(3).join("\n") == """
           fine: Forfeit £50. [Tax, garbled at Orm on day 4]
           rate: Give three—no more—than parley. [Tax, garbled at Orm on day 4]
@@ -1347,7 +1328,7 @@ const overtaken_tax = """
   """
 
 test "a diary has no new belief when clauses only change places" with scenarios {
-  expect_output_for(
+  expect_output(
     overtaken_tax,
     "diary e Kesh",
     """
@@ -1369,7 +1350,7 @@ test "a diary has no new belief when clauses only change places" with scenarios 
 }
 
 test "a character has no new belief when clauses only change places" with scenarios {
-  expect_output_for(
+  expect_output(
     overtaken_tax,
     "follow e Mira",
     """
@@ -1391,8 +1372,7 @@ test "a character has no new belief when clauses only change places" with scenar
 }
 
 test "once an older decree has come, its order of topics is the one that's listed" with scenarios {
-  with_tool(() => {
-    write_file("e", overtaken_tax)
+  with_empire(overtaken_tax, () => {
     (due, rate) =
       ("      due: Pay by spring. [Relief]\n", "      rate: Pay two measures. [Relief]\n")
     expect run_command("beliefs e 30").stdout.ends_with(due + rate)
