@@ -1,338 +1,28 @@
-// These tests run the real main on a simulated machine.
+// The helpers that run the real main on a simulated machine, and the tests of its options and exit
+// codes. The tests of each feature are in features/.
 import random
 import server/scenarios { CommandResult, read_file, run_command, write_file }
 import ./worlds
 
 // Runs `scene` on a machine that has the empire in a file named "e".
-fn with_empire(file: [u8], scene: fn()) {
+pub fn with_empire(file: [u8], scene: fn()) {
   scenarios.run(main, autostart: false, files: [("e", file)], scene)
 }
 
-fn expect_output(file: [u8], arguments: Str, lines: Str) {
+pub fn expect_output(file: [u8], arguments: Str, lines: Str) {
   expect_result(file, arguments, CommandResult { stdout: "{lines}\n" })
 }
 
-fn expect_mistake(file: [u8], arguments: Str, message: Str) {
+pub fn expect_mistake(file: [u8], arguments: Str, message: Str) {
   expect_result(file, arguments, CommandResult { exit_code: 1, stderr: "orders: e, {message}\n" })
 }
 
-fn expect_bad_request(file: [u8], arguments: Str, message: Str) {
+pub fn expect_bad_request(file: [u8], arguments: Str, message: Str) {
   expect_result(file, arguments, CommandResult { exit_code: 2, stderr: "orders: {message}\n" })
 }
 
 fn expect_result(file: [u8], arguments: Str, expected: CommandResult) {
   with_empire(file, () => { expect run_command(arguments) == expected })
-}
-
-test "a diary shows old news arriving last, and changing nothing" with scenarios {
-  expect_output(
-    worlds.valley,
-    "diary e peak",
-    """
-      The diary of Peak
-
-      Day 14 (14 Spring)
-        Herald brings Repeal (cancels Tax) from Port, 4 days old.
-          Copied 3 times: at Aurel on day 10, at Ford on day 11, at Port on day 12.
-        Peak now obeys no clause of Tax.
-
-      Day 23 (23 Spring)
-        Mule brings Tax from Aurel, 22 days old.
-          Held up on the way for 19 days: Snow.
-          Copied once: at Aurel on day 1.
-          Old news: Repeal got here first.
-      """,
-  )
-}
-
-test "a diary shows a garbled copy giving way to a better one" with scenarios {
-  expect_output(
-    worlds.valley,
-    "diary e Port",
-    """
-      The diary of Port
-
-      Day 3 (3 Spring)
-        Post brings Tax from Ford, 2 days old.
-          Copied twice: at Aurel on day 1, at Ford on day 2.
-          Garbled at Ford on day 2, in "rate": Send 30 eels.
-        Port now believes:
-          rate: Send 30 eels. [Tax, garbled at Ford on day 2]
-
-      Day 6 (6 Spring)
-        Barge brings Tax from Aurel, 5 days old.
-          Copied once: at Aurel on day 1.
-          It replaces the town's copy, which was copied twice.
-        Port now believes:
-          rate: Send 3 eels. [Tax]
-
-      Day 12 (12 Spring)
-        Post brings Repeal (cancels Tax) from Ford, 2 days old.
-          Copied twice: at Aurel on day 10, at Ford on day 11.
-        Port now obeys no clause of Tax.
-      """,
-  )
-}
-
-test "a diary says why a rival copy is set aside" with scenarios {
-  expect_output(
-    worlds.crossroads,
-    "diary e Cross",
-    """
-      The diary of Cross
-
-      Day 3 (3 Spring)
-        Post brings Tax from Ford, 2 days old.
-          Copied twice: at Aurel on day 1, at Ford on day 2.
-          Garbled at Ford on day 2, in "rate": Send 30 eels.
-          Garbled at Ford on day 2, in "due": Send by dawn.
-        Cross now believes:
-          rate: Send 30 eels. [Tax, garbled at Ford on day 2]
-          due: Send by dawn. [Tax, garbled at Ford on day 2]
-
-      Day 4 (4 Spring)
-        Mule brings Tax from Hill, 3 days old.
-          Copied twice: at Aurel on day 1, at Hill on day 2.
-          Set aside: the town's copy was copied as often, and came first.
-
-      Day 5 (5 Spring)
-        Tinker brings Tax from Mill, 4 days old.
-          Copied 3 times: at Aurel on day 1, at Hill on day 2, at Mill on day 4.
-          Set aside: the town's copy was copied only twice.
-
-      Day 10 (10 Spring)
-        Repeal (cancels Tax) is issued here.
-        Cross now obeys no clause of Tax.
-
-      Day 20 (20 Spring)
-        Restoration (cancels Repeal) is issued here.
-        Cross now believes:
-          rate: Send 30 eels. [Tax, garbled at Ford on day 2]
-          due: Send by dawn. [Tax, garbled at Ford on day 2]
-      """,
-  )
-}
-
-test "a town that no courier visits hears nothing" with scenarios {
-  expect_output(worlds.valley, "diary e Isle", "The diary of Isle\n\nNo letter ever arrives.")
-}
-
-test "beliefs are listed by province, with the decrees that each town has yet to hear"
-    with scenarios {
-  expect_output(
-    worlds.valley,
-    "beliefs e 11",
-    """
-      The Valley, at the end of day 11 (11 Spring)
-
-      On Tax
-        Crown
-          Aurel goes by Repeal (cancels Tax).
-          Ford goes by Repeal (cancels Tax).
-        Coast, which is divided
-          Port goes by Tax, and hasn't heard of Repeal.
-            rate: Send 3 eels. [Tax]
-          Isle has heard nothing.
-        In no province
-          Peak has heard nothing.
-      """,
-  )
-}
-
-test "a province is divided if its towns have one decree in different words" with scenarios {
-  with_empire(worlds.crossroads, () => {
-    report = run_command("beliefs e 4").stdout
-    expect report.contains("\n  Crown\n") and report.contains("\n  Hills, which is divided\n")
-  })
-}
-
-test "a decree is listed as unheard from the day that it's issued" with scenarios {
-  with_empire(worlds.crossroads, () => {
-    expect run_command("beliefs e 9").stdout.contains("Hill goes by Tax.\n")
-    expect run_command("beliefs e 10").stdout
-      .contains("Hill goes by Tax, and hasn't heard of Repeal.\n")
-  })
-}
-
-const repealed_tax = """
-  empire E, garbles 0%
-  town Aurel
-  town Kesh
-  road Aurel - Kesh, takes 2 days
-  courier Post, rides Aurel - Kesh, every 1 days
-  decree Tax, from Aurel, on day 1
-    rate: Pay three measures.
-  decree Raise, from Aurel, on day 5, amends Tax
-    rate: Pay five measures.
-    due: Pay at once.
-  decree Relief, from Aurel, on day 10, cancels Raise
-    rate: Pay two measures.
-  decree Repeal, from Aurel, on day 15, cancels Tax
-  """
-
-test "a repeal ends the rate that was set by canceling an amendment" with scenarios {
-  expect_output(
-    repealed_tax,
-    "beliefs e 16",
-    """
-      E, at the end of day 16 (16 Spring)
-
-      On Tax
-        In no province
-          Aurel goes by Repeal (cancels Tax).
-          Kesh goes by Relief (cancels Raise), and hasn't heard of Repeal.
-            rate: Pay two measures. [Relief]
-      """,
-  )
-}
-
-test "canceling a repeal brings back what the town obeyed without it" with scenarios {
-  expect_output(
-    "{repealed_tax}\ndecree Restore, from Aurel, on day 20, cancels Repeal",
-    "beliefs e 21",
-    """
-      E, at the end of day 21 (21 Spring)
-
-      On Tax
-        In no province
-          Aurel goes by Restore (cancels Repeal).
-            rate: Pay two measures. [Relief]
-          Kesh goes by Repeal (cancels Tax), and hasn't heard of Restore.
-      """,
-  )
-}
-
-test "a tax can be repealed, restored at a new rate, and repealed again" with scenarios {
-  expect_output(
-    """
-      town Aurel
-      decree Tax, from Aurel, on day 1
-        rate: Pay three measures.
-      decree Repeal, from Aurel, on day 5, cancels Tax
-        debtors: Free the debtors.
-      decree Restore, from Aurel, on day 10, cancels Repeal
-        rate: Pay four measures.
-      decree Last Repeal, from Aurel, on day 15, cancels Tax
-      decree Arrears, from Aurel, on day 20, amends Tax
-        arrears: Old debts stand.
-      """,
-    "diary e Aurel",
-    """
-      The diary of Aurel
-
-      Day 1 (1 Spring)
-        Tax is issued here.
-        Aurel now believes:
-          rate: Pay three measures. [Tax]
-
-      Day 5 (5 Spring)
-        Repeal (cancels Tax) is issued here.
-        Aurel now believes:
-          debtors: Free the debtors. [Repeal]
-
-      Day 10 (10 Spring)
-        Restore (cancels Repeal) is issued here.
-        Aurel now believes:
-          rate: Pay four measures. [Restore]
-
-      Day 15 (15 Spring)
-        Last Repeal (cancels Tax) is issued here.
-        Aurel now obeys no clause of Tax.
-
-      Day 20 (20 Spring)
-        Arrears (amends Tax) is issued here.
-        Aurel now believes:
-          arrears: Old debts stand. [Arrears]
-      """,
-  )
-}
-
-test "the news says who hears last, too late or never" with scenarios {
-  expect_output(
-    worlds.valley,
-    "news e",
-    """
-      Tax, issued at Aurel on day 1 (1 Spring)
-        Ford  day 2     1 day old
-        Port  day 3    2 days old
-        Peak  day 23  22 days old
-        Last to hear: Peak, on day 23.
-        Never heard in: Isle.
-        Old news at Peak on day 23: Repeal got there first.
-
-      Repeal (cancels Tax), issued at Aurel on day 10 (10 Spring)
-        Ford  day 11   1 day old
-        Port  day 12  2 days old
-        Peak  day 14  4 days old
-        Last to hear: Peak, on day 14.
-        Never heard in: Isle.
-      """,
-  )
-}
-
-const hasty_relief = """
-  empire E, garbles 0%
-  town Aurel
-  town Kesh
-  town Isle
-  road Aurel - Kesh, takes 6 days
-  courier Post, rides Aurel - Kesh, every 7 days
-  decree Tax, from Aurel, on day 1
-    rate: Pay three measures.
-    due: Pay by winter.
-  decree Relief, from Kesh, on day 6, amends Tax
-    rate: Pay two measures.
-  """
-
-test "the news says that a correction is too soon, if its decree comes later or never"
-    with scenarios {
-  expect_output(
-    "{hasty_relief}\ndecree Defiance, from Isle, on day 8, cancels Tax",
-    "news e",
-    """
-      Tax, issued at Aurel on day 1 (1 Spring)
-        Kesh  day 7  6 days old
-        Last to hear: Kesh, on day 7.
-        Never heard in: Isle.
-        Old news at Kesh on day 7: Relief got there first.
-
-      Relief (amends Tax), issued at Kesh on day 6 (6 Spring)
-        Too soon: Kesh doesn't hear of Tax until day 7.
-        Aurel  day 13  7 days old
-        Last to hear: Aurel, on day 13.
-        Never heard in: Isle.
-
-      Defiance (cancels Tax), issued at Isle on day 8 (8 Spring)
-        Too soon: Isle never hears of Tax.
-        Never heard in: Aurel, Kesh.
-      """,
-  )
-}
-
-test "a diary says that a correction is too soon, but not on the day that its decree comes"
-    with scenarios {
-  expect_output(
-    "{hasty_relief}\ndecree Delay, from Kesh, on day 7, amends Tax\n  due: Pay by spring.",
-    "diary e Kesh",
-    """
-      The diary of Kesh
-
-      Day 6 (6 Spring)
-        Relief (amends Tax) is issued here.
-          Too soon: Kesh doesn't hear of Tax until day 7.
-        Kesh now believes:
-          rate: Pay two measures. [Relief]
-
-      Day 7 (7 Spring)
-        Post brings Tax from Aurel, 6 days old.
-          Copied once: at Aurel on day 1.
-          Old news: Relief got here first.
-        Delay (amends Tax) is issued here.
-        Kesh now believes:
-          rate: Pay two measures. [Relief]
-          due: Pay by spring. [Delay]
-      """,
-  )
 }
 
 test "a garble is traced to its town and day" with scenarios {
@@ -1310,48 +1000,9 @@ test "a chance garble keeps a sum's sign, and a clause's dashes" with scenarios 
   })
 }
 
-// Relief replaces both of the tax's clauses, lists them in the other order, and gets to Kesh first.
-const overtaken_tax = """
-  empire E, garbles 0%
-  town Aurel
-  town Kesh
-  road Aurel - Kesh, takes 3 days
-  courier The Cart, rides Aurel - Kesh, on day 1, speed 10%
-  courier The Herald, rides Aurel - Kesh, on day 5
-  character Mira, in Kesh
-  decree Tax, from Aurel, on day 1
-    rate: Pay three measures.
-    due: Pay by winter.
-  decree Relief, from Aurel, on day 5, amends Tax
-    due: Pay by spring.
-    rate: Pay two measures.
-  """
-
-test "a diary has no new belief when clauses only change places" with scenarios {
-  expect_output(
-    overtaken_tax,
-    "diary e Kesh",
-    """
-      The diary of Kesh
-
-      Day 8 (8 Spring)
-        The Herald brings Relief (amends Tax) from Aurel, 3 days old.
-          Copied once: at Aurel on day 5.
-        Kesh now believes:
-          due: Pay by spring. [Relief]
-          rate: Pay two measures. [Relief]
-
-      Day 31 (31 Spring)
-        The Cart brings Tax from Aurel, 30 days old.
-          Copied once: at Aurel on day 1.
-          Old news: Relief got here first.
-      """,
-  )
-}
-
 test "a character has no new belief when clauses only change places" with scenarios {
   expect_output(
-    overtaken_tax,
+    worlds.overtaken_tax,
     "follow e Mira",
     """
       The travels of Mira
@@ -1369,13 +1020,4 @@ test "a character has no new belief when clauses only change places" with scenar
         Reads Tax in Kesh.
       """,
   )
-}
-
-test "once an older decree has come, its order of topics is the one that's listed" with scenarios {
-  with_empire(overtaken_tax, () => {
-    (due, rate) =
-      ("      due: Pay by spring. [Relief]\n", "      rate: Pay two measures. [Relief]\n")
-    expect run_command("beliefs e 30").stdout.ends_with(due + rate)
-    expect run_command("beliefs e 31").stdout.ends_with(rate + due)
-  })
 }

@@ -239,3 +239,35 @@ pub const crossroads = """
   decree Repeal, from Cross, on day 10, cancels Tax
   decree Restoration, from Cross, on day 20, cancels Repeal
   """
+
+// Kesh amends the tax a day before it hears of it.
+pub const hasty_relief = """
+  empire E, garbles 0%
+  town Aurel
+  town Kesh
+  town Isle
+  road Aurel - Kesh, takes 6 days
+  courier Post, rides Aurel - Kesh, every 7 days
+  decree Tax, from Aurel, on day 1
+    rate: Pay three measures.
+    due: Pay by winter.
+  decree Relief, from Kesh, on day 6, amends Tax
+    rate: Pay two measures.
+  """
+
+// Relief replaces both of the tax's clauses, lists them in the other order, and gets to Kesh first.
+pub const overtaken_tax = """
+  empire E, garbles 0%
+  town Aurel
+  town Kesh
+  road Aurel - Kesh, takes 3 days
+  courier The Cart, rides Aurel - Kesh, on day 1, speed 10%
+  courier The Herald, rides Aurel - Kesh, on day 5
+  character Mira, in Kesh
+  decree Tax, from Aurel, on day 1
+    rate: Pay three measures.
+    due: Pay by winter.
+  decree Relief, from Aurel, on day 5, amends Tax
+    due: Pay by spring.
+    rate: Pay two measures.
+  """
