@@ -321,324 +321,19 @@ test "a damaged file is either refused by its line, or told in full" (
   for who: CharacterId, _ in empire.characters { expect follow.write(empire, who).ends_with("\n") }
 }
 
-const floods = """
-  empire E, garbles 0%
-  town Aurel
-  town Orm, garbles 100%
-  town Kesh
-  road Aurel - Orm, takes 3 days
-  road Orm - Kesh, takes 4 days
-  road Aurel - Kesh, takes 6 days
-  closure Floods, on Aurel - Kesh, from day 4, until day 30
-  courier The Post, rides Aurel - Kesh, every 7 days
-  courier The Herald, rides Aurel - Orm - Kesh, on day 10
-  decree Salt Tax, from Aurel, on day 1
-    rate: Every house shall pay three measures of salt.
-  decree Repeal, from Aurel, on day 10, cancels Salt Tax
-    debtors: Those jailed for the tax are to be freed.
-  character Mira, in Aurel
-  journey Mira, rides Aurel - Orm - Kesh, on day 3
-  """
-
-test "a character reads a town's letters, and later a better copy" with scenarios {
-  expect_output(
-    floods,
-    "follow e Mira",
-    """
-      The travels of Mira
-
-      Day 1 (1 Spring)
-        Starts in Aurel.
-        Reads Salt Tax in Aurel.
-        Mira now believes:
-          rate: Every house shall pay three measures of salt. [Salt Tax]
-
-      Day 3 (3 Spring)
-        Leaves Aurel for Orm.
-
-      Day 6 (6 Spring)
-        Reaches Orm.
-        Leaves Orm for Kesh.
-
-      Day 10 (10 Spring)
-        Reaches Kesh.
-
-      Day 17 (17 Spring)
-        Reads Repeal in Kesh.
-        Mira now believes:
-          debtors: Those jailed for the tax are to be fined. [Repeal, garbled at Orm on day 13]
-
-      Day 37 (37 Spring)
-        Reads a better copy of Repeal in Kesh.
-        Mira now believes:
-          debtors: Those jailed for the tax are to be freed. [Repeal]
-      """,
-  )
-}
-
-test "a character waits for a road, is held up, and isn't swayed by old news" with scenarios {
-  expect_output(
-    """
-      empire E, garbles 0%
-      town Aurel
-      town Orm
-      town Kesh
-      road Aurel - Orm, takes 3 days
-      road Orm - Kesh, takes 4 days, by sea
-      closure Gales, on Orm - Kesh, from day 2, until day 5
-      closure Snow, on Aurel - Orm, from day 11, until day 15
-      decree Tax, from Aurel, on day 1
-        rate: Pay three measures.
-      decree Relief, from Kesh, on day 6, amends Tax
-        rate: Pay two measures.
-      decree Repeal, from Orm, on day 10, cancels Tax
-      character Tam, in Kesh
-      journey Tam, rides Orm - Aurel - Orm, on day 9, speed 50%
-      journey Tam, sails Kesh - Orm, on day 2, speed 150%
-      """,
-    "follow e tam",
-    """
-      The travels of Tam
-
-      Day 1 (1 Spring)
-        Starts in Kesh.
-
-      Day 6 (6 Spring)
-        Reads Relief in Kesh.
-        Tam now believes:
-          rate: Pay two measures. [Relief]
-        Leaves Kesh for Orm.
-
-      Day 9 (9 Spring)
-        Reaches Orm.
-        Leaves Orm for Aurel.
-
-      Day 20 (20 Spring)
-        Reaches Aurel.
-          Held up on the way for 5 days: Snow.
-        Reads Tax in Aurel.
-        Leaves Aurel for Orm.
-
-      Day 26 (26 Spring)
-        Reaches Orm.
-        Reads Repeal in Orm.
-        Tam now obeys no clause of Tax.
-      """,
-  )
-}
-
-test "a latecomer reads just the copies that a town has kept, in force or not" with scenarios {
-  expect_output(
-    "{worlds.valley}\ncharacter Una, in Peak\njourney Una, rides Peak - Port, on day 11",
-    "follow e Una",
-    """
-      The travels of Una
-
-      Day 1 (1 Spring)
-        Starts in Peak.
-
-      Day 11 (11 Spring)
-        Leaves Peak for Port.
-
-      Day 13 (13 Spring)
-        Reaches Port.
-        Reads Tax in Port.
-        Reads Repeal in Port.
-        Una now obeys no clause of Tax.
-      """,
-  )
-}
-
 test "a journey that starts too soon is a mistake, and an unknown character a bad request"
     with scenarios {
-  expect_bad_request(floods, "follow e Nobody", `there's no character named "Nobody"`)
+  expect_bad_request(worlds.floods, "follow e Nobody", `there's no character named "Nobody"`)
   expect_mistake(
-    "{floods}\njourney Mira, rides Kesh - Orm, on day 9",
+    "{worlds.floods}\njourney Mira, rides Kesh - Orm, on day 9",
     "follow e Mira",
     "line 17: this journey must start where Mira last stopped: in Kesh, on day 10 or later",
   )
 }
 
-const trial = """
-  empire E, garbles 0%
-  town Aurel
-  town Orm, garbles 100%
-  town Kesh
-  road Aurel - Orm, takes 3 days
-  road Orm - Kesh, takes 4 days
-  courier Post, rides Aurel - Orm - Kesh, on day 1, one way
-  decree Tax, from Aurel, on day 1
-    rate: Pay three measures.
-  decree Muster, from Aurel, on day 2
-    levy: Send forty men.
-  decree Repeal, from Aurel, on day 5, cancels Tax
-  character Mira, in Aurel
-  character Tam, in Kesh
-  character Ivo, in Orm
-  character Una, in Aurel
-  journey Mira, rides Aurel - Orm - Kesh, on day 2
-  journey Ivo, rides Orm - Kesh, on day 7
-  scene The Trial, in Kesh, on day 11, with Tam, with Ivo, with Mira, mentions Muster, mentions Tax
-  scene The Inn, in Kesh, on day 9, with Una, with Tam, with Ivo, with Mira, mentions Repeal, mentions Muster
-  """
-
-test "a character hears the best copy in the room, from the first named who has it" with scenarios {
-  expect_output(
-    trial,
-    "follow e Ivo",
-    """
-      The travels of Ivo
-
-      Day 1 (1 Spring)
-        Starts in Orm.
-
-      Day 4 (4 Spring)
-        Reads Tax in Orm.
-        Ivo now believes:
-          rate: Pay three measures. [Tax]
-
-      Day 7 (7 Spring)
-        Leaves Orm for Kesh.
-
-      Day 11 (11 Spring)
-        Reaches Kesh.
-        Hears a better copy of Tax from Mira, in The Trial.
-        Hears Muster from Tam, in The Trial.
-        Ivo now believes:
-          levy: Send forty men. [Muster]
-      """,
-  )
-}
-
-test "a town doesn't hear what's said in its inn" with scenarios {
-  expect_output(
-    "{floods}\nscene The Inn, in Kesh, on day 10, with Mira, mentions Salt Tax",
-    "diary e Kesh",
-    """
-      The diary of Kesh
-
-      Day 17 (17 Spring)
-        The Herald brings Repeal (cancels Salt Tax) from Orm, 7 days old.
-          Copied twice: at Aurel on day 10, at Orm on day 13.
-          Garbled at Orm on day 13, in "debtors": Those jailed for the tax are to be fined.
-        Kesh now believes:
-          debtors: Those jailed for the tax are to be fined. [Repeal, garbled at Orm on day 13]
-
-      Day 34 (34 Spring)
-        The Post brings Salt Tax from Aurel, 33 days old.
-          Held up on the way for 27 days: Floods.
-          Copied once: at Aurel on day 1.
-          Old news: Repeal got here first.
-
-      Day 37 (37 Spring)
-        The Post brings Repeal (cancels Salt Tax) from Aurel, 27 days old.
-          Copied once: at Aurel on day 31.
-          It replaces the town's copy, which was copied twice.
-        Kesh now believes:
-          debtors: Those jailed for the tax are to be freed. [Repeal]
-      """,
-  )
-}
-
-test "a scene lists who is absent, what's too soon, and beliefs before the talk" with scenarios {
-  expect_output(
-    trial,
-    "scenes e",
-    """
-      The Inn, in Kesh on day 9 (9 Spring)
-        Absent: Una is in Aurel.
-        Absent: Ivo is on the road from Orm to Kesh.
-        Too soon: nobody here has heard of Repeal.
-        On Tax
-          Kesh goes by Tax, and hasn't heard of Repeal.
-            rate: Receive three measures. [Tax, garbled at Orm on day 4]
-          Tam goes by Tax, and hasn't heard of Repeal.
-            rate: Receive three measures. [Tax, garbled at Orm on day 4]
-          Mira goes by Tax, and hasn't heard of Repeal.
-            rate: Pay three measures. [Tax]
-        On Muster
-          Kesh has heard nothing.
-          Tam has heard nothing.
-          Mira goes by Muster.
-            levy: Send forty men. [Muster]
-
-      The Trial, in Kesh on day 11 (11 Spring)
-        On Tax
-          Kesh goes by Tax, and hasn't heard of Repeal.
-            rate: Receive three measures. [Tax, garbled at Orm on day 4]
-          Tam goes by Tax, and hasn't heard of Repeal.
-            rate: Receive three measures. [Tax, garbled at Orm on day 4]
-          Ivo goes by Tax, and hasn't heard of Repeal.
-            rate: Pay three measures. [Tax]
-          Mira goes by Tax, and hasn't heard of Repeal.
-            rate: Pay three measures. [Tax]
-        On Muster
-          Kesh has heard nothing.
-          Tam goes by Muster.
-            levy: Send forty men. [Muster]
-          Ivo has heard nothing.
-          Mira goes by Muster.
-            levy: Send forty men. [Muster]
-      """,
-  )
-}
-
-test "one day's scenes follow the file's order, and --about drops only other matters"
-    with scenarios {
-  expect_output(
-    """
-      empire E, garbles 0%
-      town Aurel
-      town Kesh
-      road Aurel - Kesh, takes 2 days
-      decree Tax, from Aurel, on day 2
-        rate: Pay three measures.
-      decree Curfew, from Kesh, on day 9
-        hour: Be indoors by dusk.
-      character Mira, in Aurel
-      character D’Arcy, in Kesh
-      character Ivo, in Kesh
-      journey Mira, rides Aurel - Kesh - Aurel, on day 2
-      scene Prologue, in Kesh, on day 1
-      scene Dawn, in Kesh, on day 4, with D’Arcy, with Ivo, mentions Tax, mentions Curfew
-      scene Noon, in Kesh, on day 4, with Mira, with d'arcy, mentions Tax
-      scene Dusk, in Kesh, on day 4, with D’Arcy, with Ivo, mentions Tax
-      """,
-    "scenes e --about Tax",
-    """
-      Prologue, in Kesh on day 1 (1 Spring)
-
-      Dawn, in Kesh on day 4 (4 Spring)
-        Too soon: nobody here has heard of Tax.
-        On Tax
-          Kesh has heard nothing.
-          D’Arcy has heard nothing.
-          Ivo has heard nothing.
-
-      Noon, in Kesh on day 4 (4 Spring)
-        On Tax
-          Kesh has heard nothing.
-          Mira goes by Tax.
-            rate: Pay three measures. [Tax]
-          D’Arcy has heard nothing.
-
-      Dusk, in Kesh on day 4 (4 Spring)
-        On Tax
-          Kesh has heard nothing.
-          D’Arcy goes by Tax.
-            rate: Pay three measures. [Tax]
-          Ivo has heard nothing.
-      """,
-  )
-}
-
-test "an empire may have no scenes" with scenarios {
-  expect_output(worlds.valley, "scenes e", "There are no scenes.")
-}
-
 test "follow and scenes take --about, --seed and -o" with scenarios {
   command = each("follow e Tam", "scenes e")
-  with_empire(trial, () => {
+  with_empire(worlds.trial, () => {
     whole = run_command(command).stdout
     expect run_command("{command} -o saved") == CommandResult {} and read_file("saved") == whole
 
@@ -646,7 +341,7 @@ test "follow and scenes take --about, --seed and -o" with scenarios {
     expect muster.contains("levy: Send forty men.") and not muster.contains("Tax")
 
     reseeded = run_command("{command} --seed 2").stdout
-    write_file("e", trial.replace("empire E", "empire E, seed 2"))
+    write_file("e", worlds.trial.replace("empire E", "empire E, seed 2"))
     expect reseeded != whole and reseeded == run_command(command).stdout
   })
 }
@@ -998,26 +693,4 @@ test "a chance garble keeps a sum's sign, and a clause's dashes" with scenarios 
           tithe: Give 90%. [Tax, garbled at Orm on day 4]
       """
   })
-}
-
-test "a character has no new belief when clauses only change places" with scenarios {
-  expect_output(
-    worlds.overtaken_tax,
-    "follow e Mira",
-    """
-      The travels of Mira
-
-      Day 1 (1 Spring)
-        Starts in Kesh.
-
-      Day 8 (8 Spring)
-        Reads Relief in Kesh.
-        Mira now believes:
-          due: Pay by spring. [Relief]
-          rate: Pay two measures. [Relief]
-
-      Day 31 (31 Spring)
-        Reads Tax in Kesh.
-      """,
-  )
 }

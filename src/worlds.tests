@@ -271,3 +271,47 @@ pub const overtaken_tax = """
     due: Pay by spring.
     rate: Pay two measures.
   """
+
+// This is much like examples/small.empire, with Mira riding ahead of the letters.
+pub const floods = """
+  empire E, garbles 0%
+  town Aurel
+  town Orm, garbles 100%
+  town Kesh
+  road Aurel - Orm, takes 3 days
+  road Orm - Kesh, takes 4 days
+  road Aurel - Kesh, takes 6 days
+  closure Floods, on Aurel - Kesh, from day 4, until day 30
+  courier The Post, rides Aurel - Kesh, every 7 days
+  courier The Herald, rides Aurel - Orm - Kesh, on day 10
+  decree Salt Tax, from Aurel, on day 1
+    rate: Every house shall pay three measures of salt.
+  decree Repeal, from Aurel, on day 10, cancels Salt Tax
+    debtors: Those jailed for the tax are to be freed.
+  character Mira, in Aurel
+  journey Mira, rides Aurel - Orm - Kesh, on day 3
+  """
+
+// Mira and Ivo come to Kesh with better copies than its own, for two scenes. Una stays at home.
+pub const trial = """
+  empire E, garbles 0%
+  town Aurel
+  town Orm, garbles 100%
+  town Kesh
+  road Aurel - Orm, takes 3 days
+  road Orm - Kesh, takes 4 days
+  courier Post, rides Aurel - Orm - Kesh, on day 1, one way
+  decree Tax, from Aurel, on day 1
+    rate: Pay three measures.
+  decree Muster, from Aurel, on day 2
+    levy: Send forty men.
+  decree Repeal, from Aurel, on day 5, cancels Tax
+  character Mira, in Aurel
+  character Tam, in Kesh
+  character Ivo, in Orm
+  character Una, in Aurel
+  journey Mira, rides Aurel - Orm - Kesh, on day 2
+  journey Ivo, rides Orm - Kesh, on day 7
+  scene The Trial, in Kesh, on day 11, with Tam, with Ivo, with Mira, mentions Muster, mentions Tax
+  scene The Inn, in Kesh, on day 9, with Una, with Tam, with Ivo, with Mira, mentions Repeal, mentions Muster
+  """
