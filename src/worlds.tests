@@ -315,3 +315,23 @@ pub const trial = """
   scene The Trial, in Kesh, on day 11, with Tam, with Ivo, with Mira, mentions Muster, mentions Tax
   scene The Inn, in Kesh, on day 9, with Una, with Tam, with Ivo, with Mira, mentions Repeal, mentions Muster
   """
+
+// Four towns in a row, with careful copyists and one rider.
+pub const west = """
+  empire E, garbles 0%
+  town Aurel, in West
+  town Orm, in West
+  town Kesh, in West
+  town Dun, in West
+  road Aurel - Orm, takes 3 days
+  road Orm - Kesh, takes 4 days
+  road Kesh - Dun, takes 2 days
+  courier The Post, rides Aurel - Orm - Kesh - Dun, on day 1, one way
+  """
+
+pub const taxed_west = """
+  {west}
+  decree Tax, from Aurel, on day 1
+    rate: Pay three measures.
+    mercy: Widows shall pay.
+  """
