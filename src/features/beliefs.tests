@@ -56,6 +56,22 @@ test "a decree is listed as unheard from the day that it's issued" with scenario
   })
 }
 
+test "there are no beliefs before the first decree" with scenarios {
+  expect_output(
+    """
+      town Aurel
+      decree Tax, from Aurel, on day 5
+        rate: Pay three measures.
+      """,
+    "beliefs e 4",
+    """
+      The Empire, at the end of day 4 (4 Spring)
+
+      No decree has been issued yet.
+      """,
+  )
+}
+
 test "a repeal ends the rate that was set by canceling an amendment" with scenarios {
   expect_output(
     repealed_tax,

@@ -39,6 +39,38 @@ test "a garble that comes twice counts from the first, and can be obeyed again" 
   )
 }
 
+test "a garble that only characters believe is obeyed by nobody" with scenarios {
+  expect_output(
+    """
+      empire E, garbles 0%
+      town Aurel
+      town Orm
+      town Kesh
+      town Dun
+      road Aurel - Orm, takes 3 days
+      road Orm - Kesh, takes 4 days
+      road Kesh - Dun, takes 2 days
+      courier The Post, rides Aurel - Orm - Kesh, on day 1, one way
+      decree Tax, from Aurel, on day 1
+        rate: Pay three measures.
+      decree Repeal, from Kesh, on day 2, cancels Tax
+      slip Tax, at Orm, in rate, writes thirty for three
+      character Mira, in Kesh
+      character Tam, in Dun
+      journey Mira, rides Kesh - Dun, on day 8
+      scene The Inn, in Dun, on day 10, with Mira, with Tam, mentions Tax
+      """,
+    "garbles e",
+    """
+      Tax, "rate": garbled at Orm on day 4 (4 Spring)
+        Issued as: Pay three measures.
+        Copied as: Pay thirty measures.
+        Reaches Kesh on day 8.
+        Nobody obeys it.
+      """,
+  )
+}
+
 test "--seed changes the garbles, and the same seed repeats them" with scenarios {
   with_empire(worlds.tangled(3), () => {
     write_file("other", worlds.tangled(3).replace("seed 3", "seed 4"))

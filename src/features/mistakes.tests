@@ -19,6 +19,22 @@ test "two towns can't differ only by an apostrophe" with scenarios {
   )
 }
 
+test "two closures can't shut a road in every season" with scenarios {
+  expect_mistake(
+    """
+      season Sun, lasts 10 days
+      season Frost, lasts 5 days
+      town Aurel
+      town Kesh
+      road Aurel - Kesh, takes 4 days
+      closure Snow, on Aurel - Kesh, in Frost
+      closure Floods, on Aurel - Kesh, in Sun
+      """,
+    "news e",
+    "line 7: the road Aurel - Kesh would be closed all year",
+  )
+}
+
 test "a journey that starts too soon is a mistake, and an unknown character a bad request"
     with scenarios {
   expect_bad_request(worlds.floods, "follow e Nobody", `there's no character named "Nobody"`)

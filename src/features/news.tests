@@ -26,6 +26,36 @@ test "the news says who hears last, too late or never" with scenarios {
   )
 }
 
+test "a decree is never heard if one courier has stopped, and the other carries only another"
+    with scenarios {
+  expect_output(
+    """
+      empire E, garbles 0%
+      town Aurel
+      town Orm
+      town Kesh
+      road Aurel - Orm, takes 3 days
+      road Aurel - Kesh, takes 3 days
+      courier The Post, rides Aurel - Orm, every 5 days, from day 2, until day 11
+      courier The Herald, rides Aurel - Kesh, every day, from day 7, carries Tax
+      decree Tax, from Aurel, on day 3
+        rate: Pay three measures.
+      decree Muster, from Aurel, on day 8
+        levy: Send forty men.
+      """,
+    "news e",
+    """
+      Tax, issued at Aurel on day 3 (3 Spring)
+        Orm   day 10  7 days old
+        Kesh  day 10  7 days old
+        Last to hear: Orm, Kesh, on day 10.
+
+      Muster, issued at Aurel on day 8 (8 Spring)
+        Never heard in: Orm, Kesh.
+      """,
+  )
+}
+
 test "the news says that a correction is too soon, if its decree comes later or never"
     with scenarios {
   expect_output(

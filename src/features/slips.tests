@@ -220,6 +220,41 @@ test "a slip's old word has its % or £, and the new words replace both" with sc
   ])
 }
 
+test "slips and a confusion can each change a word that has punctuation, in one copy"
+    with scenarios {
+  expect_output(
+    """
+      empire E, garbles 100%
+      town Aurel
+      town Orm
+      road Aurel - Orm, takes 3 days
+      courier The Post, rides Aurel - Orm, on day 1, one way
+      decree Tax, from Aurel, on day 1
+        goods: Bring eels (& elks).
+        place: Go to St. Anne.
+        weight: Bring each lb. of lard.
+      confuse lb. - oz.
+      slip Tax, at Aurel, in goods, writes or for &
+      slip Tax, at Aurel, in place, writes Mt. for St.
+      """,
+    "beliefs e 4",
+    """
+      E, at the end of day 4 (4 Spring)
+
+      On Tax
+        In no province
+          Aurel goes by Tax.
+            goods: Bring eels (& elks). [Tax]
+            place: Go to St. Anne. [Tax]
+            weight: Bring each lb. of lard. [Tax]
+          Orm goes by Tax.
+            goods: Bring eels (or elks). [Tax, garbled at Aurel on day 1]
+            place: Go to Mt. Anne. [Tax, garbled at Aurel on day 1]
+            weight: Bring each oz. of lard. [Tax, garbled at Aurel on day 1]
+      """,
+  )
+}
+
 test "a slip is never made in a decree that its town no longer passes on" with scenarios {
   expect_output(
     """
