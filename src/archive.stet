@@ -1,4 +1,4 @@
-// What one town keeps on one matter: the best copy of each decree that has reached it.
+// What a town or a character keeps on one matter: the best copy of each decree that has come.
 import ./calendar { Day }
 import ./empire { Matter, Rank }
 import ./law { Law, is_law }

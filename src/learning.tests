@@ -1,3 +1,4 @@
+import ./belief { Belief }
 import ./character { Place }
 import ./empire { Leg, RoadId, TownId }
 import ./reader
@@ -102,7 +103,8 @@ test "each day, every character is where the model has her, with the same copies
         expect archive.copies == person.copies(story)
         current = spells[who].filter(spell => spell.from <= day < (spell.until else day + 1))
         expect current.size <= 1
-        expect worlds.by_topic(current.first()?.belief) == worlds.by_topic(story.belief(archive))
+        expect worlds.by_topic(current.first()?.belief)
+          == worlds.by_topic(Belief.of(story.matter, archive))
       }
 
       for who, plans in novel.wanderers { people[who].ride(empire, plans, day) }

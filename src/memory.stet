@@ -1,11 +1,11 @@
 // What one character learns on one matter, and when. She settles it by a town's rules.
 import ./archive { Archive, Verdict }
+import ./belief { Belief, follows_from, order_is_free }
 import ./calendar { Day }
 import ./empire { CharacterId, Rank, SceneId }
 import ./letter { Letter }
-import ./story {
-  Belief, Spell, Story, add_belief, follows_from, has_distinct_topics, is_unbroken, order_is_free,
-}
+import ./spell { Spell, add_belief, is_unbroken }
+import ./story { Story }
 
 // The letter is a town's own, so learning it adds no copying and no garble.
 pub data Lesson { day: Day, letter: Letter, source: Source }
@@ -148,7 +148,8 @@ pub fn Memory.spells(self, story: Story) -> List<Spell> {
     }
 
     if @lessons.get(at + 1)?.day == lesson.day { continue }
-    belief = story.belief(@archive_on(lesson.day)) else panic("she has learned something")
+    belief =
+      Belief.of(story.matter, @archive_on(lesson.day)) else panic("she has learned something")
     prove every day: Day {
       if lesson.day <= day and (at + 1 == @lessons.size or day < @lessons[at + 1].day) {
         @is_right(belief, story, day)

@@ -1,10 +1,12 @@
 // What happened on one matter, town by town. The map and all the reports are made from this.
 import ./archive { Archive, Verdict, best_copies, best_copy, heard, is_copy_by, is_verdict }
+import ./belief { Belief, follows_from, has_distinct_topics, order_is_free }
 import ./calendar { Day }
 import ./empire { Decree, Empire, Matter, Rank, TownId }
-import ./law { governs, is_standing, still_counts, what_counts_is_in_force }
-import ./letter { Copying, Letter }
+import ./law { still_counts, what_counts_is_in_force }
+import ./letter { Letter }
 import ./post { Deliveries, is_accounted_for, is_delivered, is_in_order, is_original_of }
+import ./spell { Spell, add_belief, is_unbroken }
 
 pub type Story { pub readonly matter: Matter, pub readonly deliveries: Deliveries }
   claim every town, letters in @deliveries.items {
@@ -52,63 +54,10 @@ pub fn Story.title(self, rank: Rank) -> Text {
   }
 }
 
-pub data Belief { newest: Rank, readings: List<Reading> }
-
-// Clauses that only change places are no change of belief.
-fn Belief.is_same_as(self, other: Belief) -> Bool {
-  claim result == not is_change(self, other)
-
-  if @newest != other.newest { return false }
-  @readings == other.readings or Set.of(@readings) == Set.of(other.readings)
-}
-
-// A clause that a town obeys, in the words of the town's own copy.
-pub data Reading { topic: Text, text: Text, decree: Rank, garbled: Copying? }
-
 // Whether `belief` is what a town should believe at the end of a day.
 pub spec fn Story.is_right(self, belief: Belief, town: TownId, day: Int) -> Bool {
   letters = @deliveries.items.get(Int(town)) else return false
   follows_from(belief, @matter.decrees, best_copies(letters, day, @matter.decrees.size))
-}
-
-pub spec fn follows_from(belief: Belief, decrees: [Decree], copies: [Letter?]) -> Bool {
-  opaque
-
-  // The town goes by the newest decree that it has.
-  belief.newest < copies.size == decrees.size
-    and copies[belief.newest] is not none
-    and every newer in belief.newest + 1..copies.size { copies[newer] is none }
-    // Each topic is obeyed once, from the decree that governs it, in the words of the town's copy.
-    and has_distinct_topics(belief)
-    and every reading in belief.readings {
-      governs(decrees, heard(copies), reading.decree, reading.topic)
-        and copies[reading.decree] is some(letter)
-        and is_read_from(reading, decrees[reading.decree], letter)
-    }
-    // No topic of a standing decree is left out.
-    and every rank, decree in decrees {
-      if is_standing(decrees, heard(copies), rank) {
-        every clause in decree.clauses {
-          any reading in belief.readings { reading.topic == clause.topic }
-        }
-      }
-    }
-}
-
-pub spec fn has_distinct_topics(belief: Belief) -> Bool {
-  every at, reading in belief.readings {
-    every earlier in 0..at { belief.readings[earlier].topic != reading.topic }
-  }
-}
-
-// A reading has the decree's own words, or else the letter's garble, with its town and day.
-spec fn is_read_from(reading: Reading, decree: Decree, letter: Letter) -> Bool {
-  any at, clause in decree.clauses {
-    clause.topic == reading.topic and at < letter.garbles.size and match letter.garbles[at] {
-      some(garble) => reading.text == garble.text and reading.garbled == garble.made
-      none => reading.text == clause.text and reading.garbled is none
-    }
-  }
 }
 
 // The rule leaves no choice but the order of the clauses, so whatever meets it agrees.
@@ -123,51 +72,11 @@ pub fn Story.belief_on(self, town: TownId, day: Day) -> Belief? {
   claim (result is not none) == any letter in @deliveries[town] { letter.day <= day }
   claim if result is some(belief) { @is_right(belief, town, day) }
 
-  @belief(@archive_on(town, day))
+  Belief.of(@matter, @archive_on(town, day))
 }
 
 pub fn Story.archive_on(self, town: TownId, day: Day) -> Archive {
   Archive.on(day, @deliveries[town], @matter.decrees.size)
-}
-
-pub fn Story.belief(self, archive: Archive) -> Belief? {
-  claim (result is none) == every kept in archive.copies { kept is none }
-  claim if result is some(belief) { follows_from(belief, @matter.decrees, archive.copies) }
-
-  newest = try archive.newest()
-  readings = archive.law(@matter).provisions.map((topic, provision) => {
-    garble = archive.copy_of(provision.decree).garbles[provision.clause]
-    text = garble?.text else @matter.decrees[provision.decree].clauses[provision.clause].text
-    Reading { topic, text, decree: provision.decree, garbled: garble?.made }
-  })
-
-  Belief { newest, readings }
-}
-
-// A run of days on which a town's belief stays the same. `until` is the day on which it changes.
-pub data Spell { belief: Belief, from: Day, until: Day? = none }
-
-pub spec fn Spell.covers(self, day: Int) -> Bool {
-  @from <= day and (@until is none or (@until is some(end) and day < end))
-}
-
-// Each spell ends where the next begins, with another belief, and the last one never ends.
-pub spec fn is_unbroken(spells: [Spell]) -> Bool {
-  every at, spell in spells {
-    match spells.get(at + 1) {
-      some(next) =>
-        spell.until == next.from and spell.from < next.from and is_change(spell.belief, next.belief)
-      none => spell.until is none
-    }
-  }
-}
-
-// A belief changes with its newest decree, or by gaining or losing a clause, wherever that's
-// listed.
-spec fn is_change(before: Belief, after: Belief) -> Bool {
-  before.newest != after.newest
-    or (any reading in after.readings { not before.readings.has(reading) })
-    or (any reading in before.readings { not after.readings.has(reading) })
 }
 
 pub fn Story.spells(self, town: TownId) -> List<Spell> {
@@ -209,7 +118,7 @@ pub fn Story.spells(self, town: TownId) -> List<Spell> {
 
     _ = archive.receive(letter)
     if letters.get(at + 1)?.day == letter.day { continue }
-    belief = @belief(archive) else panic("a letter has arrived")
+    belief = Belief.of(@matter, archive) else panic("a letter has arrived")
     prove every day: Day {
       if letter.day <= day and (at + 1 == letters.size or day < letters[at + 1].day) {
         @is_right(belief, town, day)
@@ -237,42 +146,6 @@ pub fn Story.spells(self, town: TownId) -> List<Spell> {
   }
 
   spells
-}
-
-// The order of its clauses has no bearing on whether a belief is right.
-pub proof fn order_is_free(one: Belief, other: Belief, decrees: [Decree], copies: [Letter?]) {
-  require has_distinct_topics(one)
-  claim if not is_change(one, other) and follows_from(other, decrees, copies) {
-    follows_from(one, decrees, copies)
-  }
-}
-
-// Records what a town or a character believes from `day` on.
-pub fn add_belief(edit spells: List<Spell>, belief: Belief, day: Day) {
-  proved require is_unbroken(spells) and every spell in spells { spell.from < day }
-  proved require has_distinct_topics(belief)
-    and every spell in spells { has_distinct_topics(spell.belief) }
-  claim is_unbroken(spells) and every spell in spells { spell.from <= day }
-  claim every spell in spells { has_distinct_topics(spell.belief) }
-  claim spells.first()?.from == ((old spells).first()?.from else day)
-  claim every spell in spells {
-    every other: Day {
-      if spell.covers(other) {
-        if other >= day {
-          not is_change(spell.belief, belief)
-        } else {
-          any was in old spells { was.covers(other) and was.belief == spell.belief }
-        }
-      }
-    }
-  }
-
-  if edit spells.last() is some(previous) {
-    if previous.belief.is_same_as(belief) { return }
-    previous.until = day
-  }
-
-  spells.push(Spell { belief, from: day })
 }
 
 proof fn only_arrived_letters_count(letters: [Letter], count: Int, day: Int) {

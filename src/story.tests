@@ -1,3 +1,4 @@
+import ./belief { Reading }
 import ./reader
 import ./worlds
 

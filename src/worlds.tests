@@ -1,8 +1,8 @@
 // Small, busy empires for tests, in which roads close often and decrees cross each other.
 import random
+import ./belief { Belief }
 import ./empire { Empire, Road }
 import ./reader
-import ./story { Belief }
 
 // A decree as it was drawn, so that a model needn't take the reader's word for it.
 pub data Edict {

@@ -3,7 +3,7 @@ import markup
 import vectors { vec2 }
 import /src/character { Character }
 import /src/empire { CharacterId, Empire }
-import /src/story { Spell }
+import /src/spell { Spell }
 import /src/travel { Crossing }
 import ./layout { Layout, Point }
 import ./reel { Reel, Time, midday, position_at }

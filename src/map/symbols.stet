@@ -1,7 +1,7 @@
 // The map's colors and symbols. Each symbol is drawn around the origin.
 import markup
+import /src/belief { Belief }
 import /src/empire { Rank }
-import /src/story { Belief }
 import ./layout { Point }
 import ./svg
 
@@ -22,8 +22,7 @@ internal const hatching: Html = """
   patternTransform='rotate(45)'><rect width='2' height='7' fill='#4a2018' opacity='.42'/></pattern>
   """
 
-// Fills a shape with the color of a town's newest decree, and hatches it if the town obeys a
-// garble.
+// Fills a shape with the color of a belief's newest decree, and hatches it if a clause is garbled.
 internal fn painted(shape: Html, belief: Belief) -> Html {
   plain: Html = "<g fill='{color(belief.newest)}'>{shape}</g>"
   if belief.readings.all(clause => clause.garbled is none) { return plain }

@@ -2,7 +2,8 @@
 // each of the novelist's chosen slips that's never made.
 import /src/empire { Empire, Rank, TownId }
 import /src/letter { Copying }
-import /src/story { GarbleSource, Spell, Story }
+import /src/spell { Spell }
+import /src/story { GarbleSource, Story }
 import ./wording
 
 data GarbledClause { decree: Rank, topic: Text, text: Text, made: Copying }

@@ -1,9 +1,10 @@
 // Phrases that several reports use.
 import /src/archive { Archive }
+import /src/belief { Belief, Reading }
 import /src/calendar { Day }
 import /src/empire { Empire, Rank }
 import /src/letter { Copying }
-import /src/story { Belief, Reading, Story }
+import /src/story { Story }
 import /src/travel { Crossing }
 
 internal fn dated(empire: Empire, day: Day) -> Text { "{day} ({empire.calendar.describe(day)})" }
@@ -46,7 +47,7 @@ internal fn new_belief(empire: Empire, story: Story, name: Str, belief: Belief) 
 
 // Says what a town or a character goes by, given what it holds on a day.
 internal fn outlook(empire: Empire, story: Story, name: Str, held: Archive, day: Day) -> Text {
-  belief = story.belief(held) else return "    {name} has heard nothing.\n"
+  belief = Belief.of(story.matter, held) else return "    {name} has heard nothing.\n"
   var unheard = List<Text>()
   for rank, decree in story.matter.decrees {
     if decree.day <= day and held.copies[rank] is none { unheard.push(decree.name) }
