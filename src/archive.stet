@@ -101,6 +101,9 @@ spec fn has_as_good(archive: Archive, letter: Letter) -> Bool {
     and kept.copyings.size <= letter.copyings.size
 }
 
+// A day by which every letter has come, for claims about all the letters in a list.
+pub const after_every_letter = Int.max_value()
+
 pub spec fn best_copies(letters: [Letter], day: Int, decree_count: Size) -> [Letter?] {
   range_list(0, decree_count).map(rank => best_copy(letters, rank, day))
 }

@@ -20,6 +20,9 @@ pub fn Lesson.turn(self) -> Int {
   }
 }
 
+// A turn by which a day's scenes are all over.
+const after_every_scene = Int.max_value()
+
 // Of two copies that she finds in a town, the better comes first, since that's the one it has kept.
 fn Lesson.order(self) -> (Int, Int, Int, Int) {
   (@day, @turn(), @letter.decree, @letter.times_copied())
@@ -83,7 +86,7 @@ pub spec fn Memory.best_copies(self, day: Int, turns: Int) -> [Letter?] {
 }
 
 // Returns what she has at the end of a day.
-pub fn Memory.archive_on(self, day: Day) -> Archive { @archive_after(day, Int.max_value()) }
+pub fn Memory.archive_on(self, day: Day) -> Archive { @archive_after(day, after_every_scene) }
 
 // Returns what she has on a day, once she has read and that many of the novel's scenes are over.
 pub fn Memory.archive_after(self, day: Day, turns: Int) -> Archive {
@@ -122,7 +125,7 @@ pub fn Memory.news(self) -> List<News> {
 
 // Whether `belief` is what a town would believe, if it had her copies at the end of a day.
 pub spec fn Memory.is_right(self, belief: Belief, story: Story, day: Int) -> Bool {
-  follows_from(belief, story.matter.decrees, @best_copies(day, Int.max_value()))
+  follows_from(belief, story.matter.decrees, @best_copies(day, after_every_scene))
 }
 
 pub fn Memory.spells(self, story: Story) -> List<Spell> {
@@ -166,7 +169,12 @@ pub fn Memory.spells(self, story: Story) -> List<Spell> {
         }
       }
     } by {
-      order_is_free(spell.belief, belief, story.matter.decrees, @best_copies(day, Int.max_value()))
+      order_is_free(
+        spell.belief,
+        belief,
+        story.matter.decrees,
+        @best_copies(day, after_every_scene),
+      )
     }
   }
 
@@ -176,8 +184,8 @@ pub fn Memory.spells(self, story: Story) -> List<Spell> {
 proof fn quiet_days_change_nothing(lessons: [Lesson], one: Int, other: Int) {
   require every lesson in lessons { (lesson.day <= one) == (lesson.day <= other) }
   claim every rank: Size {
-    best_learned(lessons, rank, one, Int.max_value())
-      == best_learned(lessons, rank, other, Int.max_value())
+    best_learned(lessons, rank, one, after_every_scene)
+      == best_learned(lessons, rank, other, after_every_scene)
   }
 
   if lessons.size > 0 {

@@ -1,5 +1,7 @@
 // What happened on one matter, town by town. The map and all the reports are made from this.
-import ./archive { Archive, Verdict, best_copies, best_copy, heard, is_copy_by, is_verdict }
+import ./archive {
+  Archive, Verdict, after_every_letter, best_copies, best_copy, heard, is_copy_by, is_verdict,
+}
 import ./belief { Belief, follows_from, has_distinct_topics, order_is_free }
 import ./calendar { Day }
 import ./empire { Decree, Empire, Matter, Rank, TownId }
@@ -93,7 +95,7 @@ pub fn Story.spells(self, town: TownId) -> List<Spell> {
   for at, letter in letters {
     invariant archive.copies.size == @matter.decrees.size
     invariant every rank, kept in archive.copies {
-      kept == best_copy(letters[..at], rank, Int.max_value())
+      kept == best_copy(letters[..at], rank, after_every_letter)
     }
 
     invariant is_unbroken(spells)
@@ -149,10 +151,10 @@ pub fn Story.spells(self, town: TownId) -> List<Spell> {
 }
 
 proof fn only_arrived_letters_count(letters: [Letter], count: Int, day: Int) {
-  require 0 <= count <= letters.size and day <= Int.max_value()
+  require 0 <= count <= letters.size and day <= after_every_letter
   require every at, letter in letters { (letter.day <= day) == (at < count) }
   claim every rank: Rank {
-    best_copy(letters, rank, day) == best_copy(letters[..count], rank, Int.max_value())
+    best_copy(letters, rank, day) == best_copy(letters[..count], rank, after_every_letter)
   }
 
   if letters.size > 0 {
@@ -171,12 +173,12 @@ spec fn tells_of(arrival: Arrival, letters: [Letter], decrees: [Decree]) -> Bool
   opaque
   letter = letters.last() else return false
   earlier = letters[..letters.size - 1]
-  known = heard(best_copies(letters, Int.max_value(), decrees.size))
+  known = heard(best_copies(letters, after_every_letter, decrees.size))
   is_old_news = (any other in earlier { other.decree > letter.decree })
     and (arrival.verdict is :first_copy or not still_counts(decrees, known, letter.decree))
 
   arrival.letter == letter
-    and is_verdict(arrival.verdict, letter, best_copy(earlier, letter.decree, Int.max_value()))
+    and is_verdict(arrival.verdict, letter, best_copy(earlier, letter.decree, after_every_letter))
     and (arrival.overtaken_by is not none) == is_old_news
     and if arrival.overtaken_by is some(newest) {
       (any other in earlier { other.decree == newest })
@@ -197,11 +199,11 @@ pub fn Story.arrivals(self, town: TownId) -> List<Arrival> {
   for at, letter in letters {
     invariant every other in letters[..at] { other.decree < archive.copies.size }
     invariant every rank, kept in archive.copies {
-      kept == best_copy(letters[..at], rank, Int.max_value())
+      kept == best_copy(letters[..at], rank, after_every_letter)
     }
 
     var arrival = Arrival { letter, verdict: archive.receive(letter), overtaken_by: none }
-    prove archive.copies == best_copies(letters[..at + 1], Int.max_value(), @matter.decrees.size)
+    prove archive.copies == best_copies(letters[..at + 1], after_every_letter, @matter.decrees.size)
     if archive.newest() is some(newest) and newest > letter.decree {
       // Another copy of a decree that the town still obeys is only a rival, and not old news.
       local_law = archive.law(@matter)
