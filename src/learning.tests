@@ -1,6 +1,7 @@
 import ./belief { Belief }
 import ./character { Place }
 import ./empire { Leg, RoadId, TownId }
+import ./memory { after_every_scene }
 import ./reader
 import ./worlds { Meeting, Novel, Wanderer }
 
@@ -99,7 +100,7 @@ test "each day, every character is where the model has her, with the same copies
 
       for who, person in people {
         expect empire.characters[who].place_on(day) == person.place(empire)
-        archive = memories[who].archive_on(day)
+        archive = memories[who].archive_after(day, after_every_scene)
         expect archive.copies == person.copies(story)
         current = spells[who].filter(spell => spell.from <= day < (spell.until else day + 1))
         expect current.size <= 1

@@ -1,10 +1,10 @@
 // What one character learns on one matter, and when. She settles it by a town's rules.
-import ./archive { Archive, Verdict }
-import ./belief { Belief, follows_from, order_is_free }
+import ./archive { Archive, Verdict, after_every_letter, best_copy }
+import ./belief { Belief, follows_from }
 import ./calendar { Day }
 import ./empire { CharacterId, Rank, SceneId }
 import ./letter { Letter }
-import ./spell { Spell, add_belief, is_unbroken }
+import ./spell { Receipt, Spell, is_unbroken, received_by, spells_of }
 import ./story { Story }
 
 // The letter is a town's own, so learning it adds no copying and no garble.
@@ -21,7 +21,7 @@ pub fn Lesson.turn(self) -> Int {
 }
 
 // A turn by which a day's scenes are all over.
-const after_every_scene = Int.max_value()
+pub const after_every_scene = Int.max_value()
 
 // Of two copies that she finds in a town, the better comes first, since that's the one it has kept.
 fn Lesson.order(self) -> (Int, Int, Int, Int) {
@@ -85,9 +85,6 @@ pub spec fn Memory.best_copies(self, day: Int, turns: Int) -> [Letter?] {
   range_list(0, @decree_count).map(rank => best_learned(@lessons, rank, day, turns))
 }
 
-// Returns what she has at the end of a day.
-pub fn Memory.archive_on(self, day: Day) -> Archive { @archive_after(day, after_every_scene) }
-
 // Returns what she has on a day, once she has read and that many of the novel's scenes are over.
 pub fn Memory.archive_after(self, day: Day, turns: Int) -> Archive {
   claim result.copies == @best_copies(day, turns)
@@ -129,6 +126,7 @@ pub spec fn Memory.is_right(self, belief: Belief, story: Story, day: Int) -> Boo
 }
 
 pub fn Memory.spells(self, story: Story) -> List<Spell> {
+  require @decree_count == story.matter.decrees.size
   claim is_unbroken(result)
   claim every spell in result {
     every day: Day {
@@ -136,59 +134,23 @@ pub fn Memory.spells(self, story: Story) -> List<Spell> {
     }
   }
 
-  var spells = List<Spell>()
-  for at, lesson in @lessons {
-    invariant if at < @lessons.size {
-      every spell in spells { spell.from < @lessons[at].day }
-    }
-
-    invariant every spell in spells {
-      every day: Day {
-        if spell.covers(day) and (at == @lessons.size or day < @lessons[at].day) {
-          @is_right(spell.belief, story, day)
-        }
-      }
-    }
-
-    if @lessons.get(at + 1)?.day == lesson.day { continue }
-    belief =
-      Belief.of(story.matter, @archive_on(lesson.day)) else panic("she has learned something")
-    prove every day: Day {
-      if lesson.day <= day and (at + 1 == @lessons.size or day < @lessons[at + 1].day) {
-        @is_right(belief, story, day)
-      }
-    } by {
-      quiet_days_change_nothing(@lessons, lesson.day, day)
-    }
-
-    add_belief(edit spells, belief, lesson.day)
-    prove every spell in spells {
-      every day: Day {
-        if spell.covers(day) and lesson.day <= day and @is_right(belief, story, day) {
-          @is_right(spell.belief, story, day)
-        }
-      }
-    } by {
-      order_is_free(
-        spell.belief,
-        belief,
-        story.matter.decrees,
-        @best_copies(day, after_every_scene),
-      )
-    }
-  }
-
-  spells
+  receipts = @lessons.map(lesson => Receipt { day: lesson.day, letter: lesson.letter })
+  proof receipts_match_lessons(receipts, @lessons)
+  spells_of(story.matter, receipts)
 }
 
-proof fn quiet_days_change_nothing(lessons: [Lesson], one: Int, other: Int) {
-  require every lesson in lessons { (lesson.day <= one) == (lesson.day <= other) }
-  claim every rank: Size {
-    best_learned(lessons, rank, one, after_every_scene)
-      == best_learned(lessons, rank, other, after_every_scene)
+proof fn receipts_match_lessons(receipts: [Receipt], lessons: [Lesson]) {
+  require receipts.size == lessons.size
+  require every at, lesson in lessons {
+    receipts[at].day == lesson.day and receipts[at].letter == lesson.letter
+  }
+
+  claim every rank: Rank, day: Day {
+    best_copy(received_by(receipts, day), rank, after_every_letter)
+      == best_learned(lessons, rank, day, after_every_scene)
   }
 
   if lessons.size > 0 {
-    quiet_days_change_nothing(lessons[..lessons.size - 1], one, other)
+    receipts_match_lessons(receipts[..lessons.size - 1], lessons[..lessons.size - 1])
   }
 }

@@ -2,13 +2,13 @@
 import ./archive {
   Archive, Verdict, after_every_letter, best_copies, best_copy, heard, is_copy_by, is_verdict,
 }
-import ./belief { Belief, follows_from, has_distinct_topics, order_is_free }
+import ./belief { Belief, follows_from }
 import ./calendar { Day }
 import ./empire { Decree, Empire, Matter, Rank, TownId }
 import ./law { still_counts, what_counts_is_in_force }
 import ./letter { Letter }
 import ./post { Deliveries, is_accounted_for, is_delivered, is_in_order, is_original_of }
-import ./spell { Spell, add_belief, is_unbroken }
+import ./spell { Receipt, Spell, is_unbroken, received_by, spells_of }
 
 pub type Story { pub readonly matter: Matter, pub readonly deliveries: Deliveries }
   claim every town, letters in @deliveries.items {
@@ -90,75 +90,23 @@ pub fn Story.spells(self, town: TownId) -> List<Spell> {
     }
   }
 
-  letters = @deliveries[town]
-  var archive = Archive.new(@matter.decrees.size), spells = List<Spell>()
-  for at, letter in letters {
-    invariant archive.copies.size == @matter.decrees.size
-    invariant every rank, kept in archive.copies {
-      kept == best_copy(letters[..at], rank, after_every_letter)
-    }
-
-    invariant is_unbroken(spells)
-    invariant every spell in spells { has_distinct_topics(spell.belief) }
-    invariant if at < letters.size {
-      every spell in spells { spell.from < letters[at].day }
-    }
-
-    invariant if spells.size > 0 {
-      spells[0].from == letters.first()?.day
-    } else {
-      at == 0 or (at < letters.size and letters[at].day == letters[0].day)
-    }
-
-    invariant every spell in spells {
-      every day: Day {
-        if spell.covers(day) and (at == letters.size or day < letters[at].day) {
-          @is_right(spell.belief, town, day)
-        }
-      }
-    }
-
-    _ = archive.receive(letter)
-    if letters.get(at + 1)?.day == letter.day { continue }
-    belief = Belief.of(@matter, archive) else panic("a letter has arrived")
-    prove every day: Day {
-      if letter.day <= day and (at + 1 == letters.size or day < letters[at + 1].day) {
-        @is_right(belief, town, day)
-      }
-    } by {
-      only_arrived_letters_count(letters, at + 1, day)
-      prove archive.copies == best_copies(letters, day, @matter.decrees.size)
-    }
-
-    add_belief(edit spells, belief, letter.day)
-    prove every spell in spells {
-      every day: Day {
-        if spell.covers(day) and letter.day <= day and @is_right(belief, town, day) {
-          @is_right(spell.belief, town, day)
-        }
-      }
-    } by {
-      order_is_free(
-        spell.belief,
-        belief,
-        @matter.decrees,
-        best_copies(letters, day, @matter.decrees.size),
-      )
-    }
-  }
-
-  spells
+  receipts = @deliveries[town].map(letter => Receipt { day: letter.day, letter })
+  proof receipts_match_letters(receipts, @deliveries[town])
+  spells_of(@matter, receipts)
 }
 
-proof fn only_arrived_letters_count(letters: [Letter], count: Int, day: Int) {
-  require 0 <= count <= letters.size and day <= after_every_letter
-  require every at, letter in letters { (letter.day <= day) == (at < count) }
-  claim every rank: Rank {
-    best_copy(letters, rank, day) == best_copy(letters[..count], rank, after_every_letter)
+proof fn receipts_match_letters(receipts: [Receipt], letters: [Letter]) {
+  require receipts.size == letters.size
+  require every at, letter in letters {
+    receipts[at].day == letter.day and receipts[at].letter == letter
+  }
+
+  claim every rank: Rank, day: Day {
+    best_copy(received_by(receipts, day), rank, after_every_letter) == best_copy(letters, rank, day)
   }
 
   if letters.size > 0 {
-    only_arrived_letters_count(letters[..letters.size - 1], min(count, letters.size - 1), day)
+    receipts_match_letters(receipts[..letters.size - 1], letters[..letters.size - 1])
   }
 }
 
