@@ -11,8 +11,8 @@ import ./layout { Layout }
 import ./markers { Pose }
 import ./reel { Reel }
 import ./scenery
-import ./sheet { Sheet }
 import ./sidebar
+import ./stage { Stage }
 import ./svg
 import ./symbols
 import ./traffic
@@ -30,18 +30,18 @@ pub fn draw(empire: Empire, timing: Timing) -> Text {
   places = Layout.of(empire)
   var sheets = List<Html>(), page_height = 0.0
   stories = empire.matters.map(matter => Story.of(empire, matter))
-  reel = reel_for(empire, stories, timing)
-  dates = draw_dates(empire, stories, reel)
-  poses = markers.poses(empire, places, reel)
+  stage = Stage { empire, places, reel: reel_for(empire, stories, timing) }
+  dates = draw_dates(empire, stories, stage.reel)
+  poses = markers.poses(stage)
   for story in take stories {
-    (drawing, height) = draw_sheet(Sheet { empire, places, story, reel }, poses)
+    (drawing, height) = draw_sheet(stage, story, poses)
     sheets.push(svg.placed(vec2(margin, page_height), 1.0, drawing))
     page_height += height
   }
 
   if empire.matters.is_empty() {
-    characters = markers.draw(empire, places, reel, poses, _ => [])
-    marks: Html = "{characters}{draw_towns(empire, places, [])}"
+    characters = markers.draw(stage, poses, _ => [])
+    marks: Html = "{characters}{draw_towns(stage, [])}"
     quiet: Html = "{heading(empire, "No decree is issued")}{framed(marks)}"
     sheets.push(svg.placed(vec2(margin, 0.0), 1.0, quiet))
     page_height = header_height + layout.height + margin
@@ -86,30 +86,28 @@ fn plot_days(empire: Empire) -> List<Day> {
 }
 
 // Returns the drawing and its height.
-fn draw_sheet(sheet: Sheet, poses: [List<Pose>]) -> (Html, F64) {
-  origins = sheet.story.matter.decrees.map(decree => decree.origin)
-  towns = draw_towns(sheet.empire, sheet.places, origins)
-  moments = events.find(sheet.empire, sheet.story)
-  memories = learning.memories_of(sheet.empire, sheet.story)
-  characters = markers.draw(sheet.empire, sheet.places, sheet.reel, poses, who => {
-    memories[who].spells(sheet.story)
-  })
+fn draw_sheet(stage: Stage, story: Story, poses: [List<Pose>]) -> (Html, F64) {
+  origins = story.matter.decrees.map(decree => decree.origin)
+  towns = draw_towns(stage, origins)
+  moments = events.find(stage.empire, story)
+  memories = learning.memories_of(stage.empire, story)
+  characters = markers.draw(stage, poses, who => { memories[who].spells(story) })
 
   layers: List<Html> = [
-    traffic.draw_closures(sheet),
-    events.draw_marks(sheet, moments),
+    traffic.draw_closures(stage),
+    events.draw_marks(stage, story, moments),
     characters,  // They go under the towns, so that one who glides past a name doesn't hide it.
     towns,
-    traffic.draw_couriers(sheet),
+    traffic.draw_couriers(stage, story),
   ]
 
-  column = sidebar.draw(sheet, moments)
+  column = sidebar.draw(stage, story, moments)
   map_bottom = header_height + layout.height
   parts: List<Html> = [
-    heading(sheet.empire, "Who has heard what of {sheet.story.matter.name()}"),
+    heading(stage.empire, "Who has heard what of {story.matter.name()}"),
     "<use href='#date'/>",
-    framed("{layers}", colors: draw_beliefs(sheet)),
-    svg.placed(vec2(0.0, map_bottom + 4.0), 1.0, events.draw_headlines(sheet, moments)),
+    framed("{layers}", colors: draw_beliefs(stage, story)),
+    svg.placed(vec2(0.0, map_bottom + 4.0), 1.0, events.draw_headlines(stage, story, moments)),
     svg.placed(vec2(layout.width + margin, margin), 1.0, "{column.parts}"),
   ]
 
@@ -130,24 +128,22 @@ fn framed(marks: Html, colors: Html = "") -> Html {
     """
 }
 
-fn draw_towns(empire: Empire, places: Layout, origins: [TownId]) -> Html {
+fn draw_towns(stage: Stage, origins: [TownId]) -> Html {
   var marks = List<Html>()
-  for town: TownId, _ in empire.towns {
-    marks.push(
-      svg.placed(places.towns[town], places.symbol_scale(), symbols.town(origins.has(town)))
-    )
+  for town: TownId, _ in stage.empire.towns {
+    marks.push(stage.place(stage.places.towns[town], symbols.town(origins.has(town))))
   }
 
   "{marks}<use href='#names'/>"
 }
 
-fn draw_beliefs(sheet: Sheet) -> Html {
+fn draw_beliefs(stage: Stage, story: Story) -> Html {
   var patches = List<Html>()
-  for town: TownId, _ in sheet.empire.towns {
+  for town: TownId, _ in stage.empire.towns {
     district: Html = "<use href='#district{Int(town)}'/>"
-    for spell in sheet.story.spells(town) {
+    for spell in story.spells(town) {
       patches.push(
-        sheet.reel.during(spell.from, spell.until, symbols.painted(district, spell.belief))
+        stage.reel.during(spell.from, spell.until, symbols.painted(district, spell.belief))
       )
     }
   }

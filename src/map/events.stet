@@ -6,7 +6,7 @@ import /src/empire { Empire, Rank, TownId }
 import /src/story { Story }
 import ./fitting
 import ./layout
-import ./sheet { Sheet }
+import ./stage { Stage }
 import ./svg
 import ./symbols
 
@@ -60,7 +60,7 @@ fn headline(empire: Empire, story: Story, event: Event) -> Text {
 }
 
 // Shows the latest few headlines, with the newest on top.
-internal fn draw_headlines(sheet: Sheet, events: [Event]) -> Html {
+internal fn draw_headlines(stage: Stage, story: Story, events: [Event]) -> Html {
   var pages = List<Html>()
   for at, event in events {
     until = events.get(at + 1)?.day
@@ -77,22 +77,22 @@ internal fn draw_headlines(sheet: Sheet, events: [Event]) -> Html {
         svg.ink
       }
 
-      words = "Day {shown.day} · {headline(sheet.empire, sheet.story, shown)}"
+      words = "Day {shown.day} · {headline(stage.empire, story, shown)}"
       lines.push(svg.text(0.0, y, 15, fitting.shortened(words, 15, layout.width), ink))
     }
 
-    pages.push(sheet.reel.during(event.day, until, "{lines}"))
+    pages.push(stage.reel.during(event.day, until, "{lines}"))
   }
 
   "{pages}"
 }
 
-internal fn draw_marks(sheet: Sheet, events: [Event]) -> Html {
+internal fn draw_marks(stage: Stage, story: Story, events: [Event]) -> Html {
   // A mark stays up for about a second. It leaves an hourglass behind if it's for old news.
-  days_shown = (sheet.story.last_day() - sheet.story.first_day()) / 30 + 1
+  days_shown = (story.last_day() - story.first_day()) / 30 + 1
   var marks = List<Html>(), has_hourglass = Set<TownId>()
   for event in events {
-    point = sheet.places.towns[event.town]
+    point = stage.places.towns[event.town]
     mark: Html = match event.kind {
       :issued => symbols.ring(svg.ink)
       :garbled(_) => svg.placed(vec2(-15.0, -8.0), 1.1, symbols.blot())
@@ -101,10 +101,10 @@ internal fn draw_marks(sheet: Sheet, events: [Event]) -> Html {
         "{symbols.ring(symbols.alarm)}{symbols.label("old news", -33.0, 14, symbols.alarm)}"
     }
 
-    marks.push(sheet.reel.during(event.day, event.day + days_shown, sheet.place(point, mark)))
+    marks.push(stage.reel.during(event.day, event.day + days_shown, stage.place(point, mark)))
     if event.kind is :old_news(_) and has_hourglass.add(event.town) {
       hourglass = svg.placed(vec2(15.0, -7.0), 1.0, symbols.hourglass())
-      marks.push(sheet.reel.during(event.day, none, sheet.place(point, hourglass)))
+      marks.push(stage.reel.during(event.day, none, stage.place(point, hourglass)))
     }
   }
 

@@ -22,8 +22,8 @@ test "old news and a garble are each marked at their own town, from their own da
   empire = reader.read(worlds.valley)
   places = Layout.of(empire)
   reel = Reel { first: day, last: day, still_day: day, seconds: none }
-  sheet = Sheet { empire, places, story: Story.of(empire, empire.matters[0]), reel }
-  marks = draw_marks(sheet, find(empire, sheet.story)).text()
+  story = Story.of(empire, empire.matters[0])
+  marks = draw_marks(Stage { empire, places, reel }, story, find(empire, story)).text()
 
   // Each mark is a symbol that's set off a little from its town.
   (ford, peak) = (places.towns.items[1], places.towns.items[4])

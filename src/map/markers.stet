@@ -2,12 +2,13 @@
 import markup
 import vectors { vec2 }
 import /src/character { Character }
-import /src/empire { CharacterId, Empire }
+import /src/empire { CharacterId }
 import /src/spell { Spell }
 import /src/travel { Crossing }
-import ./layout { Layout, Point }
-import ./reel { Reel, Time, midday, position_at }
+import ./layout { Point }
+import ./reel { Time, midday, position_at }
 import ./room { Area, Room }
+import ./stage { Stage }
 import ./svg
 import ./symbols
 import ./traffic
@@ -22,15 +23,15 @@ data Pause { from: Time, until: Time, point: Point }
 internal type Pose { pause: Pause, tag: Area }
 
 // Returns each character's poses in order of time. They're the same on every sheet.
-internal fn poses(empire: Empire, places: Layout, reel: Reel) -> List<List<Pose>> {
+internal fn poses(stage: Stage) -> List<List<Pose>> {
   var in_turn = List<(Size, Pause)>()
-  for who, character in empire.characters {
-    for pause in pauses(empire, places, reel, character) { in_turn.push((who, pause)) }
+  for who, character in stage.empire.characters {
+    for pause in pauses(stage, character) { in_turn.push((who, pause)) }
   }
 
   in_turn.sort_by(((_, pause)) => pause.from)
-  space = Room.of(empire, places)
-  var found = empire.characters.map(_ => List<Pose>())
+  space = Room.of(stage)
+  var found = stage.empire.characters.map(_ => List<Pose>())
   for (who, pause) in in_turn {
     var other_tags = List<Area>()
     for other, earlier in found {
@@ -38,38 +39,38 @@ internal fn poses(empire: Empire, places: Layout, reel: Reel) -> List<List<Pose>
       if other != who and pause.from <= latest.pause.until { other_tags.push(latest.tag) }
     }
 
-    tag = space.find(empire.characters[who].name, pause.point, other_tags)
+    tag = space.find(stage.empire.characters[who].name, pause.point, other_tags)
     found[who].push(Pose { pause, tag })
   }
 
   found
 }
 
-fn pauses(empire: Empire, places: Layout, reel: Reel, character: Character) -> List<Pause> {
-  var found = character.crossings.flat_map(crossing => road_pauses(empire, places, reel, crossing))
+fn pauses(stage: Stage, character: Character) -> List<Pause> {
+  var found = character.crossings.flat_map(crossing => road_pauses(stage, crossing))
   for crossed in 0..=character.crossings.size {
     // She's still in town at midday on her last day, which is what a still picture shows.
     stay = character.stay(crossed)
-    until = if stay.last is some(day) { midday(day) } else { F64(reel.last) + 1.0 }
-    from = F64(max(stay.first, reel.first))
-    found.push(Pause { from, until, point: places.towns[stay.town] })
+    until = if stay.last is some(day) { midday(day) } else { F64(stage.reel.last) + 1.0 }
+    from = F64(max(stay.first, stage.reel.first))
+    found.push(Pause { from, until, point: stage.places.towns[stay.town] })
   }
 
-  if reel.seconds is none {
-    found.retain(pause => pause.from <= midday(reel.still_day) <= pause.until)
+  if stage.reel.seconds is none {
+    found.retain(pause => pause.from <= midday(stage.reel.still_day) <= pause.until)
   }
 
   found
 }
 
 // Returns where she shelters, and where she is at some of the middays on which she rides.
-fn road_pauses(empire: Empire, places: Layout, reel: Reel, crossing: Crossing) -> List<Pause> {
-  stops = traffic.stops(empire, places, crossing)
+fn road_pauses(stage: Stage, crossing: Crossing) -> List<Pause> {
+  stops = traffic.stops(stage, crossing)
   var found = stops[1..stops.size - 1].chunks(2).map(halt => {
     Pause { from: halt[0].0, until: halt[1].0, point: halt[0].1 }
   })
 
-  var days: List<Int> = [reel.still_day]
+  var days: List<Int> = [stage.reel.still_day]
   step = (crossing.arrives - crossing.leaves).ceil_div(max_poses_on_a_road)
   for day in crossing.leaves + 1..crossing.arrives by step { days.push(day) }
   for day in days {
@@ -85,26 +86,24 @@ fn road_pauses(empire: Empire, places: Layout, reel: Reel, crossing: Crossing) -
 
 // `spells_of` gives what a character believes on the sheet's matter.
 internal fn draw(
-  empire: Empire,
-  places: Layout,
-  reel: Reel,
+  stage: Stage,
   all_poses: [List<Pose>],
   spells_of: fn(CharacterId) -> List<Spell>,
 ) -> Html {
-  scale = places.symbol_scale()
+  scale = stage.places.symbol_scale()
   var pins = List<Html>(), tags = List<Html>()
-  for who: CharacterId, character in empire.characters {
+  for who: CharacterId, character in stage.empire.characters {
     points = track(all_poses[Int(who)], pose => pose.pause.point)
     middles = track(all_poses[Int(who)], pose => pose.tag.middle)
-    pins.push(symbols.pin(reel.joining(points, middles), scale))
+    pins.push(symbols.pin(stage.reel.joining(points, middles), scale))
 
     shape = symbols.tag_shape(character.name)
     colors = spells_of(who).map(spell => {
-      reel.during(spell.from, spell.until, symbols.painted(shape, spell.belief))
+      stage.reel.during(spell.from, spell.until, symbols.painted(shape, spell.belief))
     })
 
     tag = svg.placed(vec2(0.0, 0.0), scale, symbols.tag(character.name, "{colors}"))
-    tags.push(reel.moving(middles, tag))
+    tags.push(stage.reel.moving(middles, tag))
   }
 
   "{pins}{tags}"

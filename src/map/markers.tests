@@ -1,5 +1,8 @@
+import /src/empire { Empire }
 import /src/reader
 import /src/worlds { Novel }
+import ./layout { Layout }
+import ./reel { Reel }
 
 fn still(day: Int) -> Reel {
   Reel { first: day, last: day, still_day: day, seconds: none }
@@ -8,10 +11,11 @@ fn still(day: Int) -> Reel {
 test "at each midday, a pin is in her town or on her road, as in that day's still" (seed: u32) {
   empire = reader.read(Novel.draw(seed).file)
   places = Layout.of(empire)
-  playing = poses(empire, places, Reel { first: 1, last: 1000, still_day: 20, seconds: 10 })
+  reel = Reel { first: 1, last: 1000, still_day: 20, seconds: 10 }
+  playing = poses(Stage { empire, places, reel })
   tracks = playing.map(own => track(own, pose => pose.pause.point))
   for day in 1..60 {
-    for who, own in poses(empire, places, still(day)) {
+    for who, own in poses(Stage { empire, places, reel: still(day) }) {
       [pose] = own else panic("a still has one pose for each character")
       point = pose.pause.point
       expect (position_at(tracks[who], midday(day)) - point).length() < 0.001
@@ -40,7 +44,7 @@ fn expect_all_clear(empire: Empire, reel: Reel) {
     boxes.push((middle - half, middle + half))
   }
 
-  for who, own in poses(empire, places, reel) {
+  for who, own in poses(Stage { empire, places, reel }) {
     middle = position_at(track(own, pose => pose.tag.middle), midday(reel.still_day))
     half = vec2(symbols.tag_width(empire.characters[who].name), 15.0).scale(scale / 2.0)
     (low, high) = (middle - half, middle + half)

@@ -1,7 +1,8 @@
 // Finds room on the map for a character's tag.
 import vectors { vec2 }
-import /src/empire { Empire, TownId }
-import ./layout { Layout, Point }
+import /src/empire { TownId }
+import ./layout { Point }
+import ./stage { Stage }
 import ./svg
 import ./symbols
 
@@ -27,14 +28,14 @@ internal type Room {
   offsets: List<Point>,  // Where a tag can go, best first.
 }
 
-internal fn Room.of(empire: Empire, places: Layout) -> Room {
-  scale = places.symbol_scale()
+internal fn Room.of(stage: Stage) -> Room {
+  scale = stage.places.symbol_scale()
   var towns = List<Area>()
-  for id: TownId, town in empire.towns {
+  for id: TownId, town in stage.empire.towns {
     // A name in capitals is wider than the estimate.
     name = vec2(1.4 * svg.text_width(town.name, symbols.town_letters) + gap, 16.0)
     for (down, size) in [(symbols.town_baseline - 4.0, name), (-3.0, vec2(42.0, 23.0))] {
-      middle = places.towns[id] + vec2(0.0, down * scale)
+      middle = stage.places.towns[id] + vec2(0.0, down * scale)
       towns.push(Area { middle, size: size.scale(scale) })
     }
   }

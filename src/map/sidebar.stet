@@ -6,7 +6,7 @@ import /src/empire { Rank, TownId }
 import /src/story { Story }
 import ./events { Event }
 import ./fitting
-import ./sheet { Sheet }
+import ./stage { Stage }
 import ./svg
 import ./symbols
 
@@ -18,11 +18,11 @@ const row_height = 14.0
 // A drawing that grows downward.
 internal data Column { parts: List<Html> = [], height: F64 = 0.0 }
 
-internal fn draw(sheet: Sheet, moments: [Event]) -> Column {
+internal fn draw(stage: Stage, story: Story, moments: [Event]) -> Column {
   var column = Column {}
-  for rank in 0..sheet.story.matter.decrees.size { column.add_decree(sheet, rank) }
-  column.add_timeline(sheet, moments)
-  column.add_key(has_characters: not sheet.empire.characters.is_empty())
+  for rank in 0..story.matter.decrees.size { column.add_decree(stage, story, rank) }
+  column.add_timeline(stage, story, moments)
+  column.add_key(has_characters: not stage.empire.characters.is_empty())
   column
 }
 
@@ -33,20 +33,20 @@ fn Column.add_text(edit self, left: F64, size: Int, words: Str, ink: Str = svg.i
   }
 }
 
-fn Column.add_decree(edit self, sheet: Sheet, rank: Rank) {
-  decree = sheet.story.matter.decrees[rank]
+fn Column.add_decree(edit self, stage: Stage, story: Story, rank: Rank) {
+  decree = story.matter.decrees[rank]
   @parts.push(svg.placed(vec2(10.0, @height + 14.0), 1.1, symbols.envelope(rank, false)))
-  @add_text(indent, 15, sheet.story.title(rank))
-  @add_text(indent, 11, "{sheet.empire.towns[decree.origin].name}, day {decree.day}")
+  @add_text(indent, 15, story.title(rank))
+  @add_text(indent, 11, "{stage.empire.towns[decree.origin].name}, day {decree.day}")
   for clause in decree.clauses { @add_text(indent, 12, "“{clause.text}”", svg.faded_ink) }
   @height += 8.0
 }
 
-fn Column.add_timeline(edit self, sheet: Sheet, moments: [Event]) {
+fn Column.add_timeline(edit self, stage: Stage, story: Story, moments: [Event]) {
   @height += 16.0
-  @parts.push(axis(sheet.story, @height))
+  @parts.push(axis(story, @height))
   top = @height + 4.0
-  provinces = sheet.empire.provinces()
+  provinces = stage.empire.provinces()
   for province in provinces {
     @height += 5.0
     if province.name is not none or provinces.size > 1 {
@@ -54,14 +54,14 @@ fn Column.add_timeline(edit self, sheet: Sheet, moments: [Event]) {
     }
 
     @height += 2.0
-    for town in province.towns { @add_row(sheet, town, moments) }
+    for town in province.towns { @add_row(stage, story, town, moments) }
   }
 
-  (first, end) = (F64(sheet.story.first_day()), F64(sheet.story.last_day() + 1))
+  (first, end) = (F64(story.first_day()), F64(story.last_day() + 1))
   cursor: Html = """
     <path d='M0,{svg.number(@height - top)}V5l-4,-5h8l-4,5' stroke='{svg.ink}' fill='{svg.ink}'/>
     """
-  @parts.push(sheet.reel.moving([(first, vec2(bar_left, top)), (end, vec2(width, top))], cursor))
+  @parts.push(stage.reel.moving([(first, vec2(bar_left, top)), (end, vec2(width, top))], cursor))
 }
 
 // Where a day begins on the timeline.
@@ -90,9 +90,8 @@ fn round_step(span: Int) -> Int {
 
 expect [0, 6, 7, 30, 31, 100].map(round_step) == [1, 1, 2, 5, 10, 20]
 
-fn Column.add_row(edit self, sheet: Sheet, town: TownId, moments: [Event]) {
-  story = sheet.story
-  name = fitting.shortened(sheet.empire.towns[town].name, 11, bar_left - 8.0)
+fn Column.add_row(edit self, stage: Stage, story: Story, town: TownId, moments: [Event]) {
+  name = fitting.shortened(stage.empire.towns[town].name, 11, bar_left - 8.0)
   blank = svg.rectangle(bar_left, @height, width - bar_left, row_height - 2.0)
   @parts.push(
     "{svg.text(8.0, @height + 10.0, 11, name)}<g fill='{symbols.unheard_color}'>{blank}</g>"

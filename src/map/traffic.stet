@@ -1,47 +1,47 @@
 // What happens on the roads: letters on their way, and closures.
 import markup
 import vectors { vec2 }
-import /src/empire { Empire }
 import /src/letter { Letter }
+import /src/story { Story }
 import /src/travel { Crossing, Journey, halts }
-import ./layout { Layout, Point }
+import ./layout { Point }
 import ./reel { Time }
-import ./sheet { Sheet }
+import ./stage { Stage }
 import ./symbols
 
-internal fn draw_couriers(sheet: Sheet) -> Html {
+internal fn draw_couriers(stage: Stage, story: Story) -> Html {
   var bags = Map<Journey, List<Letter>>()
-  for letters in sheet.story.deliveries.items {
+  for letters in story.deliveries.items {
     for letter in letters {
       if letter.journey is some(journey) { bags.get_or_insert(journey, []).push(letter) }
     }
   }
 
   couriers = bags.map((journey, bag) => {
-    route = stops(sheet.empire, sheet.places, journey.crossing())
-    moving = sheet.reel.moving(route, draw_bag(sheet, journey, bag))
-    sheet.reel.during(journey.leaves, journey.arrives, moving)
+    route = stops(stage, journey.crossing())
+    moving = stage.reel.moving(route, draw_bag(stage, story, journey, bag))
+    stage.reel.during(journey.leaves, journey.arrives, moving)
   })
 
   "{couriers}"
 }
 
-fn draw_bag(sheet: Sheet, journey: Journey, bag: [Letter]) -> Html {
+fn draw_bag(stage: Stage, story: Story, journey: Journey, bag: [Letter]) -> Html {
   var envelopes = List<Html>()
   for at, letter in bag {
-    offset = vec2(5.0, -5.0).scale(F64(at) * sheet.places.symbol_scale())
-    envelopes.push(sheet.place(offset, symbols.envelope(letter.decree, letter.is_garbled())))
+    offset = vec2(5.0, -5.0).scale(F64(at) * stage.places.symbol_scale())
+    envelopes.push(stage.place(offset, symbols.envelope(letter.decree, letter.is_garbled())))
   }
 
-  contents = bag.map(letter => sheet.story.name(letter.decree)).join(", ")
-  "<title>{sheet.empire.couriers[journey.courier].name}: {contents}</title>{envelopes}"
+  contents = bag.map(letter => story.name(letter.decree)).join(", ")
+  "<title>{stage.empire.couriers[journey.courier].name}: {contents}</title>{envelopes}"
 }
 
 // Returns where a rider is whenever he starts or stops moving.
-internal fn stops(empire: Empire, places: Layout, crossing: Crossing) -> List<(Time, Point)> {
+internal fn stops(stage: Stage, crossing: Crossing) -> List<(Time, Point)> {
   var progress: List<(Int, Int)> = [(crossing.leaves, 0)]
   var days_lost = 0
-  for halt in halts(empire.roads[crossing.leg.road], crossing.leaves, crossing.arrives - 1) {
+  for halt in halts(stage.empire.roads[crossing.leg.road], crossing.leaves, crossing.arrives - 1) {
     ridden = halt.first - crossing.leaves - days_lost
     progress += [(halt.first, ridden), (halt.last + 1, ridden)]
     days_lost += halt.length()
@@ -49,18 +49,18 @@ internal fn stops(empire: Empire, places: Layout, crossing: Crossing) -> List<(T
 
   total = crossing.arrives - crossing.leaves - days_lost
   progress.push((crossing.arrives, total))
-  (from, to) = (places.towns[crossing.leg.from], places.towns[crossing.leg.to])
+  (from, to) = (stage.places.towns[crossing.leg.from], stage.places.towns[crossing.leg.to])
   progress.map(((day, ridden)) => (F64(day), from.mix(to, F64(ridden) / F64(total))))
 }
 
-internal fn draw_closures(sheet: Sheet) -> Html {
-  reel = sheet.reel
+internal fn draw_closures(stage: Stage) -> Html {
+  reel = stage.reel
   var barriers = List<Html>()
-  for road in sheet.empire.roads {
-    (from, to) = (sheet.places.towns[road.ends.0], sheet.places.towns[road.ends.1])
-    line = symbols.closed_road(from, to, sheet.places.symbol_scale())
+  for road in stage.empire.roads {
+    (from, to) = (stage.places.towns[road.ends.0], stage.places.towns[road.ends.1])
+    line = symbols.closed_road(from, to, stage.places.symbol_scale())
     for halt in halts(road, reel.first, reel.last) {
-      reason = sheet.place(from.mix(to, 0.5), symbols.label(halt.reason, -12.0, 12, symbols.alarm))
+      reason = stage.place(from.mix(to, 0.5), symbols.label(halt.reason, -12.0, 12, symbols.alarm))
       until = if halt.last < reel.last { halt.last + 1 } else { none }
       barriers.push(reel.during(halt.first, until, "{line}<g font-style='italic'>{reason}</g>"))
     }
