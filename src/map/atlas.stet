@@ -2,24 +2,15 @@
 import markup
 import vectors { vec2 }
 import /src/calendar { Day }
-import /src/empire { Empire, TownId }
-import /src/learning
+import /src/empire { Empire }
 import /src/story { Story }
-import ./events
-import ./fitting
 import ./layout { Layout }
-import ./markers { Pose }
+import ./markers
 import ./reel { Reel }
 import ./scenery
-import ./sidebar
+import ./sheet
 import ./stage { Stage }
 import ./svg
-import ./symbols
-import ./traffic
-
-const margin = 20.0
-const header_height = 72.0
-const page_width = layout.width + sidebar.width + 3.0 * margin
 
 // A longer story's date skips quiet days, since they'd go by too fast to read.
 const max_quiet_dates = 1000
@@ -28,33 +19,31 @@ pub type Timing = animated(seconds: Int?) | still(Day)
 
 pub fn draw(empire: Empire, timing: Timing) -> Text {
   places = Layout.of(empire)
-  var sheets = List<Html>(), page_height = 0.0
   stories = empire.matters.map(matter => Story.of(empire, matter))
   stage = Stage { empire, places, reel: reel_for(empire, stories, timing) }
   dates = draw_dates(empire, stories, stage.reel)
   poses = markers.poses(stage)
-  for story in take stories {
-    (drawing, height) = draw_sheet(stage, story, poses)
-    sheets.push(svg.placed(vec2(margin, page_height), 1.0, drawing))
+
+  // An empire with no decrees still gets a sheet, which has no story.
+  var subjects = List<Story?>()
+  for story in take stories { subjects.push(story) }
+  if subjects.is_empty() { subjects.push(none) }
+
+  var sheets = List<Html>(), page_height = 0.0
+  for story in take subjects {
+    (drawing, height) = sheet.draw(stage, poses, story)
+    sheets.push(svg.placed(vec2(sheet.margin, page_height), 1.0, drawing))
     page_height += height
   }
 
-  if empire.matters.is_empty() {
-    characters = markers.draw(stage, poses, _ => [])
-    marks: Html = "{characters}{draw_towns(stage, [])}"
-    quiet: Html = "{heading(empire, "No decree is issued")}{framed(marks)}"
-    sheets.push(svg.placed(vec2(margin, 0.0), 1.0, quiet))
-    page_height = header_height + layout.height + margin
-  }
-
   // A browser fits a picture that has no size into its window, and scrolls one that has.
-  size = if sheets.size > 1 { (svg.number(page_width), svg.number(page_height)) } else { none }
+  size = if sheets.size > 1 { (svg.number(sheet.width), svg.number(page_height)) } else { none }
   picture: Html = """
-    <svg xmlns='http://www.w3.org/2000/svg' viewBox='0 0 {page_width} {svg.number(page_height)}'
+    <svg xmlns='http://www.w3.org/2000/svg' viewBox='0 0 {sheet.width} {svg.number(page_height)}'
     width='{size?.0}' height='{size?.1}' font-family='Georgia, Liberation Serif, serif'>
     <title>{empire.name}</title>
     <defs>{scenery.definitions(empire, places)}<g id='date'>{dates}</g></defs>
-    <g fill='{svg.paper}'>{svg.rectangle(0.0, 0.0, page_width, page_height)}</g>
+    <g fill='{svg.paper}'>{svg.rectangle(0.0, 0.0, sheet.width, page_height)}</g>
     {sheets}</svg>
     """
   picture.xml() + "\n"
@@ -83,72 +72,6 @@ fn plot_days(empire: Empire) -> List<Day> {
   }
 
   days
-}
-
-// Returns the drawing and its height.
-fn draw_sheet(stage: Stage, story: Story, poses: [List<Pose>]) -> (Html, F64) {
-  origins = story.matter.decrees.map(decree => decree.origin)
-  towns = draw_towns(stage, origins)
-  moments = events.find(stage.empire, story)
-  memories = learning.memories_of(stage.empire, story)
-  characters = markers.draw(stage, poses, who => { memories[who].spells(story) })
-
-  layers: List<Html> = [
-    traffic.draw_closures(stage),
-    events.draw_marks(stage, story, moments),
-    characters,  // They go under the towns, so that one who glides past a name doesn't hide it.
-    towns,
-    traffic.draw_couriers(stage, story),
-  ]
-
-  column = sidebar.draw(stage, story, moments)
-  map_bottom = header_height + layout.height
-  parts: List<Html> = [
-    heading(stage.empire, "Who has heard what of {story.matter.name()}"),
-    "<use href='#date'/>",
-    framed("{layers}", colors: draw_beliefs(stage, story)),
-    svg.placed(vec2(0.0, map_bottom + 4.0), 1.0, events.draw_headlines(stage, story, moments)),
-    svg.placed(vec2(layout.width + margin, margin), 1.0, "{column.parts}"),
-  ]
-
-  ("{parts}", max(map_bottom + events.headlines_height, margin + column.height) + margin)
-}
-
-fn heading(empire: Empire, subtitle: Str) -> Html {
-  title = svg.text(0.0, 38.0, 26, fitting.shortened(empire.name, 26, 740.0))
-  "{title}{svg.text(0.0, 60.0, 15, fitting.shortened(subtitle, 15, 740.0), svg.faded_ink)}"
-}
-
-fn framed(marks: Html, colors: Html = "") -> Html {
-  """
-    <g transform='translate(0,{header_height})'><g clip-path='url(#frame)'>
-    <use href='#ground'/><g clip-path='url(#land)'>{colors}</g><use href='#lines'/>
-    {marks}</g>
-    <g fill='none' stroke='{svg.ink}'>{svg.rectangle(0.0, 0.0, layout.width, layout.height)}</g></g>
-    """
-}
-
-fn draw_towns(stage: Stage, origins: [TownId]) -> Html {
-  var marks = List<Html>()
-  for town: TownId, _ in stage.empire.towns {
-    marks.push(stage.place(stage.places.towns[town], symbols.town(origins.has(town))))
-  }
-
-  "{marks}<use href='#names'/>"
-}
-
-fn draw_beliefs(stage: Stage, story: Story) -> Html {
-  var patches = List<Html>()
-  for town: TownId, _ in stage.empire.towns {
-    district: Html = "<use href='#district{Int(town)}'/>"
-    for spell in story.spells(town) {
-      patches.push(
-        stage.reel.during(spell.from, spell.until, symbols.painted(district, spell.belief))
-      )
-    }
-  }
-
-  "{patches}"
 }
 
 fn draw_dates(empire: Empire, stories: [Story], reel: Reel) -> Html {

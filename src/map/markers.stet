@@ -2,7 +2,6 @@
 import markup
 import vectors { vec2 }
 import /src/character { Character }
-import /src/empire { CharacterId }
 import /src/spell { Spell }
 import /src/travel { Crossing }
 import ./layout { Point }
@@ -84,21 +83,17 @@ fn road_pauses(stage: Stage, crossing: Crossing) -> List<Pause> {
   found
 }
 
-// `spells_of` gives what a character believes on the sheet's matter.
-internal fn draw(
-  stage: Stage,
-  all_poses: [List<Pose>],
-  spells_of: fn(CharacterId) -> List<Spell>,
-) -> Html {
+// `all_spells` has what each character believes on the sheet's matter.
+internal fn draw(stage: Stage, all_poses: [List<Pose>], all_spells: [List<Spell>]) -> Html {
   scale = stage.places.symbol_scale()
   var pins = List<Html>(), tags = List<Html>()
-  for who: CharacterId, character in stage.empire.characters {
-    points = track(all_poses[Int(who)], pose => pose.pause.point)
-    middles = track(all_poses[Int(who)], pose => pose.tag.middle)
+  for who, character in stage.empire.characters {
+    points = track(all_poses[who], pose => pose.pause.point)
+    middles = track(all_poses[who], pose => pose.tag.middle)
     pins.push(symbols.pin(stage.reel.joining(points, middles), scale))
 
     shape = symbols.tag_shape(character.name)
-    colors = spells_of(who).map(spell => {
+    colors = all_spells[who].map(spell => {
       stage.reel.during(spell.from, spell.until, symbols.painted(shape, spell.belief))
     })
 
