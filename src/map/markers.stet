@@ -4,21 +4,18 @@ import vectors { vec2 }
 import /src/character { Character }
 import /src/spell { Spell }
 import /src/travel { Crossing }
+import ./course { Course, Pause }
 import ./layout { Point }
 import ./reel { Time, midday, position_at }
 import ./room { Area, Room }
 import ./stage { Stage }
 import ./svg
 import ./symbols
-import ./traffic
 
 // A tag finds a new place on up to this many days of a ride, and glides between them.
 const max_poses_on_a_road = 8
 
-// She's at `point` from one time until another, including both.
-data Pause { from: Time, until: Time, point: Point }
-
-// The same, with the place of her tag.
+// Where she is for a time, and the place of her tag.
 internal type Pose { pause: Pause, tag: Area }
 
 // Returns each character's poses in order of time. They're the same on every sheet.
@@ -64,10 +61,9 @@ fn pauses(stage: Stage, character: Character) -> List<Pause> {
 
 // Returns where she shelters, and where she is at some of the middays on which she rides.
 fn road_pauses(stage: Stage, crossing: Crossing) -> List<Pause> {
-  stops = traffic.stops(stage, crossing)
-  var found = stops[1..stops.size - 1].chunks(2).map(halt => {
-    Pause { from: halt[0].0, until: halt[1].0, point: halt[0].1 }
-  })
+  course = Course.of(stage, crossing)
+  stops = course.stops()
+  var found = take course.halts
 
   var days: List<Int> = [stage.reel.still_day]
   step = (crossing.arrives - crossing.leaves).ceil_div(max_poses_on_a_road)

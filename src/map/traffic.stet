@@ -3,9 +3,8 @@ import markup
 import vectors { vec2 }
 import /src/letter { Letter }
 import /src/story { Story }
-import /src/travel { Crossing, Journey, halts }
-import ./layout { Point }
-import ./reel { Time }
+import /src/travel { Journey, halts }
+import ./course { Course }
 import ./stage { Stage }
 import ./symbols
 
@@ -18,8 +17,8 @@ internal fn draw_couriers(stage: Stage, story: Story) -> Html {
   }
 
   couriers = bags.map((journey, bag) => {
-    route = stops(stage, journey.crossing())
-    moving = stage.reel.moving(route, draw_bag(stage, story, journey, bag))
+    stops = Course.of(stage, journey.crossing()).stops()
+    moving = stage.reel.moving(stops, draw_bag(stage, story, journey, bag))
     stage.reel.during(journey.leaves, journey.arrives, moving)
   })
 
@@ -35,22 +34,6 @@ fn draw_bag(stage: Stage, story: Story, journey: Journey, bag: [Letter]) -> Html
 
   contents = bag.map(letter => story.name(letter.decree)).join(", ")
   "<title>{stage.empire.couriers[journey.courier].name}: {contents}</title>{envelopes}"
-}
-
-// Returns where a rider is whenever he starts or stops moving.
-internal fn stops(stage: Stage, crossing: Crossing) -> List<(Time, Point)> {
-  var progress: List<(Int, Int)> = [(crossing.leaves, 0)]
-  var days_lost = 0
-  for halt in halts(stage.empire.roads[crossing.leg.road], crossing.leaves, crossing.arrives - 1) {
-    ridden = halt.first - crossing.leaves - days_lost
-    progress += [(halt.first, ridden), (halt.last + 1, ridden)]
-    days_lost += halt.length()
-  }
-
-  total = crossing.arrives - crossing.leaves - days_lost
-  progress.push((crossing.arrives, total))
-  (from, to) = (stage.places.towns[crossing.leg.from], stage.places.towns[crossing.leg.to])
-  progress.map(((day, ridden)) => (F64(day), from.mix(to, F64(ridden) / F64(total))))
 }
 
 internal fn draw_closures(stage: Stage) -> Html {

@@ -17,7 +17,7 @@ test "a courier who is snowed in stays where the snow caught him" {
     mule = travel.next_journey(stage.empire, CourierId(2), 0, 1) else panic("it leaves on day 1")
     (aurel, peak) = (stage.places.towns.items[0], stage.places.towns.items[4])
     expected = [(1, 0.0), (2, 1.0), (21, 1.0), (23, 3.0)]
-    expect stops(stage, mule.crossing())
+    expect Course.of(stage, mule.crossing()).stops()
       == expected.map(((day, part)) => (F64(day), aurel.mix(peak, part / 3.0)))
   })
 }
