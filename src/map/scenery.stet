@@ -107,11 +107,14 @@ fn obstacles(empire: Empire, places: Layout, lines: [List<Point>]) -> List<Obsta
   names + roads + lines.flat_map(line => line.map(point => Obstacle { from: point, to: point }))
 }
 
+// A province's name is in spaced capitals, which are about this many times as wide as usual text.
+const spaced_capitals = 1.5
+
 // Writes a province's name on clear ground near one of its towns, and near its middle if it can.
 fn name_province(places: Layout, province: Province, in_the_way: [Obstacle]) -> Html? {
   name = unicode.upper(try province.name)
   scale = places.symbol_scale()
-  half_width = 0.75 * svg.text_width(name, 11) * scale
+  half_width = spaced_capitals * svg.text_width(name, 11) * scale / 2.0
   towns = province.towns.map(town => places.towns[town])
   middle = layout.center(towns)
   var spots = List<(Point, F64)>()
