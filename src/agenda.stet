@@ -2,10 +2,10 @@
 import sorted { SortedMap }
 import ./calendar { Day }
 import ./letter { Letter }
-import ./travel { Journey }
+import ./travel { Ride }
 
 // What's due to happen on one day.
-pub data Business { arrivals: List<Letter> = [], departures: Set<Journey> = Set() }
+pub data Business { arrivals: List<Letter> = [], departures: Set<Ride> = Set() }
 
 pub type Agenda { pub readonly today: Day, days: SortedMap<Day, Business> }
   claim @days.is_valid()
@@ -13,7 +13,7 @@ pub type Agenda { pub readonly today: Day, days: SortedMap<Day, Business> }
 
 pub spec fn is_on(business: Business, day: Day) -> Bool {
   every letter in business.arrivals { letter.day == day }
-    and every journey in business.departures { journey.leaves == day }
+    and every ride in business.departures { ride.crossing.leaves == day }
 }
 
 pub spec fn Agenda.has_arrival(self, letter: Letter) -> Bool {
@@ -21,15 +21,15 @@ pub spec fn Agenda.has_arrival(self, letter: Letter) -> Bool {
   @days.get(letter.day) is some(business) and business.arrivals.has(letter)
 }
 
-pub spec fn Agenda.has_departure(self, journey: Journey) -> Bool {
+pub spec fn Agenda.has_departure(self, ride: Ride) -> Bool {
   opaque
-  @days.get(journey.leaves) is some(business) and business.departures.has(journey)
+  @days.get(ride.crossing.leaves) is some(business) and business.departures.has(ride)
 }
 
 pub fn Agenda.new() -> Agenda {
   claim result.today == 1
   claim every letter: Letter { not result.has_arrival(letter) }
-  claim every journey: Journey { not result.has_departure(journey) }
+  claim every ride: Ride { not result.has_departure(ride) }
 
   Agenda { today: 1, days: SortedMap.new() }
 }
@@ -41,21 +41,21 @@ pub fn Agenda.add_arrival(edit self, take letter: Letter) {
     @has_arrival(other) == ((old self).has_arrival(other) or other == old letter)
   }
 
-  claim every journey: Journey { @has_departure(journey) == (old self).has_departure(journey) }
+  claim every ride: Ride { @has_departure(ride) == (old self).has_departure(ride) }
 
   day = letter.day
   @days.get_or_insert(day, Business {}).arrivals.push(letter)
 }
 
-pub fn Agenda.add_departure(edit self, journey: Journey) {
-  proved require journey.leaves >= @today
+pub fn Agenda.add_departure(edit self, ride: Ride) {
+  proved require ride.crossing.leaves >= @today
   claim @today == old @today
   claim every letter: Letter { @has_arrival(letter) == (old self).has_arrival(letter) }
-  claim every other: Journey {
-    @has_departure(other) == ((old self).has_departure(other) or other == journey)
+  claim every other: Ride {
+    @has_departure(other) == ((old self).has_departure(other) or other == ride)
   }
 
-  _ = @days.get_or_insert(journey.leaves, Business {}).departures.add(journey)
+  _ = @days.get_or_insert(ride.crossing.leaves, Business {}).departures.add(ride)
 }
 
 // Moves on to the first day that has any business, which may be today again, and hands it over.
@@ -71,10 +71,9 @@ pub fn Agenda.take_next(edit self) -> Business? {
       == (@has_arrival(letter) or (result is some(business) and business.arrivals.has(letter)))
   }
 
-  claim every journey: Journey {
-    (old self).has_departure(journey)
-      == (@has_departure(journey)
-        or (result is some(business) and business.departures.has(journey)))
+  claim every ride: Ride {
+    (old self).has_departure(ride)
+      == (@has_departure(ride) or (result is some(business) and business.departures.has(ride)))
   }
 
   next = try @days.pop_first()

@@ -1,6 +1,6 @@
 import ./empire { Clause, CourierId, Decree, Leg, RoadId, TownId }
 import ./letter { Copying, Garble }
-import ./travel { Journey }
+import ./travel { Crossing, Ride }
 
 // Passes a decree of one clause from town 0 to town 1 and so on, a day at a time. `texts` has what
 // each copyist writes in its place.
@@ -10,8 +10,8 @@ fn relayed(rank: Rank, texts: List<Text?>) -> Letter {
   var letter = Letter.original([decree, decree], rank)
   for at, text in texts {
     leg = Leg { road: RoadId(0), from: TownId(at), to: TownId(at + 1) }
-    journey = Journey { courier: CourierId(0), leg, leaves: at + 1, arrives: at + 2 }
-    letter = letter.copy_for(journey, [text])
+    crossing = Crossing { leg, leaves: at + 1, arrives: at + 2 }
+    letter = letter.copy_for(Ride { courier: CourierId(0), crossing }, [text])
   }
 
   letter

@@ -12,11 +12,11 @@ fn garbles_in_400_seeds(chance: Int) -> Int {
       rate: Pay.
     """)
 
-  journey = travel.next_journey(empire, CourierId(0), 0, 1) else panic("the post rides on day 1")
+  ride = travel.next_ride(empire, CourierId(0), 0, 1) else panic("the post rides on day 1")
   var count = 0
   for seed in 0..400 {
     empire.seed = seed
-    count += garbled_texts(empire, empire.matters[0].decrees[0], journey)
+    count += garbled_texts(empire, empire.matters[0].decrees[0], ride)
       .count(text => text is not none)
   }
 
@@ -42,13 +42,12 @@ const errand = """
 // seeds.
 fn garbles_by_seed(file: Str) -> List<Text?> {
   var empire = reader.read(file)
-  journey =
-    travel.next_journey(empire, CourierId(empire.couriers.size - 1), 0, 1) else panic("he rides")
+  ride = travel.next_ride(empire, CourierId(empire.couriers.size - 1), 0, 1) else panic("he rides")
   decree = copy empire.matters[empire.matters.size - 1].decrees[0]
   var written = List<Text?>()
   for seed in 0..40 {
     empire.seed = seed
-    written.push(garbled_texts(empire, decree, journey)[decree.clauses.size - 1])
+    written.push(garbled_texts(empire, decree, ride)[decree.clauses.size - 1])
   }
 
   written

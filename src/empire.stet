@@ -46,7 +46,7 @@ pub type Speed = Int where it >= 1
 // A courier service, which sends a new rider from its first stop on each day of its schedule.
 pub data Courier {
   name: Text,
-  legs: List<Leg>,  // The whole ride, including the way back if there is one.
+  legs: List<Leg>,  // The whole route, including the way back if there is one.
   schedule: Schedule,
   speed: Speed = 100,
   errands: List<Text> = [],  // The names of the only decrees it takes. If empty, it takes any.

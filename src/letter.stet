@@ -2,7 +2,7 @@
 // letter that a town already has and give the copy to a courier.
 import ./calendar { Day }
 import ./empire { Decree, Rank, TownId }
-import ./travel { Journey }
+import ./travel { Ride }
 
 pub data Copying { town: TownId, day: Day }
 pub data Garble { text: Text, made: Copying }
@@ -11,12 +11,14 @@ pub type Letter {
   pub readonly decree: Rank,
   pub readonly town: TownId,             // Where it can be read.
   pub readonly day: Day,                 // The first day on which it can be read.
-  pub readonly journey: Journey?,        // The original has none.
+  pub readonly ride: Ride?,              // The original has none.
   pub readonly copyings: List<Copying>,  // Each step from the original to this letter.
   pub readonly garbles: List<Garble?>,   // One for each clause, which is none if it's faithful.
 }
-  // A copy can't be read anywhere but at the end of its courier's journey, or before he's there.
-  claim if @journey is some(journey) { @town == journey.leg.to and @day == journey.arrives }
+  // A copy can't be read anywhere but at the end of its courier's ride, or before he's there.
+  claim if @ride is some(ride) {
+    @town == ride.crossing.leg.to and @day == ride.crossing.arrives
+  }
   // Every garble was made at one of the copyings that this letter descends from, before it arrived.
   claim every garble in @garbles {
     if garble is some(found) { @copyings.has(found.made) }
@@ -28,7 +30,7 @@ pub spec fn is_original(letter: Letter, decrees: [Decree]) -> Bool {
   decree = decrees.get(letter.decree) else return false
   letter.town == decree.origin
     and letter.day == decree.day
-    and letter.journey is none
+    and letter.ride is none
     and letter.copyings.size == 0
     and letter.garbles.size == decree.clauses.size
     and every garble in letter.garbles { garble is none }
@@ -38,8 +40,8 @@ pub spec fn is_original(letter: Letter, decrees: [Decree]) -> Bool {
 // `source` doesn't have is charged to that town and day.
 pub spec fn is_copy_of(letter: Letter, source: Letter) -> Bool {
   opaque
-  journey = letter.journey else return false
-  made = Copying { town: journey.leg.from, day: journey.leaves }
+  ride = letter.ride else return false
+  made = Copying { town: ride.crossing.leg.from, day: ride.crossing.leaves }
   letter.decree == source.decree
     and source.town == made.town
     and source.day <= made.day
@@ -70,31 +72,25 @@ pub fn Letter.original(decrees: [Decree], rank: Rank) -> Letter {
 
   decree = decrees[rank]
   garbles: List<Garble?> = List.filled(decree.clauses.size, none)
-  Letter {
-    decree: rank,
-    town: decree.origin,
-    day: decree.day,
-    journey: none,
-    copyings: [],
-    garbles,
-  }
+  Letter { decree: rank, town: decree.origin, day: decree.day, ride: none, copyings: [], garbles }
 }
 
 // Makes the copy that a courier takes with him. `texts` has what the copyist would write in place
 // of each clause, or none where he's careful.
-pub fn Letter.copy_for(self, journey: Journey, texts: [Text?]) -> Letter {
-  require journey.leg.from == @town and journey.leaves >= @day
-  proved require journey.leg.from == @town and journey.leaves >= @day
+pub fn Letter.copy_for(self, ride: Ride, texts: [Text?]) -> Letter {
+  require ride.crossing.leg.from == @town and ride.crossing.leaves >= @day
+  proved require ride.crossing.leg.from == @town and ride.crossing.leaves >= @day
   require texts.size == @garbles.size
   claim is_copy_of(result, self)
-  claim result.decree == @decree and result.journey == journey and result.day > @day
+  claim result.decree == @decree and result.ride == ride and result.day > @day
   claim result.times_copied() == @times_copied() + 1
   claim result.garbles.size == @garbles.size
 
   // A garble is passed on as it is. A new one is charged to this town and this day.
   claim every at, garble in result.garbles {
     garble == @garbles[at]
-      or (@garbles[at] is none and garble?.made == Copying { town: @town, day: journey.leaves })
+      or (@garbles[at] is none
+        and garble?.made == Copying { town: @town, day: ride.crossing.leaves })
   }
 
   // A clause that was faithful is garbled just where the copyist writes other words.
@@ -102,14 +98,14 @@ pub fn Letter.copy_for(self, journey: Journey, texts: [Text?]) -> Letter {
     if @garbles[at] is none { garble?.text == texts[at] }
   }
 
-  made = Copying { town: @town, day: journey.leaves }
+  made = Copying { town: @town, day: ride.crossing.leaves }
   garbles =
     List.filled_by(texts.size, at => @garbles[at] else texts[at].map(text => Garble { text, made }))
   Letter {
     decree: @decree,
-    town: journey.leg.to,
-    day: journey.arrives,
-    journey,
+    town: ride.crossing.leg.to,
+    day: ride.crossing.arrives,
+    ride,
     copyings: @copyings + [made],
     garbles,
   }

@@ -4,7 +4,7 @@ import ./archive { Archive }
 import ./copyist
 import ./empire { CourierId, Empire, Leg, Matter, Rank, TownId }
 import ./letter { Letter, has_chosen_slips, is_copy_of, is_original }
-import ./travel { Journey, is_ridden }
+import ./travel { Ride, is_ridden }
 
 // Every letter that each town gets, in the order in which it opens them.
 pub type Deliveries = SideTable<TownId, List<Letter>>
@@ -24,8 +24,8 @@ pub spec fn is_accounted_for(
   deliveries: Deliveries,
 ) -> Bool {
   opaque
-  journey = letter.journey else return is_original(letter, matter.decrees)
-  is_ridden(empire, journey) and any source: Letter {
+  ride = letter.ride else return is_original(letter, matter.decrees)
+  is_ridden(empire, ride) and any source: Letter {
     is_delivered(source, deliveries)
       and is_copy_of(letter, source)
       and has_chosen_slips(letter, source, matter.decrees)
@@ -37,7 +37,7 @@ pub spec fn is_delivered(letter: Letter, deliveries: Deliveries) -> Bool {
 }
 
 pub spec fn is_original_of(letter: Letter, rank: Int) -> Bool {
-  letter.decree == rank and letter.journey is none
+  letter.decree == rank and letter.ride is none
 }
 
 // A courier takes a decree down a road once, and again only if the town has got a better copy.
@@ -63,8 +63,8 @@ type Post {
       is_accounted_for(letter, @empire, @matter, @deliveries)
     }
   }
-  claim every journey: Journey {
-    if @agenda.has_departure(journey) { is_ridden(@empire, journey) }
+  claim every ride: Ride {
+    if @agenda.has_departure(ride) { is_ridden(@empire, ride) }
   }
   claim every town, archive in @archives.items {
     every kept in archive.copies {
@@ -124,7 +124,7 @@ fn Post.new(empire: Empire, matter: Matter) -> Post {
   var agenda = Agenda.new()
   for rank in 0..matter.decrees.size {
     invariant agenda.today == 1
-    invariant every journey: Journey { not agenda.has_departure(journey) }
+    invariant every ride: Ride { not agenda.has_departure(ride) }
     invariant every letter: Letter {
       if agenda.has_arrival(letter) { is_original(letter, matter.decrees) }
     }
@@ -153,7 +153,7 @@ fn Post.attend_to(edit self, business: Business) {
     is_accounted_for(letter, @empire, @matter, @deliveries)
   }
 
-  proved require every journey in business.departures { is_ridden(@empire, journey) }
+  proved require every ride in business.departures { is_ridden(@empire, ride) }
   claim every letter: Letter {
     if is_delivered(letter, old @deliveries) or business.arrivals.has(letter) {
       is_delivered(letter, @deliveries)
@@ -175,20 +175,20 @@ fn Post.attend_to(edit self, business: Business) {
     @deliver(letter)
   }
 
-  for journey in business.departures { @pack(journey) }
+  for ride in business.departures { @pack(ride) }
 }
 
 // Older decrees are opened first, so one that comes with its correction isn't old news. Of equally
 // good copies, the first to be opened is the one that set out first, or whose courier is listed
 // first.
 fn opening_order(letter: Letter) -> (Int, Int, Int, Int, Int) {
-  journey = letter.journey else return (letter.decree, 0, 0, 0, 0)
+  ride = letter.ride else return (letter.decree, 0, 0, 0, 0)
   (
     letter.decree,
     letter.times_copied(),
-    journey.leaves,
-    Int(journey.courier),
-    Int(journey.leg.from),
+    ride.crossing.leaves,
+    Int(ride.courier),
+    Int(ride.crossing.leg.from),
   )
 }
 
@@ -213,31 +213,32 @@ fn Post.deliver(edit self, letter: Letter) {
   @deliveries[letter.town].push(letter)
   if @archives[letter.town].receive(letter) is :loses_to(_) { return }
   for (courier, leg_number) in @ways_out[letter.town] {
-    journey = travel.next_journey(@empire, courier, leg_number, letter.day) else continue
-    @agenda.add_departure(journey)
+    ride = travel.next_ride(@empire, courier, leg_number, letter.day) else continue
+    @agenda.add_departure(ride)
   }
 }
 
-fn Post.pack(edit self, journey: Journey) {
-  proved require journey.leaves == @agenda.today and is_ridden(@empire, journey)
+fn Post.pack(edit self, ride: Ride) {
+  proved require ride.crossing.leaves == @agenda.today and is_ridden(@empire, ride)
   claim @agenda.today == old @agenda.today
   claim every letter: Letter {
     if (old @agenda).has_arrival(letter) { @agenda.has_arrival(letter) }
   }
 
-  errands = @empire.couriers[journey.courier].errands
-  for rank in @archives[journey.leg.from].law(@matter).in_force(@matter.decrees) {
+  leg = ride.crossing.leg
+  errands = @empire.couriers[ride.courier].errands
+  for rank in @archives[leg.from].law(@matter).in_force(@matter.decrees) {
     decree = @matter.decrees[rank]
     if not errands.is_empty() and not errands.has(decree.name) { continue }
 
     // A town that this copy came through already has a better one.
-    kept = @archives[journey.leg.from].copy_of(rank)
-    if kept.copyings.any(copying => copying.town == journey.leg.to) { continue }
+    kept = @archives[leg.from].copy_of(rank)
+    if kept.copyings.any(copying => copying.town == leg.to) { continue }
 
     times_copied = kept.times_copied()
-    dispatch = Dispatch { courier: journey.courier, leg: journey.leg, decree: rank, times_copied }
+    dispatch = Dispatch { courier: ride.courier, leg, decree: rank, times_copied }
     if not @dispatched.add(dispatch) { continue }
-    letter = kept.copy_for(journey, copyist.garbled_texts(@empire, decree, journey))
+    letter = kept.copy_for(ride, copyist.garbled_texts(@empire, decree, ride))
     prove has_chosen_slips(letter, kept, @matter.decrees)
     @agenda.add_arrival(letter)
   }

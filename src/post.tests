@@ -114,7 +114,7 @@ fn as_received(letter: Letter, matter: Matter, decrees: [Edict]) -> Received {
   decree = decrees.find_where(drawn => drawn.name == matter.decrees[letter.decree].name)
     else panic("every decree was drawn")
   copied = letter.copyings.map(copying => (copying.town, Int(copying.day)))
-  courier = if letter.journey is some(journey) { Int(journey.courier) } else { -1 }
+  courier = if letter.ride is some(ride) { Int(ride.courier) } else { -1 }
   Received { day: letter.day, letter: ModelLetter { decree, copied }, courier }
 }
 
@@ -170,21 +170,22 @@ test "each letter was copied from one that its sender had, and its garbles name 
   for matter in empire.matters {
     deliveries = carry(empire, matter)
     for letter in deliveries.items.flatten() {
-      journey = letter.journey else continue
+      ride = letter.ride else continue
       earlier = letter.copyings[..letter.copyings.size - 1]
-      expect deliveries[journey.leg.from].any(source => {
+      expect deliveries[ride.crossing.leg.from].any(source => {
         source.decree == letter.decree
           and source.copyings == earlier
-          and source.day <= journey.leaves
-          and explains_garbles(source, letter, journey)
+          and source.day <= ride.crossing.leaves
+          and explains_garbles(source, letter, ride)
       })
     }
   }
 }
 
-fn explains_garbles(source: Letter, letter: Letter, journey: Journey) -> Bool {
+fn explains_garbles(source: Letter, letter: Letter, ride: Ride) -> Bool {
   for at, garble in letter.garbles {
-    is_new = garble?.made.town == journey.leg.from and garble?.made.day == journey.leaves
+    is_new =
+      garble?.made.town == ride.crossing.leg.from and garble?.made.day == ride.crossing.leaves
     if is_new and source.garbles[at] is not none { return false }
     if not is_new and source.garbles[at] != garble { return false }
   }
@@ -233,10 +234,10 @@ test "chosen slips change only their own clauses, in copies that came through th
     plain_letters = carry(before, before.matters[number]).items.flatten()
     letters = carry(after, matter).items.flatten()
     expect letters.map(
-      letter => (letter.decree, letter.town, letter.day, letter.journey, letter.copyings)
+      letter => (letter.decree, letter.town, letter.day, letter.ride, letter.copyings)
     )
       == plain_letters.map(
-        letter => (letter.decree, letter.town, letter.day, letter.journey, letter.copyings)
+        letter => (letter.decree, letter.town, letter.day, letter.ride, letter.copyings)
       )
 
     for position, letter in letters {

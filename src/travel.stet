@@ -2,26 +2,21 @@
 import ./calendar { Day, Days }
 import ./empire { Closure, CourierId, Empire, Leg, Road, Speed }
 
-// One rider's crossing of one road. He's on the road from `leaves` until the day before `arrives`.
-pub data Journey { courier: CourierId, leg: Leg, leaves: Day, arrives: Day } where leaves < arrives
-
-// The same for any rider, whether a courier or a character.
+// A courier's or a character's crossing of one road. The rider is on it from `leaves` until the day
+// before `arrives`.
 pub data Crossing { leg: Leg, leaves: Day, arrives: Day } where leaves < arrives
 
-pub fn Journey.crossing(self) -> Crossing {
-  Crossing { leg: @leg, leaves: @leaves, arrives: @arrives }
-}
+// A crossing by one of a courier's riders.
+pub data Ride { courier: CourierId, crossing: Crossing }
 
-// Whether a journey is over one of its courier's legs, and takes him just as many days of open road
-// as he needs at his speed.
-pub spec fn is_ridden(empire: Empire, journey: Journey) -> Bool {
+// Whether a ride is over one of its courier's legs, and takes him just as many days of open road as
+// he needs at his speed.
+pub spec fn is_ridden(empire: Empire, ride: Ride) -> Bool {
   opaque
-  courier = empire.couriers.get(Int(journey.courier)) else return false
-  road = empire.roads.get(Int(journey.leg.road)) else return false
-  courier.legs.has(journey.leg)
-    and not is_closed(road, journey.leaves)
-    and not is_closed(road, journey.arrives - 1)
-    and is_just_enough(open_days(road, journey.leaves, journey.arrives), road, courier.speed)
+  crossing = ride.crossing
+  courier = empire.couriers.get(Int(ride.courier)) else return false
+  road = empire.roads.get(Int(crossing.leg.road)) else return false
+  courier.legs.has(crossing.leg) and crossing.is_timed(road, crossing.leaves, courier.speed)
 }
 
 spec fn is_just_enough(days: Int, road: Road, speed: Int) -> Bool {
@@ -185,28 +180,28 @@ pub fn Crossing.of(road: Road, leg: Leg, ready: Day, speed: Speed) -> Crossing {
   Crossing { leg, leaves, arrives }
 }
 
-// Follows the rider who starts on `start` as far as one leg of his ride.
-fn ride(empire: Empire, id: CourierId, start: Day, leg_number: Size) -> Journey {
-  claim result.courier == id and result.leg == empire.couriers[id].legs[leg_number]
+// Follows the rider who starts on `start` as far as one leg of his route.
+fn Ride.of(empire: Empire, id: CourierId, start: Day, leg_number: Size) -> Ride {
+  claim result.courier == id and result.crossing.leg == empire.couriers[id].legs[leg_number]
   claim is_ridden(empire, result)
 
   courier = empire.couriers[id]
-  var leaves = start, arrives = start
-  for leg in courier.legs[..leg_number + 1] {
-    road = empire.roads[leg.road]
-    (leaves, arrives) = cross(road, arrives, riding_days(road, courier.speed))
+  var ready = start
+  for earlier in courier.legs[..leg_number] {
+    ready = Crossing.of(empire.roads[earlier.road], earlier, ready, courier.speed).arrives
   }
 
-  Journey { courier: id, leg: courier.legs[leg_number], leaves, arrives }
+  leg = courier.legs[leg_number]
+  Ride { courier: id, crossing: Crossing.of(empire.roads[leg.road], leg, ready, courier.speed) }
 }
 
-// Returns the courier's first journey over a leg that leaves on `day` or later, if there is one.
-pub fn next_journey(empire: Empire, id: CourierId, leg_number: Size, day: Day) -> Journey? {
-  claim if result is some(journey) {
-    journey.courier == id
-      and journey.leg == empire.couriers[id].legs[leg_number]
-      and journey.leaves >= day
-      and is_ridden(empire, journey)
+// Returns the courier's first ride over a leg that leaves on `day` or later, if there is one.
+pub fn next_ride(empire: Empire, id: CourierId, leg_number: Size, day: Day) -> Ride? {
+  claim if result is some(ride) {
+    ride.courier == id
+      and ride.crossing.leg == empire.couriers[id].legs[leg_number]
+      and ride.crossing.leaves >= day
+      and is_ridden(empire, ride)
   }
 
   schedule = empire.couriers[id].schedule
@@ -220,9 +215,13 @@ pub fn next_journey(empire: Empire, id: CourierId, leg_number: Size, day: Day) -
   while low < high {
     middle = (low + high) / 2
     start = schedule.first + middle * schedule.interval
-    if ride(empire, id, start, leg_number).leaves < day { low = middle + 1 } else { high = middle }
+    if Ride.of(empire, id, start, leg_number).crossing.leaves < day {
+      low = middle + 1
+    } else {
+      high = middle
+    }
   }
 
-  journey = ride(empire, id, schedule.first + low * schedule.interval, leg_number)
-  if journey.leaves >= day { journey } else { none }
+  ride = Ride.of(empire, id, schedule.first + low * schedule.interval, leg_number)
+  if ride.crossing.leaves >= day { ride } else { none }
 }

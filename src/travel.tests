@@ -21,8 +21,8 @@ fn mountain_post(schedule: Schedule, speed: Speed = 100) -> Empire {
 }
 
 fn next_over_the_pass(empire: Empire, day: Day) -> (Int, Int)? {
-  journey = try next_journey(empire, CourierId(0), 1, day)
-  (journey.leaves, journey.arrives)
+  ride = try next_ride(empire, CourierId(0), 1, day)
+  (ride.crossing.leaves, ride.crossing.arrives)
 }
 
 const daily = Schedule { first: 1, interval: 1 }
@@ -53,19 +53,19 @@ test "speed shortens a ride, to whole days and at least one" {
   expect next_over_the_pass(mountain_post(daily, 9000), 1) == (2, 3)
 }
 
-test "the next journey is that of the first rider who hasn't left yet" {
+test "the next ride is that of the first rider who hasn't left yet" {
   schedule = Schedule { first: each(1, 9), interval: each(1, 3, 20), last: each(9, 40) }
   empire = mountain_post(schedule)
-  var journeys = List<Journey>()
+  var rides = List<Ride>()
   var start = schedule.first
   while schedule.last is some(last) and start <= last {
-    journeys.push(ride(empire, CourierId(0), start, 1))
+    rides.push(Ride.of(empire, CourierId(0), start, 1))
     start += schedule.interval
   }
 
   for day in 1..60 {
-    expect next_journey(empire, CourierId(0), 1, day)
-      == journeys.first_where(journey => journey.leaves >= day)
+    expect next_ride(empire, CourierId(0), 1, day)
+      == rides.first_where(ride => ride.crossing.leaves >= day)
   }
 }
 
@@ -75,7 +75,7 @@ test "the longest road can be ridden at the lowest speed" {
   empire.roads[0].closures = [Closure { reason: "Snow", first: 271, last: 360, repeats_after: 360 }]
 
   // He rides for 270 days in each of 370,370 years, and then for 100 more.
-  expect next_journey(empire, CourierId(0), 0, 1081)?.arrives == 1081 + 370_370 * 360 + 100
+  expect next_ride(empire, CourierId(0), 0, 1081)?.crossing.arrives == 1081 + 370_370 * 360 + 100
 }
 
 type Early = Int where 1 <= it <= 30

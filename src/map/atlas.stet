@@ -86,7 +86,7 @@ fn draw_dates(empire: Empire, stories: [Story], reel: Reel) -> Html {
     for letters in story.deliveries.items {
       for letter in letters {
         days.push(letter.day)
-        if letter.journey is some(journey) { days.push(journey.leaves) }
+        if letter.ride is some(ride) { days.push(ride.crossing.leaves) }
       }
     }
   }

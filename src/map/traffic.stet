@@ -3,29 +3,29 @@ import markup
 import vectors { vec2 }
 import /src/letter { Letter }
 import /src/story { Story }
-import /src/travel { Journey, halts }
+import /src/travel { Ride, halts }
 import ./course { Course }
 import ./stage { Stage }
 import ./symbols
 
 internal fn draw_couriers(stage: Stage, story: Story) -> Html {
-  var bags = Map<Journey, List<Letter>>()
+  var bags = Map<Ride, List<Letter>>()
   for letters in story.deliveries.items {
     for letter in letters {
-      if letter.journey is some(journey) { bags.get_or_insert(journey, []).push(letter) }
+      if letter.ride is some(ride) { bags.get_or_insert(ride, []).push(letter) }
     }
   }
 
-  couriers = bags.map((journey, bag) => {
-    stops = Course.of(stage, journey.crossing()).stops()
-    moving = stage.reel.moving(stops, draw_bag(stage, story, journey, bag))
-    stage.reel.during(journey.leaves, journey.arrives, moving)
+  couriers = bags.map((ride, bag) => {
+    stops = Course.of(stage, ride.crossing).stops()
+    moving = stage.reel.moving(stops, draw_bag(stage, story, ride, bag))
+    stage.reel.during(ride.crossing.leaves, ride.crossing.arrives, moving)
   })
 
   "{couriers}"
 }
 
-fn draw_bag(stage: Stage, story: Story, journey: Journey, bag: [Letter]) -> Html {
+fn draw_bag(stage: Stage, story: Story, ride: Ride, bag: [Letter]) -> Html {
   var envelopes = List<Html>()
   for at, letter in bag {
     offset = vec2(5.0, -5.0).scale(F64(at) * stage.places.symbol_scale())
@@ -33,7 +33,7 @@ fn draw_bag(stage: Stage, story: Story, journey: Journey, bag: [Letter]) -> Html
   }
 
   contents = bag.map(letter => story.name(letter.decree)).join(", ")
-  "<title>{stage.empire.couriers[journey.courier].name}: {contents}</title>{envelopes}"
+  "<title>{stage.empire.couriers[ride.courier].name}: {contents}</title>{envelopes}"
 }
 
 internal fn draw_closures(stage: Stage) -> Html {

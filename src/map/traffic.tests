@@ -14,10 +14,10 @@ fn with_valley_on(day: Day, look: fn(Stage, Story)) {
 
 test "a courier who is snowed in stays where the snow caught him" {
   with_valley_on(1, (stage, _) => {
-    mule = travel.next_journey(stage.empire, CourierId(2), 0, 1) else panic("it leaves on day 1")
+    mule = travel.next_ride(stage.empire, CourierId(2), 0, 1) else panic("it leaves on day 1")
     (aurel, peak) = (stage.places.towns.items[0], stage.places.towns.items[4])
     expected = [(1, 0.0), (2, 1.0), (21, 1.0), (23, 3.0)]
-    expect Course.of(stage, mule.crossing()).stops()
+    expect Course.of(stage, mule.crossing).stops()
       == expected.map(((day, part)) => (F64(day), aurel.mix(peak, part / 3.0)))
   })
 }

@@ -25,12 +25,12 @@ fn entries_on(empire: Empire, story: Story, town: TownId) -> List<Entry> {
 
 fn describe_arrival(empire: Empire, story: Story, arrival: Arrival) -> Text {
   letter = arrival.letter
-  journey = letter.journey else return describe_issue(empire, story, letter.decree)
+  ride = letter.ride else return describe_issue(empire, story, letter.decree)
   title = story.title(letter.decree)
   decree = story.matter.decrees[letter.decree]
   age = (letter.day - decree.day).with_noun("day")
-  var text = "  {journey.courier.name} brings {title} from {journey.leg.from.name}, {age} old.\n"
-  if wording.delay(empire, journey.crossing()) is some(delay) { text += "    {delay}\n" }
+  var text = "  {ride.courier.name} brings {title} from {ride.crossing.leg.from.name}, {age} old.\n"
+  if wording.delay(empire, ride.crossing) is some(delay) { text += "    {delay}\n" }
   text += "    {describe_copyings(empire, letter)}\n"
   for at, garble in letter.garbles {
     garbled = garble else continue
