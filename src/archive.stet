@@ -71,19 +71,12 @@ pub spec fn is_verdict(verdict: Verdict, letter: Letter, had: Letter?) -> Bool {
 
 // Returns what a town has at the end of a day, given all the letters that it will ever get.
 pub fn Archive.on(day: Day, letters: [Letter], decree_count: Size) -> Archive {
-  claim result.copies.size == decree_count
-
-  // It has nothing that hasn't arrived.
-  claim every kept in result.copies {
-    if kept is some(letter) { letters.has(letter) and letter.day <= day }
-  }
-
-  // In whatever order they came, no decree is forgotten, and no better copy was thrown away.
-  claim every letter in letters {
-    if letter.day <= day { has_as_good(result, letter) }
-  }
-
   claim result.copies == best_copies(letters, day, decree_count)
+
+  // `best_copies` would ignore a letter whose rank is too high, so it doesn't cover this.
+  claim every letter in letters {
+    if letter.day <= day { letter.decree < decree_count }
+  }
 
   var archive = Archive.new(decree_count)
   for at, letter in letters {
@@ -93,12 +86,6 @@ pub fn Archive.on(day: Day, letters: [Letter], decree_count: Size) -> Archive {
   }
 
   archive
-}
-
-spec fn has_as_good(archive: Archive, letter: Letter) -> Bool {
-  letter.decree < archive.copies.size
-    and archive.copies[letter.decree] is some(kept)
-    and kept.copyings.size <= letter.copyings.size
 }
 
 // A day by which every letter has come, for claims about all the letters in a list.

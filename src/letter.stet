@@ -66,9 +66,7 @@ pub spec fn has_chosen_slips(letter: Letter, source: Letter, decrees: [Decree]) 
 }
 
 pub fn Letter.original(decrees: [Decree], rank: Rank) -> Letter {
-  claim is_original(result, decrees)
-  claim result.decree == rank and result.times_copied() == 0 and not result.is_garbled()
-  claim result.town == decrees[rank].origin and result.day == decrees[rank].day
+  claim is_original(result, decrees) and result.decree == rank
 
   decree = decrees[rank]
   garbles: List<Garble?> = List.filled(decree.clauses.size, none)
@@ -78,20 +76,9 @@ pub fn Letter.original(decrees: [Decree], rank: Rank) -> Letter {
 // Makes the copy that a courier takes with him. `texts` has what the copyist would write in place
 // of each clause, or none where he's careful.
 pub fn Letter.copy_for(self, ride: Ride, texts: [Text?]) -> Letter {
-  require ride.crossing.leg.from == @town and ride.crossing.leaves >= @day
   proved require ride.crossing.leg.from == @town and ride.crossing.leaves >= @day
   require texts.size == @garbles.size
-  claim is_copy_of(result, self)
-  claim result.decree == @decree and result.ride == ride and result.day > @day
-  claim result.times_copied() == @times_copied() + 1
-  claim result.garbles.size == @garbles.size
-
-  // A garble is passed on as it is. A new one is charged to this town and this day.
-  claim every at, garble in result.garbles {
-    garble == @garbles[at]
-      or (@garbles[at] is none
-        and garble?.made == Copying { town: @town, day: ride.crossing.leaves })
-  }
+  claim is_copy_of(result, self) and result.ride == ride
 
   // A clause that was faithful is garbled just where the copyist writes other words.
   claim every at, garble in result.garbles {
@@ -113,4 +100,8 @@ pub fn Letter.copy_for(self, ride: Ride, texts: [Text?]) -> Letter {
 
 pub fn Letter.times_copied(self) -> Size { @copyings.size }
 
-pub fn Letter.is_garbled(self) -> Bool { @garbles.any(garble => garble is not none) }
+pub fn Letter.is_garbled(self) -> Bool {
+  claim result == any garble in @garbles { garble is not none }
+
+  @garbles.any(garble => garble is not none)
+}
