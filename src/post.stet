@@ -147,7 +147,7 @@ fn Post.new(empire: Empire, matter: Matter) -> Post {
 }
 
 // Letters are opened in the morning, so their news can leave again on the same day.
-fn Post.attend_to(edit self, business: Business) {
+fn Post.attend_to(edit self, take business: Business) {
   proved require is_on(business, @agenda.today)
   proved require every letter in business.arrivals {
     is_accounted_for(letter, @empire, @matter, @deliveries)
@@ -155,7 +155,7 @@ fn Post.attend_to(edit self, business: Business) {
 
   proved require every ride in business.departures { is_ridden(@empire, ride) }
   claim every letter: Letter {
-    if is_delivered(letter, old @deliveries) or business.arrivals.has(letter) {
+    if is_delivered(letter, old @deliveries) or (old business).arrivals.has(letter) {
       is_delivered(letter, @deliveries)
     }
   }
@@ -164,7 +164,8 @@ fn Post.attend_to(edit self, business: Business) {
     if (old @agenda).has_arrival(letter) { @agenda.has_arrival(letter) }
   }
 
-  arrivals = business.arrivals.sorted_by(opening_order)
+  var arrivals = take business.arrivals
+  arrivals.sort_by(opening_order)
   for at, letter in arrivals {
     invariant every other: Letter {
       if is_delivered(other, old @deliveries) or arrivals[..at].has(other) {

@@ -93,15 +93,16 @@ pub fn spells_of(matter: Matter, receipts: [Receipt]) -> List<Spell> {
       prove archive.copies == held_on(matter, receipts, day)
     }
 
+    spec added = belief
     add_belief(edit spells, belief, receipt.day)
     prove every spell in spells {
       every day: Day {
-        if spell.covers(day) and receipt.day <= day and is_right(belief, matter, receipts, day) {
+        if spell.covers(day) and receipt.day <= day and is_right(added, matter, receipts, day) {
           is_right(spell.belief, matter, receipts, day)
         }
       }
     } by {
-      order_is_free(spell.belief, belief, matter.decrees, held_on(matter, receipts, day))
+      order_is_free(spell.belief, added, matter.decrees, held_on(matter, receipts, day))
     }
   }
 
@@ -119,7 +120,7 @@ proof fn later_receipts_dont_count(receipts: [Receipt], count: Int, day: Int) {
 }
 
 // Records what's believed from `day` on.
-fn add_belief(edit spells: List<Spell>, belief: Belief, day: Day) {
+fn add_belief(edit spells: List<Spell>, take belief: Belief, day: Day) {
   proved require is_unbroken(spells) and every spell in spells { spell.from < day }
   proved require has_distinct_topics(belief)
     and every spell in spells { has_distinct_topics(spell.belief) }
@@ -130,7 +131,7 @@ fn add_belief(edit spells: List<Spell>, belief: Belief, day: Day) {
     every other: Day {
       if spell.covers(other) {
         if other >= day {
-          not is_change(spell.belief, belief)
+          not is_change(spell.belief, old belief)
         } else {
           any was in old spells { was.covers(other) and was.belief == spell.belief }
         }

@@ -173,7 +173,8 @@ pub spec fn Crossing.is_timed(self, road: Road, ready: Day, speed: Speed) -> Boo
     and is_just_enough(open_days(road, @leaves, @arrives), road, speed)
 }
 
-pub fn Crossing.of(road: Road, leg: Leg, ready: Day, speed: Speed) -> Crossing {
+// It's inline because `next_ride` spends most of its time here.
+pub inline fn Crossing.of(road: Road, leg: Leg, ready: Day, speed: Speed) -> Crossing {
   claim result.leg == leg and result.is_timed(road, ready, speed)
 
   (leaves, arrives) = cross(road, ready, riding_days(road, speed))

@@ -30,7 +30,7 @@ data Contents {
   spells: List<List<Spell>>,   // What each character believes.
   origins: List<TownId> = [],  // The towns that issue decrees.
   colors: Html = "",           // What each town believes.
-  marks: Html = "",            // Closures and events.
+  marks: List<Html> = [],      // Closures and events.
   couriers: Html = "",
   date: Html = "",
   headlines: Html = "",
@@ -42,12 +42,22 @@ data Contents {
 internal fn draw(stage: Stage, poses: [List<Pose>], story: Story?) -> (Html, F64) {
   contents = if story is some(told) { Contents.of(stage, told) } else { Contents.blank(stage) }
 
+  // The parts can be megabytes, so they're moved into lists, and not copied by joining them early.
   // Characters go under the towns, so that one who glides past a name doesn't hide it.
-  characters = markers.draw(stage, poses, contents.spells)
-  towns = draw_towns(stage, contents.origins)
-  land = framed(contents.colors, "{contents.marks}{characters}{towns}{contents.couriers}")
-  top: Html = "{heading(stage.empire, contents.subtitle)}{contents.date}"
-  ("{top}{land}{contents.headlines}{contents.column}", contents.bottom + margin)
+  var layers = take contents.marks
+  layers.push(markers.draw(stage, poses, contents.spells))
+  layers.push(draw_towns(stage, contents.origins))
+  layers.push(take contents.couriers)
+
+  parts: List<Html> = [
+    heading(stage.empire, contents.subtitle),
+    take contents.date,
+    framed(take contents.colors, "{layers}"),
+    take contents.headlines,
+    take contents.column,
+  ]
+
+  ("{parts}", contents.bottom + margin)
 }
 
 fn Contents.blank(stage: Stage) -> Contents {
@@ -66,7 +76,7 @@ fn Contents.of(stage: Stage, story: Story) -> Contents {
     spells: learning.memories_of(stage.empire, story).items.map(memory => memory.spells(story)),
     origins: story.matter.decrees.map(decree => decree.origin),
     colors: draw_beliefs(stage, story),
-    marks: "{traffic.draw_closures(stage)}{events.draw_marks(stage, story, moments)}",
+    marks: [traffic.draw_closures(stage), events.draw_marks(stage, story, moments)],
     couriers: traffic.draw_couriers(stage, story),
     date: "<use href='#date'/>",
     headlines: svg.placed(vec2(0.0, map_bottom + 4.0), 1.0, headlines),
